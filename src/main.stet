@@ -1,0 +1,37 @@
+// routerd --port N [--data DIR]
+//
+// A router's configuration server. README.md lists the commands.
+import cli
+import net
+import system
+import tasks
+import server/listener
+import server/saved_state
+import ./state { database }
+import ./talk
+
+data Options is cli.Cli {
+  port: net.Port,   // where to listen, on this machine
+  data: cli.File?,  // the folder that holds the configuration (data by default)
+}
+
+fn serve(port: net.Port) {
+  has_listened = listener.serve(
+    "127.0.0.1",
+    port,
+    talk.options,
+    number => Console.line("listening on 127.0.0.1:{number}"),
+    connection => talk.handle_connection(edit connection),
+    talk.send_goodbye,
+  )
+  if not has_listened { tasks.quit(1) }
+}
+
+fn main() {
+  system.private_file_modes()  // so that this machine's other users can't read what it saves
+  options = cli.read<Options>("routerd")
+  folder: Path = options.data?.path() else "data"
+  with saved_state.Store = database.open_in(folder, saved_state.Options {}) {
+    database.upkeep().run(() => serve(options.port))
+  }
+}

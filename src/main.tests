@@ -1,0 +1,113 @@
+// These tests run the real main on a simulated network, disk and clock.
+import tasks
+import server/scenarios { power_loss, start, write_bytes }
+
+with scenarios
+
+fn with_server(scenario: fn()) { scenarios.run(main, settings: ["--port", "8090"], scenario) }
+
+// Sends a request on the named connection, which stays open, and returns the whole reply.
+fn send(session: Str, request: Str) -> Text {
+  write_bytes(session, "{request}\n", 10s).bytes().utf8_lossy().trim_end()
+}
+
+// Returns "OK", or the name of the refusal.
+fn outcome(session: Str, request: Str) -> Text {
+  match (send(session, request).lines().last() else "").words().list() {
+    ["OK", ..] => "OK"
+    ["ERR", reason, ..] => reason
+    else => "no reply"
+  }
+}
+
+// Sends requests that all have to succeed.
+fn run(session: Str, requests: [Str]) {
+  for request in requests {
+    expect (request, outcome(session, request)) == (request, "OK")
+  }
+}
+
+// Returns the indented lines of a reply that has to end in OK.
+fn listing(session: Str, request: Str) -> List<Text> {
+  reply = send(session, request)
+  expect reply.ends_with("OK")
+  reply.lines().filter_map(line => Text(try line.strip_prefix("  ")))
+}
+
+// ## Candidates
+
+test "edits are private until they're committed" {
+  with_server(() => {
+    run("ann", ["set interface wan", "set interface lan"])
+    expect send("ann", "show") == "  interface lan\n  interface wan\nOK"
+    expect listing("ann", "show running") == []
+    expect listing("bob", "show") == []
+
+    run("ann", ["commit"])
+    expect listing("bob", "show") == ["interface lan", "interface wan"]
+  })
+}
+
+test "a commit doesn't undo one that came after its first edit" {
+  with_server(() => {
+    run("ann", ["set interface a"])
+    run("bob", ["set interface b", "commit"])
+    expect outcome("ann", "commit") == "stale"
+
+    run("ann", ["discard", "set interface a", "commit"])
+    expect listing("bob", "show running") == ["interface a", "interface b"]
+  })
+}
+
+test "of the sessions that commit at once, exactly one succeeds" {
+  with_server(() => {
+    names = ["a", "b", "c"]
+    for name in names { run(name, ["set interface {name}"]) }
+    outcomes = simulate(only: [], () => tasks.map(names, name => outcome(name, "commit")))
+    expect outcomes.sorted() == ["OK", "stale", "stale"]
+
+    winner = outcomes.find("OK") else panic("one succeeded")
+    expect listing("reader", "show running") == ["interface {names[winner]}"]
+  })
+}
+
+test "a commit survives a power failure, and a candidate doesn't" {
+  with_server(() => {
+    run("ann", ["set interface a", "commit", "set interface b"])
+    power_loss()
+    start([])
+    expect listing("bob", "show") == ["interface a"]
+  })
+}
+
+// ## Connections
+
+test "a client that opens with something other than a command is cut off" {
+  with_server(() => {
+    reply = write_bytes("stranger", "HELLO\nset interface a\ncommit\n", 1s)
+    expect reply.bytes() == "ERR unknown there's no such command\n"
+    expect reply.is_closed()
+    expect listing("ann", "show running") == []
+  })
+}
+
+test "a mistake doesn't cost a session its edits" {
+  with_server(() => {
+    run("ann", ["set interface a"])
+    expect outcome("ann", "shwo") == "unknown"
+    expect outcome("ann", "set interface") == "syntax"
+    expect outcome("ann", "set interface Wan") == "bad_name"
+    expect outcome("ann", "delete interface b") == "missing"
+    expect listing("ann", "show") == ["interface a"]
+  })
+}
+
+test "quit and a line that's too long both close the connection" {
+  with_server(() => {
+    expect write_bytes("ann", "quit\r\n", 1s).is_closed()
+
+    reply = write_bytes("bob", "set interface {"a".repeat(2_000)}\n", 1s)
+    expect reply.bytes() == "ERR too_long the line is too long\n"
+    expect reply.is_closed()
+  })
+}

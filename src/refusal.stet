@@ -1,0 +1,12 @@
+// Why a request was refused. The client gets "ERR", the case's name and its message.
+pub table Refusal | message: Str {
+  unknown         | "there's no such command"
+  syntax          | "the command doesn't take those words"
+  bad_name        | "a name is a lower-case letter and then up to 14 of a-z, 0-9, '.', '_' and '-'"
+  missing         | "the candidate has no such entry"
+  stale           | "the running tree has changed since your first edit, so discard and edit again"
+  not_saved       | "the change couldn't be saved, and had no effect"
+  unsure          | "the change may or may not have been saved"
+  too_long        | "the line is too long"
+  busy            | "the server has too many connections"
+}

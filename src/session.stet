@@ -1,0 +1,40 @@
+// What one connection remembers, and what each of its requests does.
+import ./edits
+import ./protocol { Request, ok }
+import ./router { Candidate }
+import ./state
+import ./tree { Tree }
+
+// Until its first edit, a session has no candidate of its own, and follows the running tree.
+pub type Session { candidate: Candidate? = none }
+
+pub fn Session.new() -> Session { Session {} }
+
+// Returns the reply.
+pub fn Session.run(edit self, request: Request) -> Text {
+  running = state.current().confirmed
+  match request {
+    :change(change) => @change(change, running)
+    :show_candidate => return ok(@candidate_or(running).tree.lines())
+    :show_running => return ok(running.lines())
+    :discard | :quit => @candidate = none
+    :commit => {
+      candidate = @candidate_or(running)
+      state.change(router => router.commit(candidate))
+      @candidate = none
+    }
+  }
+
+  ok()
+}
+
+fn Session.candidate_or(self, running: Tree) -> Candidate {
+  @candidate else Candidate { base: running, tree: running }
+}
+
+fn Session.change(edit self, change: edits.Edit, running: Tree) {
+  if edit @candidate is some(candidate) { return edits.apply(edit candidate.tree, change) }
+  var candidate = @candidate_or(running)
+  edits.apply(edit candidate.tree, change)
+  @candidate = candidate
+}

@@ -1,0 +1,56 @@
+// Handles one connection: it reads each line, and sends the reply.
+import error
+import net
+import server/listener
+import ./protocol
+import ./refusal { Refusal }
+import ./session { Session }
+
+const max_line_size = 1_024
+
+pub const options: listener.Options = listener.Options {
+  idle_timeout: 30m,  // A candidate ends with its connection, so give a person time to think.
+  request_read_timeout: 30s,
+  shutdown_timeout: 4s,
+  files_per_connection: 0,
+}
+
+pub fn handle_connection(edit connection: listener.Connection) {
+  var session = Session(), has_sent_command = false
+  loop {
+    connection.mark_idle()  // A shutdown doesn't wait for a connection that is between requests.
+    line = connection.read_line(max_line_size)
+    request = protocol.parse(line) catch reason {
+      connection.send(protocol.refused(reason))
+
+      // A client that opens with something else may be speaking another protocol, so its later
+      // lines mustn't run. After that, a slip of the finger shouldn't cost a person their edits.
+      if reason is :unknown and not has_sent_command { return }
+      continue
+    }
+
+    has_sent_command = true
+    connection.send(respond(edit session, request))
+    if request is :quit { return }
+  }
+}
+
+fn respond(edit session: Session, request: protocol.Request) -> Text {
+  session.run(request) catch e {
+    match e {
+      Refusal(reason) => protocol.refused(reason)
+      error.Error(failure) => {
+        Log.line("can't save a change: {failure}")
+        protocol.refused(if failure.had_no_effect() { :not_saved } else { :unsure })
+      }
+    }
+  }
+}
+
+pub fn send_goodbye(socket: net.Conn, reason: listener.EndReason) {
+  match reason {
+    :full => _ = Net.write(socket, protocol.refused(:busy))
+    :too_long => _ = Net.write(socket, protocol.refused(:too_long))
+    :draining | :idle | :stopped(_) | :closed | :aborted => {}
+  }
+}
