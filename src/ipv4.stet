@@ -1,5 +1,6 @@
 // IPv4 addresses and subnets, as plain numbers that claims can reason about.
 import addr
+import bytes { Bytes }
 
 pub type Ip = u32
 
@@ -15,7 +16,7 @@ fn host_count(length: PrefixLength) -> Int {
 // An address and the subnet around it, such as 192.168.1.1/24.
 pub data Cidr { ip: Ip, length: PrefixLength }
 
-pub Cidr is Ordered
+pub Cidr is Ordered, Bytes
 
 pub Cidr is Shown {
   fn text(self) -> Text { "{dotted(@ip)}/{@length}" }

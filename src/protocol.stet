@@ -1,17 +1,19 @@
 // Turns a line into a request, and a reply into lines.
-import ./edits { Edit }
+import ./edits { Edit, Field, Setting }
+import ./ipv4 { Cidr, Ip }
 import ./refusal { Refusal }
-import ./tree { Name }
+import ./tree { Kind, Name, Pool, Route }
 
 pub type Request = change(Edit) | show_candidate | show_running | discard | commit | quit
 
-const verbs: List<Text> = ["set", "delete", "show", "discard", "commit", "quit"]
+const verbs: List<Text> = ["show", "discard", "commit", "quit"]
 
 pub fn parse(line: [u8]) -> Request {
   text = line.utf8() else fail Refusal.unknown
-  match text.words().list() {
-    ["set", "interface", name] => :change(:add_interface(parse_name(name)))
-    ["delete", "interface", name] => :change(:delete_interface(parse_name(name)))
+  words = text.words().list()
+  match words {
+    ["set", ..] => :change(parse_set(words[1..]))
+    ["delete", ..] => :change(parse_delete(words[1..]))
     ["show"] => :show_candidate
     ["show", "running"] => :show_running
     ["discard"] => :discard
@@ -22,7 +24,57 @@ pub fn parse(line: [u8]) -> Request {
   }
 }
 
+fn parse_set(path: [Str]) -> Edit {
+  match path {
+    ["pool", name, "on", interface, "from", first, "to", last] => {
+      pool = Pool { interface: parse_name(interface), first: parse_ip(first), last: parse_ip(last) }
+      :set_pool(parse_name(name), pool)
+    }
+    ["route", destination, "on", interface, "via", gateway] => {
+      route = Route { interface: parse_name(interface), gateway: parse_ip(gateway) }
+      :set_route(parse_destination(destination), route)
+    }
+    [kind, name] => :add_interface(parse_kind(kind), parse_name(name))
+    [kind, name, ..] => :set_field(parse_kind(kind), parse_name(name), parse_setting(path[2..]))
+    else => fail Refusal.syntax
+  }
+}
+
+fn parse_delete(path: [Str]) -> Edit {
+  match path {
+    ["pool", name] => :delete_pool(parse_name(name))
+    ["route", destination] => :delete_route(parse_destination(destination))
+    [kind, name] => :delete_interface(parse_kind(kind), parse_name(name))
+    [kind, name, field] => :delete_field(parse_kind(kind), parse_name(name), parse_field(field))
+    else => fail Refusal.syntax
+  }
+}
+
+fn parse_setting(words: [Str]) -> Setting {
+  match words {
+    ["address", address] => :address(parse_cidr(address))
+    ["bridge", bridge] => :bridge(parse_name(bridge))
+    ["disabled"] => :disabled
+    else => fail Refusal.syntax
+  }
+}
+
+fn parse_kind(word: Str) -> Kind { Kind.from_name(word) else fail Refusal.syntax }
+
+fn parse_field(word: Str) -> Field { Field.from_name(word) else fail Refusal.syntax }
+
 fn parse_name(word: Str) -> Name { Name.of(word) else fail Refusal.bad_name }
+
+fn parse_ip(word: Str) -> Ip { ipv4.parse_ip(word) else fail Refusal.bad_address }
+
+fn parse_cidr(word: Str) -> Cidr { ipv4.parse_cidr(word) else fail Refusal.bad_subnet }
+
+// Otherwise 10.0.0.0/8 and 10.1.2.3/8 would be two routes to the same place.
+fn parse_destination(word: Str) -> Cidr {
+  destination = parse_cidr(word)
+  if destination.ip != destination.first() { fail Refusal.host_bits }
+  destination
+}
 
 // A reply is any number of indented lines, and then one that begins with OK or ERR.
 pub fn ok(lines: [Text] = []) -> Text { "{indented(lines)}OK\n" }

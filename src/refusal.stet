@@ -3,6 +3,11 @@ pub table Refusal | message: Str {
   unknown         | "there's no such command"
   syntax          | "the command doesn't take those words"
   bad_name        | "a name is a lower-case letter and then up to 14 of a-z, 0-9, '.', '_' and '-'"
+  bad_address     | "an address is written like 192.168.1.1"
+  bad_subnet      | "a subnet is written like 192.168.1.1/24"
+  host_bits       | "a route's destination has to be its subnet's first address"
+  wrong_kind      | "interfaces and bridges share their names, and that one is the other kind"
+  too_many        | "the candidate has as many of those as it may"
   missing         | "the candidate has no such entry"
   stale           | "the running tree has changed since your first edit, so discard and edit again"
   not_saved       | "the change couldn't be saved, and had no effect"
