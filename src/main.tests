@@ -1,6 +1,7 @@
 // These tests run the real main on a simulated network, disk and clock.
 import tasks
 import server/scenarios { power_loss, start, write_bytes }
+import ./samples { home_commands }
 
 with scenarios
 
@@ -32,6 +33,15 @@ fn listing(session: Str, request: Str) -> List<Text> {
   reply = send(session, request)
   expect reply.ends_with("OK")
   reply.lines().filter_map(line => Text(try line.strip_prefix("  ")))
+}
+
+// Runs `scenario` on a server whose confirmed tree is the home router.
+fn with_home(scenario: fn()) {
+  with_server(() => {
+    for command in home_commands { run("installer", [command]) }
+    run("installer", ["commit"])
+    scenario()
+  })
 }
 
 // ## Candidates
@@ -77,6 +87,17 @@ test "a commit survives a power failure, and a candidate doesn't" {
     power_loss()
     start([])
     expect listing("bob", "show") == ["interface a"]
+  })
+}
+
+test "an invalid candidate is refused with its problems, and can be mended" {
+  with_home(() => {
+    run("ann", ["delete interface wan"])
+    expect send("ann", each("validate", "commit"))
+      == "  route 0.0.0.0/0: there's no interface wan\nERR invalid the candidate has problems"
+    expect listing("ann", "show running") == samples.home().lines()
+
+    run("ann", ["delete route 0.0.0.0/0", "validate", "commit"])
   })
 }
 

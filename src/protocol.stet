@@ -4,9 +4,9 @@ import ./ipv4 { Cidr, Ip }
 import ./refusal { Refusal }
 import ./tree { Kind, Name, Pool, Route }
 
-pub type Request = change(Edit) | show_candidate | show_running | discard | commit | quit
+pub type Request = change(Edit) | show_candidate | show_running | validate | discard | commit | quit
 
-const verbs: List<Text> = ["show", "discard", "commit", "quit"]
+const verbs: List<Text> = ["show", "validate", "discard", "commit", "quit"]
 
 pub fn parse(line: [u8]) -> Request {
   text = line.utf8() else fail Refusal.unknown
@@ -16,6 +16,7 @@ pub fn parse(line: [u8]) -> Request {
     ["delete", ..] => :change(parse_delete(words[1..]))
     ["show"] => :show_candidate
     ["show", "running"] => :show_running
+    ["validate"] => :validate
     ["discard"] => :discard
     ["commit"] => :commit
     ["quit"] => :quit
@@ -79,6 +80,8 @@ fn parse_destination(word: Str) -> Cidr {
 // A reply is any number of indented lines, and then one that begins with OK or ERR.
 pub fn ok(lines: [Text] = []) -> Text { "{indented(lines)}OK\n" }
 
-pub fn refused(reason: Refusal) -> Text { "ERR {reason.name} {reason.message}\n" }
+pub fn refused(reason: Refusal, lines: [Text] = []) -> Text {
+  "{indented(lines)}ERR {reason.name} {reason.message}\n"
+}
 
 fn indented(lines: [Text]) -> Text { lines.map(line => "  {line}\n").join("") }

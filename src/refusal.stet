@@ -9,6 +9,7 @@ pub table Refusal | message: Str {
   wrong_kind      | "interfaces and bridges share their names, and that one is the other kind"
   too_many        | "the candidate has as many of those as it may"
   missing         | "the candidate has no such entry"
+  invalid         | "the candidate has problems"
   stale           | "the running tree has changed since your first edit, so discard and edit again"
   not_saved       | "the change couldn't be saved, and had no effect"
   unsure          | "the change may or may not have been saved"

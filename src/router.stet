@@ -2,6 +2,7 @@
 import bytes { Bytes }
 import ./refusal { Refusal }
 import ./tree { Tree }
+import ./validation
 
 pub type Router { pub readonly confirmed: Tree = Tree {} }
 
@@ -13,9 +14,10 @@ pub fn Router.new() -> Router { Router {} }
 pub data Candidate { base: Tree, tree: Tree }
 
 pub fn Router.commit(edit self, candidate: Candidate) {
-  claim succeeds == (candidate.base == old @confirmed)
+  claim if succeeds { candidate.base == old @confirmed }
   claim identical(@confirmed, if succeeds { candidate.tree } else { old @confirmed })
 
   if candidate.base != @confirmed { fail Refusal.stale }
+  validation.check(candidate.tree)
   @confirmed = candidate.tree
 }

@@ -1,9 +1,12 @@
 // What one connection remembers, and what each of its requests does.
+import error
 import ./edits
-import ./protocol { Request, ok }
+import ./protocol { Request, ok, refused }
+import ./refusal { Refusal }
 import ./router { Candidate }
 import ./state
 import ./tree { Tree }
+import ./validation
 
 // Until its first edit, a session has no candidate of its own, and follows the running tree.
 pub type Session { candidate: Candidate? = none }
@@ -11,12 +14,26 @@ pub type Session { candidate: Candidate? = none }
 pub fn Session.new() -> Session { Session {} }
 
 // Returns the reply.
-pub fn Session.run(edit self, request: Request) -> Text {
+pub fn Session.respond(edit self, request: Request) -> Text {
   running = state.current().confirmed
+  @run(request, running) catch e {
+    match e {
+      Refusal(:invalid) => refused(:invalid, validation.problems(@candidate_or(running).tree))
+      Refusal(reason) => refused(reason)
+      error.Error(failure) => {
+        Log.line("can't save a change: {failure}")
+        refused(if failure.had_no_effect() { :not_saved } else { :unsure })
+      }
+    }
+  }
+}
+
+fn Session.run(edit self, request: Request, running: Tree) -> Text {
   match request {
     :change(change) => @change(change, running)
     :show_candidate => return ok(@candidate_or(running).tree.lines())
     :show_running => return ok(running.lines())
+    :validate => validation.check(@candidate_or(running).tree)
     :discard | :quit => @candidate = none
     :commit => {
       candidate = @candidate_or(running)

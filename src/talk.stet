@@ -1,9 +1,7 @@
 // Handles one connection: it reads each line, and sends the reply.
-import error
 import net
 import server/listener
 import ./protocol
-import ./refusal { Refusal }
 import ./session { Session }
 
 const max_line_size = 1_024
@@ -30,20 +28,8 @@ pub fn handle_connection(edit connection: listener.Connection) {
     }
 
     has_sent_command = true
-    connection.send(respond(edit session, request))
+    connection.send(session.respond(request))
     if request is :quit { return }
-  }
-}
-
-fn respond(edit session: Session, request: protocol.Request) -> Text {
-  session.run(request) catch e {
-    match e {
-      Refusal(reason) => protocol.refused(reason)
-      error.Error(failure) => {
-        Log.line("can't save a change: {failure}")
-        protocol.refused(if failure.had_no_effect() { :not_saved } else { :unsure })
-      }
-    }
   }
 }
 
