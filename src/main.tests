@@ -63,6 +63,7 @@ test "a commit doesn't undo one that came after its first edit" {
     run("ann", ["set interface a"])
     run("bob", ["set interface b", "commit"])
     expect outcome("ann", "commit") == "stale"
+    expect listing("ann", "diff") == ["+ interface a", "- interface b"]
 
     run("ann", ["discard", "set interface a", "commit"])
     expect listing("bob", "show running") == ["interface a", "interface b"]

@@ -4,9 +4,17 @@ import ./ipv4 { Cidr, Ip }
 import ./refusal { Refusal }
 import ./tree { Kind, Name, Pool, Route }
 
-pub type Request = change(Edit) | show_candidate | show_running | validate | discard | commit | quit
+pub type Request =
+  | change(Edit)
+  | show_candidate
+  | show_running
+  | validate
+  | diff
+  | discard
+  | commit
+  | quit
 
-const verbs: List<Text> = ["show", "validate", "discard", "commit", "quit"]
+const verbs: List<Text> = ["show", "validate", "diff", "discard", "commit", "quit"]
 
 pub fn parse(line: [u8]) -> Request {
   text = line.utf8() else fail Refusal.unknown
@@ -17,6 +25,7 @@ pub fn parse(line: [u8]) -> Request {
     ["show"] => :show_candidate
     ["show", "running"] => :show_running
     ["validate"] => :validate
+    ["diff"] => :diff
     ["discard"] => :discard
     ["commit"] => :commit
     ["quit"] => :quit

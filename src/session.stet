@@ -1,5 +1,6 @@
 // What one connection remembers, and what each of its requests does.
 import error
+import ./differences
 import ./edits
 import ./protocol { Request, ok, refused }
 import ./refusal { Refusal }
@@ -34,6 +35,7 @@ fn Session.run(edit self, request: Request, running: Tree) -> Text {
     :show_candidate => return ok(@candidate_or(running).tree.lines())
     :show_running => return ok(running.lines())
     :validate => validation.check(@candidate_or(running).tree)
+    :diff => return ok(differences.between(running, @candidate_or(running).tree))
     :discard | :quit => @candidate = none
     :commit => {
       candidate = @candidate_or(running)
