@@ -94,11 +94,18 @@ test "a commit survives a power failure, and a candidate doesn't" {
 test "an invalid candidate is refused with its problems, and can be mended" {
   with_home(() => {
     run("ann", ["delete interface wan"])
-    expect send("ann", each("validate", "commit"))
+    expect send("ann", each("validate", "plan", "commit"))
       == "  route 0.0.0.0/0: there's no interface wan\nERR invalid the candidate has problems"
     expect listing("ann", "show running") == samples.home().lines()
 
-    run("ann", ["delete route 0.0.0.0/0", "validate", "commit"])
+    run("ann", ["delete route 0.0.0.0/0", "validate"])
+    expect listing("ann", "plan") == [
+      "remove route 0.0.0.0/0 on wan via 203.0.113.1",
+      "disable wan",
+      "remove address 203.0.113.2/30 on wan",
+      "destroy interface wan",
+    ]
+    run("ann", ["commit"])
   })
 }
 

@@ -10,11 +10,12 @@ pub type Request =
   | show_running
   | validate
   | diff
+  | plan
   | discard
   | commit
   | quit
 
-const verbs: List<Text> = ["show", "validate", "diff", "discard", "commit", "quit"]
+const verbs: List<Text> = ["show", "validate", "diff", "plan", "discard", "commit", "quit"]
 
 pub fn parse(line: [u8]) -> Request {
   text = line.utf8() else fail Refusal.unknown
@@ -26,6 +27,7 @@ pub fn parse(line: [u8]) -> Request {
     ["show", "running"] => :show_running
     ["validate"] => :validate
     ["diff"] => :diff
+    ["plan"] => :plan
     ["discard"] => :discard
     ["commit"] => :commit
     ["quit"] => :quit

@@ -2,6 +2,7 @@
 import error
 import ./differences
 import ./edits
+import ./plan
 import ./protocol { Request, ok, refused }
 import ./refusal { Refusal }
 import ./router { Candidate }
@@ -36,6 +37,7 @@ fn Session.run(edit self, request: Request, running: Tree) -> Text {
     :show_running => return ok(running.lines())
     :validate => validation.check(@candidate_or(running).tree)
     :diff => return ok(differences.between(running, @candidate_or(running).tree))
+    :plan => return ok(step_lines(running, @candidate_or(running).tree))
     :discard | :quit => @candidate = none
     :commit => {
       candidate = @candidate_or(running)
@@ -56,4 +58,9 @@ fn Session.change(edit self, change: edits.Edit, running: Tree) {
   var candidate = @candidate_or(running)
   edits.apply(edit candidate.tree, change)
   @candidate = candidate
+}
+
+fn step_lines(from: Tree, to: Tree) -> List<Text> {
+  validation.check(to)
+  plan.between(from, to).map(step => step.line())
 }
