@@ -84,10 +84,14 @@ test "of the sessions that commit at once, exactly one succeeds" {
 
 test "a commit survives a power failure, and a candidate doesn't" {
   with_server(() => {
-    run("ann", ["set interface a", "commit", "set interface b"])
+    run("ann", ["set interface a"])
+    expect send("ann", "commit") == "OK revision 1"
+    run("ann", ["set interface b"])
+
     power_loss()
     start([])
     expect listing("bob", "show") == ["interface a"]
+    expect send("bob", "commit") == "OK revision 2"
   })
 }
 

@@ -91,6 +91,8 @@ fn parse_destination(word: Str) -> Cidr {
 // A reply is any number of indented lines, and then one that begins with OK or ERR.
 pub fn ok(lines: [Text] = []) -> Text { "{indented(lines)}OK\n" }
 
+pub fn ok_revision(number: Int) -> Text { "OK revision {number}\n" }
+
 pub fn refused(reason: Refusal, lines: [Text] = []) -> Text {
   "{indented(lines)}ERR {reason.name} {reason.message}\n"
 }

@@ -4,20 +4,31 @@ import ./refusal { Refusal }
 import ./tree { Tree }
 import ./validation
 
-pub type Router { pub readonly confirmed: Tree = Tree {} }
+// A tree that has been accepted. No two have the same number.
+pub data Revision { number: Int, tree: Frozen<Tree> }
+
+// A session's private tree, and the number of the revision that it was copied from.
+pub data Candidate { base: Int, tree: Tree }
+
+pub fn Revision.to_candidate(self) -> Candidate { Candidate { base: @number, tree: @tree.value } }
+
+pub type Router { pub readonly confirmed: Revision, last_number: Int = 0 }
 
 pub Router is Bytes
 
-pub fn Router.new() -> Router { Router {} }
+pub fn Router.new() -> Router {
+  Router { confirmed: Revision { number: 0, tree: Frozen.of(Tree {}) } }
+}
 
-// A session's private tree, and the running tree that it was copied from.
-pub data Candidate { base: Tree, tree: Tree }
+// Returns the new revision's number.
+pub fn Router.commit(edit self, candidate: Candidate) -> Int {
+  claim if succeeds { candidate.base == old @confirmed.number }
+  claim if succeeds { identical(@confirmed.tree.value, candidate.tree) }
+  claim if fails { identical(self, old self) }
 
-pub fn Router.commit(edit self, candidate: Candidate) {
-  claim if succeeds { candidate.base == old @confirmed }
-  claim identical(@confirmed, if succeeds { candidate.tree } else { old @confirmed })
-
-  if candidate.base != @confirmed { fail Refusal.stale }
+  if candidate.base != @confirmed.number { fail Refusal.stale }
   validation.check(candidate.tree)
-  @confirmed = candidate.tree
+  @last_number += 1
+  @confirmed = Revision { number: @last_number, tree: Frozen.of(candidate.tree) }
+  @last_number
 }

@@ -3,9 +3,9 @@ import error
 import ./differences
 import ./edits
 import ./plan
-import ./protocol { Request, ok, refused }
+import ./protocol { Request, ok, ok_revision, refused }
 import ./refusal { Refusal }
-import ./router { Candidate }
+import ./router { Candidate, Revision }
 import ./state
 import ./tree { Tree }
 import ./validation
@@ -30,30 +30,31 @@ pub fn Session.respond(edit self, request: Request) -> Text {
   }
 }
 
-fn Session.run(edit self, request: Request, running: Tree) -> Text {
+fn Session.run(edit self, request: Request, running: Revision) -> Text {
   match request {
     :change(change) => @change(change, running)
     :show_candidate => return ok(@candidate_or(running).tree.lines())
-    :show_running => return ok(running.lines())
+    :show_running => return ok(running.tree.lines())
     :validate => validation.check(@candidate_or(running).tree)
-    :diff => return ok(differences.between(running, @candidate_or(running).tree))
-    :plan => return ok(step_lines(running, @candidate_or(running).tree))
+    :diff => return ok(differences.between(running.tree, @candidate_or(running).tree))
+    :plan => return ok(step_lines(running.tree, @candidate_or(running).tree))
     :discard | :quit => @candidate = none
     :commit => {
       candidate = @candidate_or(running)
-      state.change(router => router.commit(candidate))
+      number = state.change(router => router.commit(candidate))
       @candidate = none
+      return ok_revision(number)
     }
   }
 
   ok()
 }
 
-fn Session.candidate_or(self, running: Tree) -> Candidate {
-  @candidate else Candidate { base: running, tree: running }
+fn Session.candidate_or(self, running: Revision) -> Candidate {
+  @candidate else running.to_candidate()
 }
 
-fn Session.change(edit self, change: edits.Edit, running: Tree) {
+fn Session.change(edit self, change: edits.Edit, running: Revision) {
   if edit @candidate is some(candidate) { return edits.apply(edit candidate.tree, change) }
   var candidate = @candidate_or(running)
   edits.apply(edit candidate.tree, change)

@@ -21,6 +21,6 @@ pub const database = saved_state.Database<State>.new()
 pub fn current() -> Router { database.state().router }
 
 // Runs `apply` after all earlier changes, and waits until its edits are on disk.
-pub fn change(apply: pure fn(edit Router) fails Refusal uses nothing) {
+pub fn change<T: Copy + Owned>(apply: pure fn(edit Router) -> T fails Refusal uses nothing) -> T {
   database.change(rules.no_caller(), (state, _) => apply(edit state.router))
 }

@@ -30,7 +30,7 @@ expect() {
 
 start_server
 expect 'set interface lan' OK
-expect 'commit' OK
+expect 'commit' 'OK revision 1'
 
 kill -9 "$pid"
 wait "$pid" 2> /dev/null || true
