@@ -9,6 +9,7 @@ import server/listener
 import server/saved_state
 import ./state { database }
 import ./talk
+import ./uptime { Run }
 
 data Options is cli.Cli {
   port: net.Port,   // where to listen, on this machine
@@ -16,12 +17,13 @@ data Options is cli.Cli {
 }
 
 fn serve(port: net.Port) {
+  run = Run()
   has_listened = listener.serve(
     "127.0.0.1",
     port,
     talk.options,
     number => Console.line("listening on 127.0.0.1:{number}"),
-    connection => talk.handle_connection(edit connection),
+    connection => talk.handle_connection(edit connection, run),
     talk.send_goodbye,
   )
   if not has_listened { tasks.quit(1) }

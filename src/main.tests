@@ -1,6 +1,8 @@
 // These tests run the real main on a simulated network, disk and clock.
 import tasks
-import server/scenarios { power_loss, start, write_bytes }
+import server/scenarios {
+  close, kill, move_clock, power_loss, send_sigterm, set_disk_fault, start, wait, write_bytes,
+}
 import ./samples { home_commands }
 
 with scenarios
@@ -110,6 +112,106 @@ test "an invalid candidate is refused with its problems, and can be mended" {
       "destroy interface wan",
     ]
     run("ann", ["commit"])
+  })
+}
+
+// ## Trials
+
+fn is_home() -> Bool { listing("reader", "show running") == samples.home().lines() }
+
+// Puts revision 2, which has no pool, on trial for a minute.
+fn try_without_pool(session: Str) {
+  run(session, ["delete pool guests"])
+  expect send(session, "trial 60") == "OK revision 2"
+}
+
+test "an unconfirmed trial is undone after its session has vanished" {
+  with_home(() => {
+    try_without_pool("ann")
+    close("ann")
+    wait(58s)
+    expect listing("bob", "status") == ["confirmed revision 1", "trial revision 2 reverts in 2 s"]
+    expect not is_home()
+    expect listing("bob", "plan revert")
+      == ["add pool guests on lan from 192.168.1.100 to 192.168.1.199"]
+
+    wait(2s)
+    expect is_home()
+    expect listing("bob", "status") == ["confirmed revision 1"]
+    expect outcome("bob", "confirm 2") == "no_trial"
+  })
+}
+
+test "any session can confirm a trial, and then it stays" {
+  with_home(() => {
+    try_without_pool("ann")
+    run("bob", ["confirm 2"])
+    wait(2m)
+    power_loss()
+    start([])
+    expect listing("cy", "show running") == samples.home(["delete pool guests"]).lines()
+  })
+}
+
+test "a restart ends a trial at once" {
+  with_home(() => {
+    try_without_pool("ann")
+    match each(0..3) {
+      0 => kill()
+      1 => power_loss()
+      else => send_sigterm()
+    }
+
+    start([])
+    expect is_home()
+    expect outcome("bob", "confirm 2") == "no_trial"
+    expect send("bob", "trial 60") == "OK revision 3"
+  })
+}
+
+test "a trial ends on time though the disk is full, or the date is changed" {
+  with_home(() => {
+    try_without_pool("ann")
+    set_disk_fault(:full)
+    expect outcome("ann", "confirm 2") == "not_saved"
+    move_clock(each(-24h, 24h))
+    expect not is_home()
+    wait(1m)
+    expect is_home()
+  })
+}
+
+test "a session can go on from its own trial, however that ended" {
+  with_home(() => {
+    try_without_pool("ann")
+    run("bob", ["{each("confirm", "revert")} 2"])
+    run("ann", ["set bridge dmz", "trial 60", "revert 3", "commit"])
+    expect listing("bob", "show") == samples.home(["delete pool guests", "set bridge dmz"]).lines()
+  })
+}
+
+test "confirming keeps the edits made since, and otherwise goes back to following" {
+  with_home(() => {
+    try_without_pool("ann")
+    run("ann", ["set bridge dmz", "confirm 2"])
+    expect listing("ann", "diff") == ["+ bridge dmz"]
+
+    run("ann", ["trial 60", "confirm 3"])
+    run("bob", ["set bridge spare", "commit"])
+    expect listing("ann", "diff") == []
+  })
+}
+
+test "a countdown has to be from a second to a day" {
+  with_server(() => {
+    for seconds in ["0", "-5", "86401"] {
+      expect outcome("ann", "trial {seconds}") == "bad_seconds"
+    }
+
+    expect outcome("ann", "trial soon") == "syntax"
+    run("ann", ["trial 1"])
+    wait(1s)
+    run("ann", ["trial 86400"])
   })
 }
 

@@ -3,19 +3,28 @@ import ./edits { Edit, Field, Setting }
 import ./ipv4 { Cidr, Ip }
 import ./refusal { Refusal }
 import ./tree { Kind, Name, Pool, Route }
+import ./uptime { Seconds }
 
 pub type Request =
   | change(Edit)
   | show_candidate
   | show_running
+  | status
   | validate
   | diff
   | plan
+  | plan_revert
   | discard
   | commit
+  | trial(Seconds)
+  | confirm(revision: Int)
+  | revert(revision: Int)
   | quit
 
-const verbs: List<Text> = ["show", "validate", "diff", "plan", "discard", "commit", "quit"]
+const verbs: List<Text> = [
+  "show", "status", "validate", "diff", "plan", "discard", "commit", "trial", "confirm", "revert",
+  "quit",
+]
 
 pub fn parse(line: [u8]) -> Request {
   text = line.utf8() else fail Refusal.unknown
@@ -25,11 +34,16 @@ pub fn parse(line: [u8]) -> Request {
     ["delete", ..] => :change(parse_delete(words[1..]))
     ["show"] => :show_candidate
     ["show", "running"] => :show_running
+    ["status"] => :status
     ["validate"] => :validate
     ["diff"] => :diff
     ["plan"] => :plan
+    ["plan", "revert"] => :plan_revert
     ["discard"] => :discard
     ["commit"] => :commit
+    ["trial", seconds] => :trial(Seconds.of(parse_number(seconds)) else fail Refusal.bad_seconds)
+    ["confirm", revision] => :confirm(parse_number(revision))
+    ["revert", revision] => :revert(parse_number(revision))
     ["quit"] => :quit
     [verb, ..] if verbs.has(verb) => fail Refusal.syntax
     else => fail Refusal.unknown
@@ -70,6 +84,8 @@ fn parse_setting(words: [Str]) -> Setting {
     else => fail Refusal.syntax
   }
 }
+
+fn parse_number(word: Str) -> Int { word.to_int() else fail Refusal.syntax }
 
 fn parse_kind(word: Str) -> Kind { Kind.from_name(word) else fail Refusal.syntax }
 

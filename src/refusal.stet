@@ -5,12 +5,15 @@ pub table Refusal | message: Str {
   bad_name        | "a name is a lower-case letter and then up to 14 of a-z, 0-9, '.', '_' and '-'"
   bad_address     | "an address is written like 192.168.1.1"
   bad_subnet      | "a subnet is written like 192.168.1.1/24"
+  bad_seconds     | "a trial lasts from 1 to 86400 seconds"
   host_bits       | "a route's destination has to be its subnet's first address"
   wrong_kind      | "interfaces and bridges share their names, and that one is the other kind"
   too_many        | "the candidate has as many of those as it may"
   missing         | "the candidate has no such entry"
   invalid         | "the candidate has problems"
   stale           | "the running tree has changed since your first edit, so discard and edit again"
+  trial_pending   | "a trial has to be confirmed or reverted first"
+  no_trial        | "that revision isn't on trial"
   not_saved       | "the change couldn't be saved, and had no effect"
   unsure          | "the change may or may not have been saved"
   too_long        | "the line is too long"

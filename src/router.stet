@@ -1,18 +1,28 @@
 // The running tree, and the rules for changing it. Other modules can't write its fields.
+//
+// A trial never overwrites the confirmed tree, but only stands in for it until its countdown is
+// over. So going back takes no session, no timer and no write to the disk, and can't fail.
 import bytes { Bytes }
 import ./refusal { Refusal }
 import ./tree { Tree }
+import ./uptime { Countdown, Instant, Seconds }
 import ./validation
 
-// A tree that has been accepted. No two have the same number.
+// A tree that has been accepted, for good or on trial. No two have the same number.
 pub data Revision { number: Int, tree: Frozen<Tree> }
 
-// A session's private tree, and the number of the revision that it was copied from.
-pub data Candidate { base: Int, tree: Tree }
+pub data Trial { revision: Revision, countdown: Countdown }
 
-pub fn Revision.to_candidate(self) -> Candidate { Candidate { base: @number, tree: @tree.value } }
+// A session's private tree.
+pub data Candidate {
+  tree: Tree,
+  base: Int,           // the revision that it was copied from, or that its trial stood in for
+  tried: Int? = none,  // its latest trial
+}
 
-pub type Router { pub readonly confirmed: Revision, last_number: Int = 0 }
+pub fn Revision.to_candidate(self) -> Candidate { Candidate { tree: @tree.value, base: @number } }
+
+pub type Router { pub readonly confirmed: Revision, trial: Trial? = none, last_number: Int = 0 }
 
 pub Router is Bytes
 
@@ -20,15 +30,66 @@ pub fn Router.new() -> Router {
   Router { confirmed: Revision { number: 0, tree: Frozen.of(Tree {}) } }
 }
 
+// Returns the trial that's waiting to be confirmed.
+pub fn Router.pending(self, now: Instant) -> Trial? {
+  if @trial is some(trial) and not trial.countdown.is_over(now) { trial } else { none }
+}
+
+pub fn Router.running(self, now: Instant) -> Revision { @pending(now)?.revision else @confirmed }
+
+// ## Accepting a candidate
+
 // Returns the new revision's number.
-pub fn Router.commit(edit self, candidate: Candidate) -> Int {
-  claim if succeeds { candidate.base == old @confirmed.number }
+pub fn Router.commit(edit self, candidate: Candidate, now: Instant) -> Int {
   claim if succeeds { identical(@confirmed.tree.value, candidate.tree) }
   claim if fails { identical(self, old self) }
 
-  if candidate.base != @confirmed.number { fail Refusal.stale }
+  @check_acceptable(candidate, now)
+  @confirmed = @new_revision(candidate.tree)
+  @trial = none
+  @confirmed.number
+}
+
+// Returns the new revision's number.
+pub fn Router.start_trial(edit self, candidate: Candidate, seconds: Seconds, now: Instant) -> Int {
+  @check_acceptable(candidate, now)
+  revision = @new_revision(candidate.tree)
+  @trial = Trial { revision, countdown: Countdown { start: now, seconds } }
+  revision.number
+}
+
+fn Router.check_acceptable(self, candidate: Candidate, now: Instant) {
+  // Otherwise the end of the trial would have to undo this change too.
+  if @pending(now) is not none { fail Refusal.trial_pending }
+
+  // A session can go on from its own trial, whichever way that ended.
+  if candidate.base != @confirmed.number and candidate.tried != @confirmed.number {
+    fail Refusal.stale
+  }
+
   validation.check(candidate.tree)
+}
+
+fn Router.new_revision(edit self, tree: Tree) -> Revision {
   @last_number += 1
-  @confirmed = Revision { number: @last_number, tree: Frozen.of(candidate.tree) }
-  @last_number
+  Revision { number: @last_number, tree: Frozen.of(tree) }
+}
+
+// ## Ending a trial
+// A request names its trial, so that one that comes late can't end somebody else's.
+
+pub fn Router.confirm(edit self, number: Int, now: Instant) {
+  @confirmed = @on_trial(number, now)
+  @trial = none
+}
+
+pub fn Router.revert(edit self, number: Int, now: Instant) {
+  _ = @on_trial(number, now)
+  @trial = none
+}
+
+fn Router.on_trial(self, number: Int, now: Instant) -> Revision {
+  trial = @pending(now) else fail Refusal.no_trial
+  if trial.revision.number != number { fail Refusal.no_trial }
+  trial.revision
 }

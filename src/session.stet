@@ -6,21 +6,26 @@ import ./plan
 import ./protocol { Request, ok, ok_revision, refused }
 import ./refusal { Refusal }
 import ./router { Candidate, Revision }
-import ./state
+import ./state { Snapshot }
 import ./tree { Tree }
+import ./uptime { Run, Seconds }
 import ./validation
 
-// Until its first edit, a session has no candidate of its own, and follows the running tree.
-pub type Session { candidate: Candidate? = none }
+pub type Session {
+  run: Run,
+  candidate: Candidate? = none,  // Until its first edit, a session follows the running tree.
+}
 
-pub fn Session.new() -> Session { Session {} }
+pub fn Session.new(run: Run) -> Session { Session { run } }
 
 // Returns the reply.
 pub fn Session.respond(edit self, request: Request) -> Text {
-  running = state.current().confirmed
-  @run(request, running) catch e {
+  snapshot = state.current(@run)
+  @carry_out(request, snapshot) catch e {
     match e {
-      Refusal(:invalid) => refused(:invalid, validation.problems(@candidate_or(running).tree))
+      Refusal(:invalid) => {
+        refused(:invalid, validation.problems(@candidate_or(snapshot.running()).tree))
+      }
       Refusal(reason) => refused(reason)
       error.Error(failure) => {
         Log.line("can't save a change: {failure}")
@@ -30,21 +35,22 @@ pub fn Session.respond(edit self, request: Request) -> Text {
   }
 }
 
-fn Session.run(edit self, request: Request, running: Revision) -> Text {
+fn Session.carry_out(edit self, request: Request, snapshot: Snapshot) -> Text {
+  running = snapshot.running()
   match request {
     :change(change) => @change(change, running)
     :show_candidate => return ok(@candidate_or(running).tree.lines())
     :show_running => return ok(running.tree.lines())
+    :status => return ok(status_lines(snapshot))
     :validate => validation.check(@candidate_or(running).tree)
     :diff => return ok(differences.between(running.tree, @candidate_or(running).tree))
     :plan => return ok(step_lines(running.tree, @candidate_or(running).tree))
+    :plan_revert => return ok(step_lines(running.tree, snapshot.router.confirmed.tree))
     :discard | :quit => @candidate = none
-    :commit => {
-      candidate = @candidate_or(running)
-      number = state.change(router => router.commit(candidate))
-      @candidate = none
-      return ok_revision(number)
-    }
+    :commit => return ok_revision(@commit(running))
+    :trial(seconds) => return ok_revision(@start_trial(seconds, running))
+    :confirm(number) => @confirm(number, running)
+    :revert(number) => state.change(@run, (router, now) => router.revert(number, now))
   }
 
   ok()
@@ -56,12 +62,43 @@ fn Session.candidate_or(self, running: Revision) -> Candidate {
 
 fn Session.change(edit self, change: edits.Edit, running: Revision) {
   if edit @candidate is some(candidate) { return edits.apply(edit candidate.tree, change) }
-  var candidate = @candidate_or(running)
+  var candidate = running.to_candidate()
   edits.apply(edit candidate.tree, change)
   @candidate = candidate
+}
+
+fn Session.commit(edit self, running: Revision) -> Int {
+  candidate = @candidate_or(running)
+  number = state.change(@run, (router, now) => router.commit(candidate, now))
+  @candidate = none
+  number
+}
+
+// The session keeps its candidate, so that if the trial is reverted, it can mend it and try again.
+fn Session.start_trial(edit self, seconds: Seconds, running: Revision) -> Int {
+  candidate = @candidate_or(running)
+  (number, replaced) = state.change(@run, (router, now) => {
+    (router.start_trial(candidate, seconds, now), router.confirmed.number)
+  })
+
+  @candidate = Candidate { tree: candidate.tree, base: replaced, tried: number }
+  number
+}
+
+fn Session.confirm(edit self, number: Int, running: Revision) {
+  state.change(@run, (router, now) => router.confirm(number, now))
+  if @candidate is some(candidate) and candidate.tree == running.tree.value { @candidate = none }
 }
 
 fn step_lines(from: Tree, to: Tree) -> List<Text> {
   validation.check(to)
   plan.between(from, to).map(step => step.line())
+}
+
+fn status_lines(snapshot: Snapshot) -> List<Text> {
+  Snapshot { router, now } = snapshot
+  confirmed = "confirmed revision {router.confirmed.number}"
+  trial = router.pending(now) else return [confirmed]
+  seconds = trial.countdown.micros_left(now).ceil_div(1_000_000)
+  [confirmed, "trial revision {trial.revision.number} reverts in {seconds} s"]
 }

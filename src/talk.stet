@@ -3,6 +3,7 @@ import net
 import server/listener
 import ./protocol
 import ./session { Session }
+import ./uptime { Run }
 
 const max_line_size = 1_024
 
@@ -13,8 +14,8 @@ pub const options: listener.Options = listener.Options {
   files_per_connection: 0,
 }
 
-pub fn handle_connection(edit connection: listener.Connection) {
-  var session = Session(), has_sent_command = false
+pub fn handle_connection(edit connection: listener.Connection, run: Run) {
+  var session = Session(run), has_sent_command = false
   loop {
     connection.mark_idle()  // A shutdown doesn't wait for a connection that is between requests.
     line = connection.read_line(max_line_size)

@@ -1,0 +1,58 @@
+import ./samples { home }
+import ./uptime { Run }
+
+fn at(micros: Size, run: Int = 1) -> Instant { Instant { run: Run { id: run }, micros } }
+
+const minute = 60_000_000
+
+fn without_pool(base: Int) -> Candidate { Candidate { tree: home(["delete pool guests"]), base } }
+
+// Revision 1 is the home router, and revision 2 is on trial for the first minute.
+fn on_trial() -> Router {
+  var router = Router()
+  expect router.commit(Candidate { tree: home(), base: 0 }, at(0)) == 1
+  expect router.start_trial(without_pool(1), 60, at(0)) == 2
+  router
+}
+
+test "a trial runs until its deadline, or until a restart" {
+  expect on_trial().running(at(minute - 1)).tree.value == without_pool(1).tree
+
+  restored = on_trial().running(each(at(minute), at(1 << 53), at(1, run: 2)))
+  expect restored.number == 1 and restored.tree.value == home()
+}
+
+test "a trial that's confirmed at the last moment stays" {
+  var router = on_trial()
+  router.confirm(2, at(minute - 1))
+  expect router.running(each(at(minute), at(0, run: 2))).number == 2
+}
+
+test "a trial can't be ended late, or under another number" {
+  var router = on_trial()
+  (number, now) = each((2, at(minute)), (2, at(0, run: 2)), (1, at(0)), (3, at(0)))
+  expect router.confirm(number, now) fails :no_trial
+  expect router.revert(number, now) fails :no_trial
+}
+
+test "nothing else is accepted during a trial, and its number isn't used again" {
+  var router = on_trial()
+  candidate = without_pool(each(1, 2))
+  expect router.commit(candidate, at(1)) fails :trial_pending
+  expect router.start_trial(candidate, 60, at(1)) fails :trial_pending
+
+  router.revert(2, at(1))
+  expect router.commit(without_pool(1), at(2)) == 3
+}
+
+test "a copy of a trial's tree can't bring it back after it has lapsed" {
+  var router = on_trial()
+  copied = router.running(at(1)).to_candidate()
+  expect router.commit(copied, at(minute)) fails :stale
+}
+
+test "a tree with problems can't even be tried" {
+  var router = Router()
+  broken = Candidate { tree: home(["delete bridge lan"]), base: 0 }
+  expect router.start_trial(broken, 60, at(0)) fails :invalid
+}
