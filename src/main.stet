@@ -25,6 +25,7 @@ fn serve(port: net.Port) {
     number => Console.line("listening on 127.0.0.1:{number}"),
     connection => talk.handle_connection(edit connection, run),
     talk.send_goodbye,
+    background: () => state.keep_settled(run),
   )
   if not has_listened { tasks.quit(1) }
 }

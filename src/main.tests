@@ -1,7 +1,8 @@
 // These tests run the real main on a simulated network, disk and clock.
 import tasks
 import server/scenarios {
-  close, kill, move_clock, power_loss, send_sigterm, set_disk_fault, start, wait, write_bytes,
+  checkpoint, close, kill, move_clock, power_loss, send_sigterm, set_disk_fault, start, wait,
+  write_bytes,
 }
 import ./samples { home_commands }
 
@@ -142,6 +143,17 @@ test "an unconfirmed trial is undone after its session has vanished" {
   })
 }
 
+test "the log says when a trial has lapsed, though nobody asks" {
+  with_home(() => {
+    try_without_pool("ann")
+    since = checkpoint()
+    wait(59s)
+    expect not since.was_logged("revision 2 wasn't confirmed")
+    wait(2s)
+    expect since.was_logged("revision 2 wasn't confirmed, so revision 1 is running again")
+  })
+}
+
 test "any session can confirm a trial, and then it stays" {
   with_home(() => {
     try_without_pool("ann")
@@ -199,6 +211,39 @@ test "confirming keeps the edits made since, and otherwise goes back to followin
     run("ann", ["trial 60", "confirm 3"])
     run("bob", ["set bridge spare", "commit"])
     expect listing("ann", "diff") == []
+  })
+}
+
+test "a confirmation that's still being saved at the deadline never looks reverted" {
+  with_home(() => {
+    try_without_pool("ann")
+    wait(59s)
+    set_disk_fault(:slow(2s))
+    (confirmed, looked_reverted) = tasks.all(
+      () => outcome("ann", "confirm 2"),
+      () => {
+        wait(1500ms)
+        is_home()
+      },
+    )
+    expect confirmed == "OK" and not looked_reverted
+  })
+}
+
+test "when a confirm, a revert and the deadline race, the router does what it replied" {
+  with_home(() => {
+    try_without_pool("ann")
+    is_at_deadline = each(false, true)
+    wait(if is_at_deadline { 59_899ms } else { 50s })  // The trial's reply took 100 ms.
+    outcomes = simulate(only: [], () => {
+      tasks.map(["confirm", "revert"], verb => outcome(verb, "{verb} 2"))
+    })
+
+    both_were_late = is_at_deadline and outcomes == ["no_trial", "no_trial"]
+    expect outcomes.sorted() == ["OK", "no_trial"] or both_were_late
+
+    wait(1m)
+    expect is_home() == (outcomes[0] != "OK")
   })
 }
 

@@ -93,3 +93,14 @@ fn Router.on_trial(self, number: Int, now: Instant) -> Revision {
   if trial.revision.number != number { fail Refusal.no_trial }
   trial.revision
 }
+
+// Whether a trial's time is up, and its tree is still stored.
+pub fn Router.has_lapsed_trial(self, now: Instant) -> Bool {
+  @trial is not none and @pending(now) is none
+}
+
+// Drops such a trial, and returns its number. This doesn't change what's running.
+pub fn Router.drop_lapsed_trial(edit self, now: Instant) -> Int? {
+  if not @has_lapsed_trial(now) { return none }
+  @trial.take()?.revision.number
+}

@@ -1,4 +1,5 @@
 // Keeps the router in the store.
+import tasks
 import server/rules
 import server/saved_state
 import server/store
@@ -24,7 +25,36 @@ pub data Snapshot { router: Router, now: Instant }
 pub fn Snapshot.running(self) -> Revision { @router.running(@now) }
 
 pub fn current(run: Run) -> Snapshot {
+  // A confirmation that came just in time may still be on its way to the disk. Settling waits for
+  // it, so that nobody sees a trial reverted and then back again.
+  _ = settle(run)
   Snapshot { router: database.state().router, now: run.now() }
+}
+
+// Records the end of a trial whose time is up, if there is one. Returns false if that couldn't be
+// saved, and the trial is over all the same.
+fn settle(run: Run) -> Bool {
+  if not database.state().router.has_lapsed_trial(run.now()) { return true }
+  database.change(rules.no_caller(), (state, tx) => {
+    number = state.router.drop_lapsed_trial(run.now()) else return
+    restored = state.router.confirmed.number
+    tx.log_after_commit(
+      "revision {number} wasn't confirmed, so revision {restored} is running again"
+    )
+  }) catch e {
+    Log.line("a trial has been reverted, but that can't be saved: {e}")
+    return false
+  }
+
+  true
+}
+
+// Settles trials while no session is asking, until it's canceled.
+pub fn keep_settled(run: Run) {
+  loop {
+    pause = if settle(run) { 1s } else { 1m }
+    if tasks.sleep(pause) is not :woke { return }
+  }
 }
 
 // Runs `apply` after all earlier changes, and waits until its edits are on disk. It's given the
