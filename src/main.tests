@@ -38,11 +38,14 @@ fn listing(session: Str, request: Str) -> List<Text> {
   reply.lines().filter_map(line => Text(try line.strip_prefix("  ")))
 }
 
+// A session has to say this before it can commit. The address is on the home router's LAN.
+const declare = "operator 192.168.1.50"
+
 // Runs `scenario` on a server whose confirmed tree is the home router.
 fn with_home(scenario: fn()) {
   with_server(() => {
     for command in home_commands { run("installer", [command]) }
-    run("installer", ["commit"])
+    run("installer", [declare, "commit"])
     scenario()
   })
 }
@@ -56,15 +59,15 @@ test "edits are private until they're committed" {
     expect listing("ann", "show running") == []
     expect listing("bob", "show") == []
 
-    run("ann", ["commit"])
+    run("ann", [declare, "commit"])
     expect listing("bob", "show") == ["interface lan", "interface wan"]
   })
 }
 
 test "a commit doesn't undo one that came after its first edit" {
   with_server(() => {
-    run("ann", ["set interface a"])
-    run("bob", ["set interface b", "commit"])
+    run("ann", [declare, "set interface a"])
+    run("bob", [declare, "set interface b", "commit"])
     expect outcome("ann", "commit") == "stale"
     expect listing("ann", "diff") == ["+ interface a", "- interface b"]
 
@@ -76,7 +79,7 @@ test "a commit doesn't undo one that came after its first edit" {
 test "of the sessions that commit at once, exactly one succeeds" {
   with_server(() => {
     names = ["a", "b", "c"]
-    for name in names { run(name, ["set interface {name}"]) }
+    for name in names { run(name, [declare, "set interface {name}"]) }
     outcomes = simulate(only: [], () => tasks.map(names, name => outcome(name, "commit")))
     expect outcomes.sorted() == ["OK", "stale", "stale"]
 
@@ -87,13 +90,14 @@ test "of the sessions that commit at once, exactly one succeeds" {
 
 test "a commit survives a power failure, and a candidate doesn't" {
   with_server(() => {
-    run("ann", ["set interface a"])
+    run("ann", [declare, "set interface a"])
     expect send("ann", "commit") == "OK revision 1"
     run("ann", ["set interface b"])
 
     power_loss()
     start([])
     expect listing("bob", "show") == ["interface a"]
+    run("bob", [declare])
     expect send("bob", "commit") == "OK revision 2"
   })
 }
@@ -112,7 +116,7 @@ test "an invalid candidate is refused with its problems, and can be mended" {
       "remove address 203.0.113.2/30 on wan",
       "destroy interface wan",
     ]
-    run("ann", ["commit"])
+    run("ann", [declare, "commit"])
   })
 }
 
@@ -197,7 +201,7 @@ test "a session can go on from its own trial, however that ended" {
   with_home(() => {
     try_without_pool("ann")
     run("bob", ["{each("confirm", "revert")} 2"])
-    run("ann", ["set bridge dmz", "trial 60", "revert 3", "commit"])
+    run("ann", ["set bridge dmz", "trial 60", "revert 3", declare, "commit"])
     expect listing("bob", "show") == samples.home(["delete pool guests", "set bridge dmz"]).lines()
   })
 }
@@ -209,7 +213,7 @@ test "confirming keeps the edits made since, and otherwise goes back to followin
     expect listing("ann", "diff") == ["+ bridge dmz"]
 
     run("ann", ["trial 60", "confirm 3"])
-    run("bob", ["set bridge spare", "commit"])
+    run("bob", [declare, "set bridge spare", "commit"])
     expect listing("ann", "diff") == []
   })
 }
@@ -260,11 +264,51 @@ test "a countdown has to be from a second to a day" {
   })
 }
 
+// ## Lockouts
+
+test "a change that removes the route to the operator is accepted only as a trial" {
+  with_home(() => {
+    expect listing("ann", declare) == ["reached on lan directly"]
+    run("ann", ["delete pool guests", "set bridge lan address 10.0.0.1/24"])
+    expect outcome("ann", "commit") == "needs_trial"
+    expect is_home()
+
+    expect send("ann", "trial 60") == "OK revision 2"
+    run("ann-at-her-new-address", ["confirm 2"])
+    expect listing("ann", "show running").has("bridge lan address 10.0.0.1/24")
+  })
+}
+
+test "a reverted trial doesn't clear the way for a plain commit" {
+  with_home(() => {
+    run("ann", [declare, "set bridge lan disabled", "trial 1"])
+    expect outcome("ann", "commit") == "trial_pending"
+    wait(1s)
+    expect outcome("ann", "commit") == "needs_trial"
+    expect is_home()
+  })
+}
+
+test "each session has to declare its own address before it can commit" {
+  with_home(() => {
+    run("ann", ["delete route 0.0.0.0/0"])
+    expect outcome("ann", "operator 127.0.0.1") == "reserved"
+    expect outcome("ann", "commit") == "no_operator"
+
+    run("ann", ["operator 8.8.8.8"])
+    run("bob", [declare])
+    expect outcome("ann", "commit") == "needs_trial"
+
+    run("bob", ["delete route 0.0.0.0/0", "commit"])
+    expect listing("bob", "operator 8.8.8.8") == ["not reached by any route"]
+  })
+}
+
 // ## Connections
 
 test "a client that opens with something other than a command is cut off" {
   with_server(() => {
-    reply = write_bytes("stranger", "HELLO\nset interface a\ncommit\n", 1s)
+    reply = write_bytes("stranger", "HELLO\n{declare}\nset interface a\ncommit\n", 1s)
     expect reply.bytes() == "ERR unknown there's no such command\n"
     expect reply.is_closed()
     expect listing("ann", "show running") == []

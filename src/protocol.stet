@@ -6,6 +6,7 @@ import ./tree { Kind, Name, Pool, Route }
 import ./uptime { Seconds }
 
 pub type Request =
+  | declare_operator(Ip)
   | change(Edit)
   | show_candidate
   | show_running
@@ -22,14 +23,15 @@ pub type Request =
   | quit
 
 const verbs: List<Text> = [
-  "show", "status", "validate", "diff", "plan", "discard", "commit", "trial", "confirm", "revert",
-  "quit",
+  "operator", "show", "status", "validate", "diff", "plan", "discard", "commit", "trial", "confirm",
+  "revert", "quit",
 ]
 
 pub fn parse(line: [u8]) -> Request {
   text = line.utf8() else fail Refusal.unknown
   words = text.words().list()
   match words {
+    ["operator", address] => :declare_operator(parse_operator(address))
     ["set", ..] => :change(parse_set(words[1..]))
     ["delete", ..] => :change(parse_delete(words[1..]))
     ["show"] => :show_candidate
@@ -94,6 +96,13 @@ fn parse_field(word: Str) -> Field { Field.from_name(word) else fail Refusal.syn
 fn parse_name(word: Str) -> Name { Name.of(word) else fail Refusal.bad_name }
 
 fn parse_ip(word: Str) -> Ip { ipv4.parse_ip(word) else fail Refusal.bad_address }
+
+// A front end that declared its own 127.0.0.1 would protect nobody.
+fn parse_operator(word: Str) -> Ip {
+  ip = parse_ip(word)
+  if ipv4.is_reserved(ip) { fail Refusal.reserved }
+  ip
+}
 
 fn parse_cidr(word: Str) -> Cidr { ipv4.parse_cidr(word) else fail Refusal.bad_subnet }
 

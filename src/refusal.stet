@@ -6,12 +6,15 @@ pub table Refusal | message: Str {
   bad_address     | "an address is written like 192.168.1.1"
   bad_subnet      | "a subnet is written like 192.168.1.1/24"
   bad_seconds     | "a trial lasts from 1 to 86400 seconds"
+  reserved        | "that address is never routed, so declare the one that you reach the router from"
   host_bits       | "a route's destination has to be its subnet's first address"
   wrong_kind      | "interfaces and bridges share their names, and that one is the other kind"
   too_many        | "the candidate has as many of those as it may"
   missing         | "the candidate has no such entry"
   invalid         | "the candidate has problems"
   stale           | "the running tree has changed since your first edit, so discard and edit again"
+  no_operator     | "declare your address with the operator command, or use a trial"
+  needs_trial     | "this removes the route to your address, so it's accepted only as a trial"
   trial_pending   | "a trial has to be confirmed or reverted first"
   no_trial        | "that revision isn't on trial"
   not_saved       | "the change couldn't be saved, and had no effect"

@@ -3,7 +3,9 @@
 // A trial never overwrites the confirmed tree, but only stands in for it until its countdown is
 // over. So going back takes no session, no timer and no write to the disk, and can't fail.
 import bytes { Bytes }
+import ./ipv4 { Ip }
 import ./refusal { Refusal }
+import ./routing
 import ./tree { Tree }
 import ./uptime { Countdown, Instant, Seconds }
 import ./validation
@@ -40,11 +42,14 @@ pub fn Router.running(self, now: Instant) -> Revision { @pending(now)?.revision 
 // ## Accepting a candidate
 
 // Returns the new revision's number.
-pub fn Router.commit(edit self, candidate: Candidate, now: Instant) -> Int {
+pub fn Router.commit(edit self, candidate: Candidate, operator: Ip?, now: Instant) -> Int {
   claim if succeeds { identical(@confirmed.tree.value, candidate.tree) }
   claim if fails { identical(self, old self) }
 
   @check_acceptable(candidate, now)
+  address = operator else fail Refusal.no_operator
+  if not routing.keeps_route(@confirmed.tree, candidate.tree, address) { fail Refusal.needs_trial }
+
   @confirmed = @new_revision(candidate.tree)
   @trial = none
   @confirmed.number

@@ -3,6 +3,7 @@ import ./uptime { Run }
 
 fn at(micros: Size, run: Int = 1) -> Instant { Instant { run: Run { id: run }, micros } }
 
+const operator: Ip = 0xC0A8_0132  // 192.168.1.50
 const minute = 60_000_000
 
 fn without_pool(base: Int) -> Candidate { Candidate { tree: home(["delete pool guests"]), base } }
@@ -10,7 +11,7 @@ fn without_pool(base: Int) -> Candidate { Candidate { tree: home(["delete pool g
 // Revision 1 is the home router, and revision 2 is on trial for the first minute.
 fn on_trial() -> Router {
   var router = Router()
-  expect router.commit(Candidate { tree: home(), base: 0 }, at(0)) == 1
+  expect router.commit(Candidate { tree: home(), base: 0 }, operator, at(0)) == 1
   expect router.start_trial(without_pool(1), 60, at(0)) == 2
   router
 }
@@ -38,17 +39,17 @@ test "a trial can't be ended late, or under another number" {
 test "nothing else is accepted during a trial, and its number isn't used again" {
   var router = on_trial()
   candidate = without_pool(each(1, 2))
-  expect router.commit(candidate, at(1)) fails :trial_pending
+  expect router.commit(candidate, operator, at(1)) fails :trial_pending
   expect router.start_trial(candidate, 60, at(1)) fails :trial_pending
 
   router.revert(2, at(1))
-  expect router.commit(without_pool(1), at(2)) == 3
+  expect router.commit(without_pool(1), operator, at(2)) == 3
 }
 
 test "a copy of a trial's tree can't bring it back after it has lapsed" {
   var router = on_trial()
   copied = router.running(at(1)).to_candidate()
-  expect router.commit(copied, at(minute)) fails :stale
+  expect router.commit(copied, operator, at(minute)) fails :stale
 }
 
 test "a tree with problems can't even be tried" {

@@ -2,10 +2,12 @@
 import error
 import ./differences
 import ./edits
+import ./ipv4 { Ip }
 import ./plan
 import ./protocol { Request, ok, ok_revision, refused }
 import ./refusal { Refusal }
 import ./router { Candidate, Revision }
+import ./routing
 import ./state { Snapshot }
 import ./tree { Tree }
 import ./uptime { Run, Seconds }
@@ -13,6 +15,7 @@ import ./validation
 
 pub type Session {
   run: Run,
+  operator: Ip? = none,
   candidate: Candidate? = none,  // Until its first edit, a session follows the running tree.
 }
 
@@ -38,6 +41,10 @@ pub fn Session.respond(edit self, request: Request) -> Text {
 fn Session.carry_out(edit self, request: Request, snapshot: Snapshot) -> Text {
   running = snapshot.running()
   match request {
+    :declare_operator(address) => {
+      @operator = address
+      return ok([routing.way_to(running.tree, address)?.line() else "not reached by any route"])
+    }
     :change(change) => @change(change, running)
     :show_candidate => return ok(@candidate_or(running).tree.lines())
     :show_running => return ok(running.tree.lines())
@@ -69,7 +76,7 @@ fn Session.change(edit self, change: edits.Edit, running: Revision) {
 
 fn Session.commit(edit self, running: Revision) -> Int {
   candidate = @candidate_or(running)
-  number = state.change(@run, (router, now) => router.commit(candidate, now))
+  number = state.change(@run, (router, now) => router.commit(candidate, @operator, now))
   @candidate = none
   number
 }

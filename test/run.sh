@@ -29,13 +29,26 @@ expect() {
 }
 
 start_server
-expect 'set interface lan' OK
+expect 'operator 192.168.1.50' '  not reached by any route;OK'
+expect 'set interface lan address 192.168.1.1/24' OK
 expect 'commit' 'OK revision 1'
 
+# This would lock the operator out, and comes back by itself after the session has gone.
+expect 'set interface lan disabled' OK
+expect 'commit' "ERR needs_trial this removes the route to your address, so it's accepted only as a trial"
+expect 'trial 1' 'OK revision 2'
+connect
+sleep 1.1
+expect 'operator 192.168.1.50' '  reached on lan directly;OK'
+
+# A kill ends a trial that had an hour left.
+expect 'delete interface lan' OK
+expect 'trial 3600' 'OK revision 3'
+expect 'show running' OK
 kill -9 "$pid"
 wait "$pid" 2> /dev/null || true
 start_server
-expect 'show running' '  interface lan;OK'
+expect 'show running' '  interface lan;  interface lan address 192.168.1.1/24;OK'
 
 kill "$pid"
 wait "$pid" || { echo "the server didn't exit cleanly on SIGTERM"; exit 1; }

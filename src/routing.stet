@@ -1,0 +1,49 @@
+// How a tree reaches an address, and whether a change would cut that off.
+import ./ipv4 { Cidr, Ip, dotted }
+import ./tree { Name, Tree }
+
+// The route that packets take. With no gateway, it's the interface's own subnet.
+pub data Way { subnet: Cidr, interface: Name, gateway: Ip? }
+
+pub fn Way.line(self) -> Text {
+  gateway = @gateway else return "reached on {@interface} directly"
+  "reached on {@interface} via {dotted(gateway)} by route {@subnet}"
+}
+
+// Returns the most specific route to `ip` on an enabled interface. In a valid tree there's no tie.
+pub fn way_to(tree: Tree, ip: Ip) -> Way? {
+  var best: Way? = none
+  for name, interface in tree.interfaces {
+    if interface.is_enabled and interface.address is some(subnet) and subnet.contains(ip) {
+      best = more_specific(best, Way { subnet, interface: name, gateway: none })
+    }
+  }
+
+  for subnet, route in tree.routes {
+    if subnet.contains(ip) and tree.interfaces.get(route.interface)?.is_enabled == true {
+      best = more_specific(best, Way { subnet, interface: route.interface, gateway: route.gateway })
+    }
+  }
+
+  best
+}
+
+fn more_specific(best: Way?, other: Way) -> Way {
+  if best is some(way) and way.subnet.length >= other.subnet.length { way } else { other }
+}
+
+// Whether a change leaves the route to `ip` as it is, if there is one. It isn't enough that some
+// route is left: a default route matches every address, but won't reach a machine on the LAN.
+pub fn keeps_route(from: Tree, to: Tree, ip: Ip) -> Bool {
+  way = way_to(from, ip) else return true
+  way_to(to, ip) == way
+    and to.interfaces.get(way.interface) == from.interfaces.get(way.interface)
+    and keeps_ports(from, to, way.interface)
+}
+
+// The tree doesn't say which of a bridge's ports a machine is plugged into, so each has to stay.
+fn keeps_ports(from: Tree, to: Tree, bridge: Name) -> Bool {
+  from.interfaces.all((name, port) => {
+    port.bridge != bridge or not port.is_enabled or to.interfaces.get(name) == port
+  })
+}
