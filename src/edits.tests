@@ -1,3 +1,4 @@
+import ./protocol
 import ./samples { edited, home }
 
 test "a tree is shown in a fixed order" {
@@ -74,4 +75,14 @@ test "a tree holds 4,096 routes" {
   full = edited(Tree {}, List.filled_by(4_096, i => route_command(i)))
   expect edited(full, [route_command(4_096)]) fails :too_many
   expect edited(full, [route_command(0)]) == full
+}
+
+test "no line makes the parser or an edit panic" (line: List<u8>, words: List<Text>) {
+  _ = protocol.parse(line) catch _ {}
+  start = each("set", "delete", "set interface a", "set route", "trial", "operator")
+  request = protocol.parse("{start} {words.join(" ")}") catch _ { return }
+  var tree = home()
+  if request is :change(change) {
+    apply(edit tree, change) catch _ {}
+  }
 }

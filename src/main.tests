@@ -335,3 +335,170 @@ test "quit and a line that's too long both close the connection" {
     expect reply.is_closed()
   })
 }
+
+// ## Failures
+// Each of these runs many times, with a crash, a power loss, a full disk or a failed sync at each
+// write in turn.
+
+fn is_without_pool() -> Bool {
+  listing("reader", "show running") == samples.home(["delete pool guests"]).lines()
+}
+
+test "whatever fails, a commit happens whole or not at all, and an acknowledged one is kept" {
+  with_home(() => {
+    run("ann", [declare, "delete pool guests"])
+    committed = simulate(() => outcome("ann", "commit"))
+    match committed {
+      "OK" => expect is_without_pool()
+      "not_saved" => expect is_home()
+      else => expect is_without_pool() or is_home()
+    }
+  })
+}
+
+test "whatever fails, an unconfirmed trial is gone by its deadline" {
+  with_home(() => {
+    run("ann", ["delete pool guests"])
+    simulate(() => {
+      _ = send("ann", "trial 2")
+      wait(3s)
+    })
+
+    expect is_home()
+  })
+}
+
+test "whatever fails, an acknowledged confirmation is kept, and a refused one isn't" {
+  with_home(() => {
+    try_without_pool("ann")
+    confirmed = simulate(() => outcome("ann", "confirm 2"))
+    wait(1m)
+    match confirmed {
+      "OK" => expect is_without_pool()
+      "not_saved" | "no_trial" => expect is_home()
+      else => expect is_without_pool() or is_home()
+    }
+  })
+}
+
+// ## A model
+// It works as a real router might: a trial overwrites the tree, and a backup is put back later.
+
+type Person = ann | bob
+
+type Action =
+  | add_bridge(Person)
+  | cut_lan(Person)
+  | discard(Person)
+  | commit(Person)
+  | trial(Person)
+  | confirm(Person)
+  | revert(Person)
+  | hang_up(Person)
+  | wait_out
+  | lose_power
+
+type Actions = List<Action> where it.size <= 14
+
+// A tree is the commands that make it out of the home router.
+data Version { number: Int, commands: List<Text> }
+data Draft { commands: List<Text>, fair_bases: List<Int> }
+
+type Model {
+  running: Version = Version { number: 1, commands: [] },
+  backup: Version? = none,
+  last_number: Int = 1,
+  drafts: Map<Person, Draft> = Map(),
+}
+
+const sessions: List<Text> = ["ann", "bob", "reader"]
+const cut_lan = "set bridge lan disabled"
+
+fn Model.draft(self, person: Person) -> Draft {
+  @drafts.get(person) else Draft { commands: @running.commands, fair_bases: [@running.number] }
+}
+
+fn Model.set(edit self, person: Person, command: Text) {
+  run(person.name, [command])
+  var draft = @draft(person)
+  draft.commands.push_unique(command)
+  @drafts[person] = draft
+}
+
+// Returns what a commit or a trial should be answered.
+fn Model.accept(edit self, person: Person, is_trial: Bool) -> Text {
+  draft = @draft(person)
+  if @backup is not none { return "trial_pending" }
+  if not draft.fair_bases.has(@running.number) { return "stale" }
+  locks_out = draft.commands.has(cut_lan) and not @running.commands.has(cut_lan)
+  if locks_out and not is_trial { return "needs_trial" }
+
+  @last_number += 1
+  if is_trial {
+    @backup = @running
+    @drafts[person] = Draft { ..draft, fair_bases: [@running.number, @last_number] }
+  } else {
+    @drafts.swap_remove(person)
+  }
+
+  @running = Version { number: @last_number, commands: draft.commands }
+  "OK"
+}
+
+fn Model.restore(edit self) { @running = @backup.take() else @running }
+
+fn Model.act(edit self, action: Action, turn: Int) {
+  ending = if @backup is none { "no_trial" } else { "OK" }
+  match action {
+    :add_bridge(person) => @set(person, "set bridge b{turn}")
+    :cut_lan(person) => @set(person, cut_lan)
+    :discard(person) => {
+      run(person.name, ["discard"])
+      @drafts.swap_remove(person)
+    }
+    :commit(person) => {
+      run(person.name, [declare])
+      expect outcome(person.name, "commit") == @accept(person, is_trial: false)
+    }
+    :trial(person) => expect outcome(person.name, "trial 30") == @accept(person, is_trial: true)
+    :confirm(person) => {
+      expect outcome(person.name, "confirm {@last_number}") == ending
+      if @backup.take() is not none and @draft(person).commands == @running.commands {
+        @drafts.swap_remove(person)
+      }
+    }
+    :revert(person) => {
+      expect outcome(person.name, "revert {@last_number}") == ending
+      @restore()
+    }
+    :hang_up(person) => {
+      close(person.name)
+      @drafts.swap_remove(person)
+    }
+    :wait_out => {
+      wait(30s)
+      @restore()
+    }
+    :lose_power => {
+      power_loss()
+      start([])
+      for session in sessions { close(session) }
+      @drafts.clear()
+      @restore()
+    }
+  }
+}
+
+test "the server agrees with a router that keeps a backup" (actions: Actions) {
+  with_home(() => {
+    for session in sessions { run(session, ["status"]) }  // This opens its connection.
+    var model = Model {}
+    for turn, action in actions {
+      model.act(action, turn)
+      expect listing("reader", "show running") == samples.home(model.running.commands).lines()
+      for person in Person.all {
+        expect listing(person.name, "show") == samples.home(model.draft(person).commands).lines()
+      }
+    }
+  })
+}
