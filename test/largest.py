@@ -1,0 +1,107 @@
+#!/usr/bin/env python3
+"""Runs the largest trees through every command of the built server, and then many sessions."""
+import os
+import socket
+import subprocess
+import time
+
+PORT = int(os.environ["PORT"])
+
+
+def start():
+    server = subprocess.Popen([os.environ["PROGRAM"], "--port", str(PORT)], stdout=subprocess.PIPE)
+    assert server.stdout.readline().startswith(b"listening")
+    return server
+
+
+class Session:
+    def __init__(self):
+        self.stream = socket.create_connection(("127.0.0.1", PORT), timeout=60).makefile("rw")
+
+    def send(self, request):
+        self.stream.write(request + "\n")
+        self.stream.flush()
+
+    def receive(self):
+        """Returns a reply's indented lines, and its last line."""
+        lines = []
+        while (line := self.stream.readline()).startswith("  "):
+            lines.append(line.strip())
+        return lines, line.strip()
+
+    def ask(self, request, outcome="OK"):
+        began = time.monotonic()
+        self.send(request)
+        lines, last = self.receive()
+        assert last.startswith(outcome), (request, last)
+        if not request.startswith("set"):
+            print(f"{request}: {len(lines)} lines in {time.monotonic() - began:.3f} s")
+        return lines
+
+    def set_all(self, lines):
+        for line in lines:
+            self.ask("set " + line)
+
+
+def name(i):
+    return f"interface-{i:05}"
+
+
+def largest_tree(shift):
+    """Returns a full tree's lines. Each interface has the subnet `shift` places along."""
+    def network(i):
+        return "10.%d.%d" % divmod((i + shift) % 1024, 256)
+
+    lines = []
+    for i in range(1024):
+        lines += [f"interface {name(i)}", f"interface {name(i)} address {network(i)}.1/24"]
+    for i in range(1024):
+        lines.append(f"pool {name(i)} on {name(i)} from {network(i)}.100 to {network(i)}.199")
+    for i in range(4096):
+        lines.append(f"route 100.{i // 256}.{i % 256}.0/24 on {name(i % 1024)} via {network(i)}.254")
+    return lines
+
+
+server = start()
+try:
+    first, second = largest_tree(0), largest_tree(1)
+    ann = Session()
+    ann.set_all(first)
+    ann.ask("set bridge one-too-many", "ERR too_many")
+    ann.ask("operator 100.15.255.1")
+    assert ann.ask("show") == first
+    assert len(ann.ask("plan")) == 3 * 1024 + 1024 + 4096
+    ann.ask("commit", "OK revision 1")
+
+    # Every address, pool and route changes.
+    changed = 1024 + 1024 + 4096
+    ann.set_all(second)
+    ann.ask("validate")
+    assert len(ann.ask("diff")) == 2 * changed
+    assert len(ann.ask("plan")) == 2 * changed
+    ann.ask("commit", "ERR needs_trial")
+    ann.ask("trial 600", "OK revision 2")
+    assert ann.ask("show running") == second
+    assert len(ann.ask("plan revert")) == 2 * changed
+
+    server.kill()
+    server.wait()
+    server = start()
+    bob = Session()
+    assert bob.ask("show running") == first
+
+    # Every entry has a problem, apart from the five on the first interface's subnet.
+    bob.set_all(f"interface {name(i)} address 10.0.0.1/24" for i in range(1024))
+    assert len(bob.ask("validate", "ERR invalid")) == changed - 5
+
+    # Each of these holds a full candidate, and they all ask for a trial at once.
+    crowd = [Session() for _ in range(100)]
+    for session in crowd:
+        session.set_all([f"interface {name(0)} disabled"])
+    for session in crowd:
+        session.send("trial 600")
+    outcomes = sorted(session.receive()[1].split()[1] for session in crowd)
+    assert outcomes == ["revision"] + ["trial_pending"] * 99, outcomes
+    bob.ask("confirm 3")
+finally:
+    server.kill()
