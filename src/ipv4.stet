@@ -52,6 +52,8 @@ pub fn Cidr.covers(self, other: Cidr) -> Bool {
 pub fn Cidr.overlaps(self, other: Cidr) -> Bool {
   claim result == any ip: Int { @contains(ip) and other.contains(ip) }
 
+  spec start = max(@first(), other.first())
+  prove if start <= min(@last(), other.last()) { @contains(start) and other.contains(start) }
   @first() <= other.last() and other.first() <= @last()
 }
 

@@ -25,6 +25,10 @@ pub data Candidate {
 pub fn Revision.to_candidate(self) -> Candidate { Candidate { tree: @tree.value, base: @number } }
 
 pub type Router { pub readonly confirmed: Revision, trial: Trial? = none, last_number: Int = 0 }
+  // The router never runs a tree with a broken reference or overlapping subnets.
+  // allow(slow-guard): only its own saved data is read, and that has at most 1,024 interfaces
+  claim validation.is_sound(@confirmed.tree)
+  claim if @trial is some(trial) { validation.is_sound(trial.revision.tree) }
 
 pub Router is Bytes
 

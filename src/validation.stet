@@ -3,33 +3,93 @@ import ./ipv4 { Cidr, is_reserved }
 import ./refusal { Refusal }
 import ./tree { Interface, Name, Pool, Route, Tree }
 
+// Every interface that an entry names is there, and every port is in a real bridge.
+pub spec fn references_resolve(tree: Tree) -> Bool {
+  (every _, port in tree.interfaces { bridge_exists(tree, port) })
+    and (every _, pool in tree.pools { tree.interfaces.has(pool.interface) })
+    and (every _, route in tree.routes { tree.interfaces.has(route.interface) })
+}
+
+spec fn bridge_exists(tree: Tree, port: Interface) -> Bool {
+  name = port.bridge else return true
+  tree.interfaces.get(name) is some(bridge) and bridge.kind is :bridge
+}
+
+spec fn has_own_subnet(tree: Tree, name: Name, interface: Interface) -> Bool {
+  every other_name, other in tree.interfaces {
+    if other_name != name and interface.address is some(a) and other.address is some(b) {
+      not b.overlaps(a)
+    }
+  }
+}
+
+// The heart of what validation checks. The rest is only tested.
+pub spec fn is_sound(tree: Tree) -> Bool {
+  references_resolve(tree)
+    and every name, interface in tree.interfaces { has_own_subnet(tree, name, interface) }
+}
+
 pub fn check(tree: Tree) {
+  claim if succeeds { is_sound(tree) }
+
   if not problems(tree).is_empty() { fail Refusal.invalid }
 }
 
 // Returns a line for each entry that has a fault, about the first one that it has.
 pub fn problems(tree: Tree) -> List<Text> {
+  claim if result.is_empty() { is_sound(tree) }
+
+  interface_problems(tree) + pool_problems(tree) + route_problems(tree)
+}
+
+fn interface_problems(tree: Tree) -> List<Text> {
+  claim if result.is_empty() {
+    every name, interface in tree.interfaces {
+      bridge_exists(tree, interface) and has_own_subnet(tree, name, interface)
+    }
+  }
+
   var found = List<Text>()
-  for name in tree.interfaces.keys().sorted() {
+  names = tree.interfaces.keys().sorted()
+  for at, name in names {
+    invariant if found.is_empty() {
+      every done in names[..at] {
+        bridge_exists(tree, tree.interfaces[done])
+          and has_own_subnet(tree, done, tree.interfaces[done])
+      }
+    }
+
     interface = tree.interfaces[name]
     fault = port_fault(tree, interface) else address_fault(tree, name, interface) else continue
     found.push("{interface.title(name)}: {fault}")
   }
 
-  for name in tree.pools.keys().sorted() {
-    fault = pool_fault(tree, name, tree.pools[name]) else continue
-    found.push("pool {name}: {fault}")
-  }
-
-  for destination in tree.routes.keys().sorted() {
-    fault = route_fault(tree, destination, tree.routes[destination]) else continue
-    found.push("route {destination}: {fault}")
-  }
-
   found
 }
 
+fn pool_problems(tree: Tree) -> List<Text> {
+  claim if result.is_empty() {
+    every _, pool in tree.pools { tree.interfaces.has(pool.interface) }
+  }
+
+  tree.pools.keys().sorted().filter_map(name => {
+    "pool {name}: {try pool_fault(tree, name, tree.pools[name])}"
+  })
+}
+
+fn route_problems(tree: Tree) -> List<Text> {
+  claim if result.is_empty() {
+    every _, route in tree.routes { tree.interfaces.has(route.interface) }
+  }
+
+  tree.routes.keys().sorted().filter_map(destination => {
+    "route {destination}: {try route_fault(tree, destination, tree.routes[destination])}"
+  })
+}
+
 fn port_fault(tree: Tree, port: Interface) -> Text? {
+  claim if result is none { bridge_exists(tree, port) }
+
   name = try port.bridge
   if port.kind is :bridge { return "a bridge can't be a port of a bridge" }
   bridge = tree.interfaces.get(name) else return "there's no bridge {name}"
@@ -40,6 +100,8 @@ fn port_fault(tree: Tree, port: Interface) -> Text? {
 
 // A disabled interface is checked too, so that enabling it is always safe.
 fn address_fault(tree: Tree, name: Name, interface: Interface) -> Text? {
+  claim if result is none { has_own_subnet(tree, name, interface) }
+
   address = try interface.address
   if is_reserved(u32(address.first())) or is_reserved(u32(address.last())) {
     return "{address} reaches into a reserved range"
@@ -56,6 +118,8 @@ fn address_fault(tree: Tree, name: Name, interface: Interface) -> Text? {
 }
 
 fn pool_fault(tree: Tree, name: Name, pool: Pool) -> Text? {
+  claim if result is none { tree.interfaces.has(pool.interface) }
+
   interface =
     tree.interfaces.get(pool.interface) else return "there's no interface {pool.interface}"
   subnet = interface.address else return "{pool.interface} has no address"
@@ -75,6 +139,8 @@ fn pool_fault(tree: Tree, name: Name, pool: Pool) -> Text? {
 }
 
 fn route_fault(tree: Tree, destination: Cidr, route: Route) -> Text? {
+  claim if result is none { tree.interfaces.has(route.interface) }
+
   interface =
     tree.interfaces.get(route.interface) else return "there's no interface {route.interface}"
   subnet = interface.address else return "{route.interface} has no address"

@@ -44,37 +44,37 @@ test "an address that no machine can have is reported" {
   expect problems(home(["set bridge dmz address {address}"])) == ["bridge dmz: {address} {fault}"]
 }
 
-fn pool_problems(first: Str, last: Str) -> List<Text> {
+fn with_pool(first: Str, last: Str) -> List<Text> {
   problems(home(["set pool more on lan from 192.168.{first} to 192.168.{last}"]))
 }
 
-expect pool_problems("1.2", "1.99") == []
-expect pool_problems("1.254", "1.254") == []
-expect pool_problems("1.150", "1.149") == ["pool more: it ends before it starts"]
-expect pool_problems("1.1", "1.9") == ["pool more: it includes the router's own address"]
+expect with_pool("1.2", "1.99") == []
+expect with_pool("1.254", "1.254") == []
+expect with_pool("1.150", "1.149") == ["pool more: it ends before it starts"]
+expect with_pool("1.1", "1.9") == ["pool more: it includes the router's own address"]
 
-expect pool_problems("1.200", each("1.255", "2.1"))
+expect with_pool("1.200", each("1.255", "2.1"))
   == ["pool more: it isn't within the hosts of 192.168.1.1/24"]
 
-expect pool_problems("0.9", "0.10") == ["pool more: it isn't within the hosts of 192.168.1.1/24"]
+expect with_pool("0.9", "0.10") == ["pool more: it isn't within the hosts of 192.168.1.1/24"]
 
-expect pool_problems("1.199", "1.200")
+expect with_pool("1.199", "1.200")
   == ["pool guests: it overlaps pool more", "pool more: it overlaps pool guests"]
 
-fn route_problems(destination: Str, gateway: Str) -> List<Text> {
+fn with_route(destination: Str, gateway: Str) -> List<Text> {
   problems(home(["set route {destination} on wan via {gateway}"]))
 }
 
-expect route_problems(each("192.168.0.0/23", "192.168.2.0/24"), "203.0.113.1") == []
+expect with_route(each("192.168.0.0/23", "192.168.2.0/24"), "203.0.113.1") == []
 
-expect route_problems("10.0.0.0/8", each("192.168.1.2", "203.0.113.3"))
+expect with_route("10.0.0.0/8", each("192.168.1.2", "203.0.113.3"))
   == ["route 10.0.0.0/8: its gateway isn't a host of 203.0.113.2/30"]
 
-expect route_problems("10.0.0.0/8", "203.0.113.2")
+expect with_route("10.0.0.0/8", "203.0.113.2")
   == ["route 10.0.0.0/8: its gateway is the router's own address"]
 
 test "a route can't take addresses away from an interface's subnet" {
   destination = each("192.168.1.0/24", "192.168.1.50/32")
-  expect route_problems(destination, "203.0.113.1")
+  expect with_route(destination, "203.0.113.1")
     == ["route {destination}: it's inside 192.168.1.1/24 on lan"]
 }
