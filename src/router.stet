@@ -30,6 +30,9 @@ pub type Router { pub readonly confirmed: Revision, trial: Trial? = none, last_n
   claim validation.is_sound(@confirmed.tree)
   claim if @trial is some(trial) { validation.is_sound(trial.revision.tree) }
 
+  // Whatever happens to a trial short of a confirmation, the tree to go back to is untouched.
+  claim every method except [commit, confirm] { identical(@confirmed, old @confirmed) }
+
 pub Router is Bytes
 
 pub fn Router.new() -> Router {
@@ -47,8 +50,24 @@ pub fn Router.running(self, now: Instant) -> Revision { @pending(now)?.revision 
 
 // Returns the new revision's number.
 pub fn Router.commit(edit self, candidate: Candidate, operator: Ip?, now: Instant) -> Int {
-  claim if succeeds { identical(@confirmed.tree.value, candidate.tree) }
+  claim if succeeds {
+    every later: Instant { identical(@running(later).tree.value, candidate.tree) }
+  }
+
   claim if fails { identical(self, old self) }
+
+  spec was = old @running(now).tree.value
+
+  // **Lockouts.** A commit is accepted exactly when a trial would be, and the route is kept.
+  claim succeeds
+    == (old @accepts(candidate, now)
+      and operator is some(ip)
+      and routing.keeps_route(was, candidate.tree, ip))
+
+  // An operator who could be reached before a commit still can be.
+  claim if succeeds and operator is some(ip) and routing.reaches(was, ip) {
+    routing.reaches(@confirmed.tree, ip)
+  }
 
   @check_acceptable(candidate, now)
   address = operator else fail Refusal.no_operator
@@ -61,10 +80,31 @@ pub fn Router.commit(edit self, candidate: Candidate, operator: Ip?, now: Instan
 
 // Returns the new revision's number.
 pub fn Router.start_trial(edit self, candidate: Candidate, seconds: Seconds, now: Instant) -> Int {
+  claim succeeds == old @accepts(candidate, now)
+  claim if fails { identical(self, old self) }
+
+  // **Trials.** The candidate runs for just that long. After that, or after a restart, what's
+  // running is exactly what was before.
+  claim if succeeds {
+    every later: Instant {
+      if later.run == now.run and later.micros < now.micros + seconds * 1_000_000 {
+        identical(@running(later).tree.value, candidate.tree)
+      } else {
+        identical(@running(later), old @running(now))
+      }
+    }
+  }
+
   @check_acceptable(candidate, now)
   revision = @new_revision(candidate.tree)
   @trial = Trial { revision, countdown: Countdown { start: now, seconds } }
   revision.number
+}
+
+spec fn Router.accepts(self, candidate: Candidate, now: Instant) -> Bool {
+  @pending(now) is none
+    and (candidate.base == @confirmed.number or candidate.tried == @confirmed.number)
+    and validation.problems(candidate.tree).is_empty()
 }
 
 fn Router.check_acceptable(self, candidate: Candidate, now: Instant) {
@@ -87,12 +127,30 @@ fn Router.new_revision(edit self, tree: Tree) -> Revision {
 // ## Ending a trial
 // A request names its trial, so that one that comes late can't end somebody else's.
 
+spec fn Router.is_on_trial(self, number: Int, now: Instant) -> Bool {
+  @trial is some(trial) and trial.revision.number == number and not trial.countdown.is_over(now)
+}
+
 pub fn Router.confirm(edit self, number: Int, now: Instant) {
+  claim succeeds == old @is_on_trial(number, now)
+  claim if succeeds {
+    every later: Instant { identical(@running(later), old @running(now)) }
+  }
+
+  claim if fails { identical(self, old self) }
+
   @confirmed = @on_trial(number, now)
   @trial = none
 }
 
 pub fn Router.revert(edit self, number: Int, now: Instant) {
+  claim succeeds == old @is_on_trial(number, now)
+  claim if succeeds {
+    every later: Instant { identical(@running(later), old @confirmed) }
+  }
+
+  claim if fails { identical(self, old self) }
+
   _ = @on_trial(number, now)
   @trial = none
 }
@@ -110,6 +168,9 @@ pub fn Router.has_lapsed_trial(self, now: Instant) -> Bool {
 
 // Drops such a trial, and returns its number. This doesn't change what's running.
 pub fn Router.drop_lapsed_trial(edit self, now: Instant) -> Int? {
+  claim identical(@running(now), old @running(now))
+  claim @trial is none or identical(self, old self)
+
   if not @has_lapsed_trial(now) { return none }
   @trial.take()?.revision.number
 }

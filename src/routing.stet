@@ -1,6 +1,6 @@
 // How a tree reaches an address, and whether a change would cut that off.
 import ./ipv4 { Cidr, Ip, dotted }
-import ./tree { Name, Tree }
+import ./tree { Interface, Name, Route, Tree }
 
 // The route that packets take. With no gateway, it's the interface's own subnet.
 pub data Way { subnet: Cidr, interface: Name, gateway: Ip? }
@@ -10,8 +10,24 @@ pub fn Way.line(self) -> Text {
   "reached on {@interface} via {dotted(gateway)} by route {@subnet}"
 }
 
+// Whether any route on an enabled interface leads to `ip`.
+pub spec fn reaches(tree: Tree, ip: Ip) -> Bool {
+  (any _, interface in tree.interfaces { is_attached(interface, ip) })
+    or (any subnet, route in tree.routes { subnet.contains(ip) and is_usable(tree, route) })
+}
+
+spec fn is_attached(interface: Interface, ip: Ip) -> Bool {
+  interface.is_enabled and interface.address is some(subnet) and subnet.contains(ip)
+}
+
+spec fn is_usable(tree: Tree, route: Route) -> Bool {
+  tree.interfaces.get(route.interface) is some(interface) and interface.is_enabled
+}
+
 // Returns the most specific route to `ip` on an enabled interface. In a valid tree there's no tie.
 pub fn way_to(tree: Tree, ip: Ip) -> Way? {
+  claim (result is not none) == reaches(tree, ip)
+
   var best: Way? = none
   for name, interface in tree.interfaces {
     if interface.is_enabled and interface.address is some(subnet) and subnet.contains(ip) {
@@ -35,6 +51,8 @@ fn more_specific(best: Way?, other: Way) -> Way {
 // Whether a change leaves the route to `ip` as it is, if there is one. It isn't enough that some
 // route is left: a default route matches every address, but won't reach a machine on the LAN.
 pub fn keeps_route(from: Tree, to: Tree, ip: Ip) -> Bool {
+  claim if result and reaches(from, ip) { reaches(to, ip) }
+
   way = way_to(from, ip) else return true
   way_to(to, ip) == way
     and to.interfaces.get(way.interface) == from.interfaces.get(way.interface)
