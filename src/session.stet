@@ -51,8 +51,8 @@ fn Session.carry_out(edit self, request: Request, snapshot: Snapshot) -> Text {
     :status => return ok(status_lines(snapshot))
     :validate => validation.check(@candidate_or(running).tree)
     :diff => return ok(differences.between(running.tree, @candidate_or(running).tree))
-    :plan => return ok(step_lines(running.tree, @candidate_or(running).tree))
-    :plan_revert => return ok(step_lines(running.tree, snapshot.router.confirmed.tree))
+    :plan => return ok(step_lines(snapshot, @candidate_or(running).tree))
+    :plan_revert => return ok(step_lines(snapshot, snapshot.router.confirmed.tree))
     :discard | :quit => @candidate = none
     :commit => return ok_revision(@commit(running))
     :trial(seconds) => return ok_revision(@start_trial(seconds, running))
@@ -97,9 +97,10 @@ fn Session.confirm(edit self, number: Int, running: Revision) {
   if @candidate is some(candidate) and candidate.tree == running.tree.value { @candidate = none }
 }
 
-fn step_lines(from: Tree, to: Tree) -> List<Text> {
+// Returns the steps from the running tree to `to`.
+fn step_lines(snapshot: Snapshot, to: Tree) -> List<Text> {
   validation.check(to)
-  plan.between(from, to).map(step => step.line())
+  plan.between(snapshot.running().tree, to).map(step => step.line())
 }
 
 fn status_lines(snapshot: Snapshot) -> List<Text> {

@@ -49,3 +49,78 @@ pub fn apply(edit tree: Tree, step: Step) {
     :remove_route(destination, _) => _ = tree.routes.swap_remove(destination)
   }
 }
+
+// ## What a list of steps means
+// These say what each entry is once a router has taken the steps, without using `apply`.
+
+pub spec fn interface_after(from: Tree, steps: [Step], name: Name) -> Interface? {
+  step = steps.last() else return from.interfaces.get(name)
+  changed(interface_after(from, steps[..steps.size - 1], name), name, step)
+}
+
+spec fn changed(before: Interface?, name: Name, step: Step) -> Interface? {
+  if step is :create(created, kind) and created == name {
+    return Interface { kind, is_enabled: false }
+  }
+
+  interface = try before
+  match step {
+    :destroy(it, _) if it == name => none
+    :enable(it) if it == name => Interface { ..interface, is_enabled: true }
+    :disable(it) if it == name => Interface { ..interface, is_enabled: false }
+    :attach(it, bridge) if it == name => Interface { ..interface, bridge }
+    :detach(it, _) if it == name => Interface { ..interface, bridge: none }
+    :add_address(it, address) if it == name => Interface { ..interface, address }
+    :remove_address(it, _) if it == name => Interface { ..interface, address: none }
+    else => interface
+  }
+}
+
+pub spec fn pool_after(from: Tree, steps: [Step], name: Name) -> Pool? {
+  step = steps.last() else return from.pools.get(name)
+  match step {
+    :add_pool(it, pool) if it == name => pool
+    :remove_pool(it, _) if it == name => none
+    else => pool_after(from, steps[..steps.size - 1], name)
+  }
+}
+
+pub spec fn route_after(from: Tree, steps: [Step], destination: Cidr) -> Route? {
+  step = steps.last() else return from.routes.get(destination)
+  match step {
+    :add_route(it, route) if it == destination => route
+    :remove_route(it, _) if it == destination => none
+    else => route_after(from, steps[..steps.size - 1], destination)
+  }
+}
+
+pub spec fn lead_to(from: Tree, steps: [Step], to: Tree) -> Bool {
+  (every name: Name {
+    interface_after(from, steps, name) == to.interfaces.get(name)
+  })
+    and (every name: Name { pool_after(from, steps, name) == to.pools.get(name) })
+    and (every destination: Cidr {
+      route_after(from, steps, destination) == to.routes.get(destination)
+    })
+}
+
+// Whether the step needs the interface `name` to be there.
+pub spec fn Step.needs(self, name: Name) -> Bool {
+  match self {
+    :create(_, _) => false
+    :destroy(it, _) | :enable(it) | :disable(it) => it == name
+    :attach(port, bridge) | :detach(port, bridge) => port == name or bridge == name
+    :add_address(it, _) | :remove_address(it, _) => it == name
+    :add_pool(_, pool) | :remove_pool(_, pool) => pool.interface == name
+    :add_route(_, route) | :remove_route(_, route) => route.interface == name
+  }
+}
+
+// Whether each step finds the interfaces that it needs, given the steps before it.
+pub spec fn are_in_order(from: Tree, steps: [Step]) -> Bool {
+  step = steps.last() else return true
+  earlier = steps[..steps.size - 1]
+  are_in_order(from, earlier) and every name: Name {
+    if step.needs(name) { interface_after(from, earlier, name) is not none }
+  }
+}
