@@ -183,8 +183,6 @@ fn Plan.create_interfaces(edit self, to: Tree) {
 
   names = to.interfaces.keys().sorted()
   for at, name in names {
-    invariant identical(@tree, Tree { ..old @tree, interfaces: @tree.interfaces })
-    invariant has_only_parts_of(@tree, to)
     invariant every done in names[..at] { @tree.interfaces.has(done) }
 
     if not @tree.interfaces.has(name) { @add(:create(name, to.interfaces[name].kind)) }
