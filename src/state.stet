@@ -24,11 +24,16 @@ pub data Snapshot { router: Router, now: Instant }
 
 pub fn Snapshot.running(self) -> Revision { @router.running(@now) }
 
+fn snapshot(run: Run) -> Snapshot { Snapshot { router: database.state().router, now: run.now() } }
+
 pub fn current(run: Run) -> Snapshot {
   // A confirmation that came just in time may still be on its way to the disk. Settling waits for
   // it, so that nobody sees a trial reverted and then back again.
-  _ = settle(run)
-  Snapshot { router: database.state().router, now: run.now() }
+  loop {
+    latest = snapshot(run)
+    if not latest.router.has_lapsed_trial(latest.now) { return latest }
+    if not settle(run) { return snapshot(run) }
+  }
 }
 
 // Records the end of a trial whose time is up, if there is one. Returns false if that couldn't be
