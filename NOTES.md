@@ -21,3 +21,31 @@
 4. The router never runs a tree with a broken reference or overlapping subnets.
 5. Nobody sees my edits until I commit them, and my commit never undoes someone else's unawares.
 6. Once I'm told that a commit or a confirmation is saved, it isn't lost.
+
+## Other rules
+**Validation**
+- A port's bridge has to exist. A port has no address, and a bridge can't be a port.
+- An interface's address is a host of its subnet, which overlaps no other interface's, even a disabled
+  one's, and stays out of 0.0.0.0/8, 127.0.0.0/8 and 224.0.0.0/3.
+- A pool lies within the hosts of its interface's subnet, without the router's own address, and
+  overlaps no other pool.
+- A route's gateway is another host of its interface's subnet. Its destination may be wider than an
+  interface's subnet, but not the same or inside one.
+- Only an entry's first problem is listed. Deleting an interface doesn't delete what refers to it.
+
+**Sessions**
+- A session follows the running tree until its first edit, and again after `discard`, `commit`, or a
+  `confirm` of the tree that it holds.
+- If another revision has been confirmed since that edit, or the edit began from a trial that was then
+  reverted, its commit or trial is refused as stale. Nothing is merged.
+- A session keeps its candidate through its own trial, so after a revert it can mend it and try again.
+- A connection is closed, and its candidate lost, after 30 idle minutes, a line of over 1,024 bytes, or
+  an unknown command before its first good one.
+
+**Commits and trials**
+- Each takes the next revision number, even if it changes nothing. A revert brings back the old number.
+- There's one trial at a time, and no commit during it. A trial needs no declared address.
+- A commit protects only its own session's address, and a revert protects none.
+- A confirmation counts if its turn to be saved comes before the deadline. From the deadline on,
+  requests wait for that save, so that nobody sees a trial reverted and then back.
+- A plan lifts a pool or a route while its interface's address changes, and then adds it again.
