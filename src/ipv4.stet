@@ -45,7 +45,25 @@ pub fn Cidr.last(self) -> Int { @first() + host_count(@length) - 1 }
 
 pub fn Cidr.contains(self, ip: Int) -> Bool { @first() <= ip <= @last() }
 
+// A subnet is just the addresses that begin with the same `length` bits as its own.
+pub proof fn subnet_is_a_prefix(subnet: Cidr, ip: Ip) {
+  claim subnet.contains(ip)
+    == (Int(ip) >> (32 - subnet.length) == Int(subnet.ip) >> (32 - subnet.length))
+  claim 0 <= subnet.first() <= subnet.ip <= subnet.last() < 1 << 32
+}
+
+// So of two subnets that share an address, the one with the longer prefix is inside the other.
+pub proof fn subnets_nest(wide: Cidr, narrow: Cidr, ip: Int) {
+  require wide.contains(ip), narrow.contains(ip), wide.length <= narrow.length
+  claim wide.covers(narrow)
+}
+
 pub fn Cidr.covers(self, other: Cidr) -> Bool {
+  claim result == every ip: Int {
+    if other.contains(ip) { @contains(ip) }
+  }
+
+  prove other.contains(other.first()) and other.contains(other.last())
   @first() <= other.first() and other.last() <= @last()
 }
 
@@ -60,6 +78,9 @@ pub fn Cidr.overlaps(self, other: Cidr) -> Bool {
 // Whether a machine on this subnet may have `ip`. A /31 or a /32 has no network address and no
 // broadcast address (RFC 3021).
 pub fn Cidr.has_host(self, ip: Ip) -> Bool {
+  spec all_ones = (1 << (32 - @length)) - 1
+  claim result == (@contains(ip) and (@length >= 31 or 0 < (Int(ip) & all_ones) < all_ones))
+
   if @length >= 31 { @contains(ip) } else { @first() < ip < @last() }
 }
 
