@@ -2,6 +2,7 @@
 import ./ipv4 { Cidr, is_reserved }
 import ./refusal { Refusal }
 import ./tree { Interface, Name, Pool, Route, Tree }
+import ./validity
 
 // Every interface that an entry names is there, and every port is in a real bridge.
 pub spec fn references_resolve(tree: Tree) -> Bool {
@@ -23,7 +24,7 @@ spec fn has_own_subnet(tree: Tree, name: Name, interface: Interface) -> Bool {
   }
 }
 
-// The heart of what validation checks. The rest is only tested.
+// No reference is broken, and no two subnets overlap.
 pub spec fn is_sound(tree: Tree) -> Bool {
   references_resolve(tree)
     and every name, interface in tree.interfaces { has_own_subnet(tree, name, interface) }
@@ -31,6 +32,7 @@ pub spec fn is_sound(tree: Tree) -> Bool {
 
 pub fn check(tree: Tree) {
   claim if succeeds { is_sound(tree) }
+  claim succeeds == validity.is_valid(tree)
 
   if not problems(tree).is_empty() { fail Refusal.invalid }
 }
@@ -38,25 +40,20 @@ pub fn check(tree: Tree) {
 // Returns a line for each entry that has a fault, about the first one that it has.
 pub fn problems(tree: Tree) -> List<Text> {
   claim if result.is_empty() { is_sound(tree) }
+  claim result.is_empty() == validity.is_valid(tree)
 
   interface_problems(tree) + pool_problems(tree) + route_problems(tree)
 }
 
 fn interface_problems(tree: Tree) -> List<Text> {
-  claim if result.is_empty() {
-    every name, interface in tree.interfaces {
-      bridge_exists(tree, interface) and has_own_subnet(tree, name, interface)
-    }
-  }
+  claim result.is_empty() == validity.has_valid_interfaces(tree)
 
   var found = List<Text>()
   names = tree.interfaces.keys().sorted()
   for at, name in names {
-    invariant if found.is_empty() {
-      every done in names[..at] {
-        bridge_exists(tree, tree.interfaces[done])
-          and has_own_subnet(tree, done, tree.interfaces[done])
-      }
+    invariant found.is_empty() == every done in names[..at] {
+      validity.has_valid_bridge(tree, tree.interfaces[done])
+        and validity.has_valid_address(tree, done, tree.interfaces[done])
     }
 
     interface = tree.interfaces[name]
@@ -68,9 +65,7 @@ fn interface_problems(tree: Tree) -> List<Text> {
 }
 
 fn pool_problems(tree: Tree) -> List<Text> {
-  claim if result.is_empty() {
-    every _, pool in tree.pools { tree.interfaces.has(pool.interface) }
-  }
+  claim result.is_empty() == validity.has_valid_pools(tree)
 
   tree.pools.keys().sorted().filter_map(name => {
     "pool {name}: {try pool_fault(tree, name, tree.pools[name])}"
@@ -78,9 +73,7 @@ fn pool_problems(tree: Tree) -> List<Text> {
 }
 
 fn route_problems(tree: Tree) -> List<Text> {
-  claim if result.is_empty() {
-    every _, route in tree.routes { tree.interfaces.has(route.interface) }
-  }
+  claim result.is_empty() == validity.has_valid_routes(tree)
 
   tree.routes.keys().sorted().filter_map(destination => {
     "route {destination}: {try route_fault(tree, destination, tree.routes[destination])}"
@@ -88,7 +81,7 @@ fn route_problems(tree: Tree) -> List<Text> {
 }
 
 fn port_fault(tree: Tree, port: Interface) -> Text? {
-  claim if result is none { bridge_exists(tree, port) }
+  claim (result is none) == validity.has_valid_bridge(tree, port)
 
   name = try port.bridge
   if port.kind is :bridge { return "a bridge can't be a port of a bridge" }
@@ -100,7 +93,7 @@ fn port_fault(tree: Tree, port: Interface) -> Text? {
 
 // A disabled interface is checked too, so that enabling it is always safe.
 fn address_fault(tree: Tree, name: Name, interface: Interface) -> Text? {
-  claim if result is none { has_own_subnet(tree, name, interface) }
+  claim (result is none) == validity.has_valid_address(tree, name, interface)
 
   address = try interface.address
   if is_reserved(u32(address.first())) or is_reserved(u32(address.last())) {
@@ -118,7 +111,7 @@ fn address_fault(tree: Tree, name: Name, interface: Interface) -> Text? {
 }
 
 fn pool_fault(tree: Tree, name: Name, pool: Pool) -> Text? {
-  claim if result is none { tree.interfaces.has(pool.interface) }
+  claim (result is none) == validity.is_valid_pool(tree, name, pool)
 
   interface =
     tree.interfaces.get(pool.interface) else return "there's no interface {pool.interface}"
@@ -139,7 +132,7 @@ fn pool_fault(tree: Tree, name: Name, pool: Pool) -> Text? {
 }
 
 fn route_fault(tree: Tree, destination: Cidr, route: Route) -> Text? {
-  claim if result is none { tree.interfaces.has(route.interface) }
+  claim (result is none) == validity.is_valid_route(tree, destination, route)
 
   interface =
     tree.interfaces.get(route.interface) else return "there's no interface {route.interface}"
