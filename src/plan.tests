@@ -1,3 +1,4 @@
+import ./layouts { Part, laid_out }
 import ./samples { Tweak, edited, home, tweaked }
 import ./validation
 
@@ -85,13 +86,7 @@ fn Device.run(edit self, step: Str) {
   }
 }
 
-test "a device that follows a plan is valid after each step, and ends up with the new tree" (
-  shared: List<Tweak>,
-  before: List<Tweak>,
-  after: List<Tweak>,
-) {
-  from = tweaked(shared + before)
-  to = tweaked(shared + after)
+fn expect_device_follows(from: Tree, to: Tree) {
   var device = Device { lines: from.lines() }
   for step in lines(from, to) {
     device.run(step)
@@ -103,4 +98,20 @@ test "a device that follows a plan is valid after each step, and ends up with th
   }
 
   expect device.lines.sorted() == to.lines().sorted()
+}
+
+test "a device that follows a plan is valid after each step, and ends up with the new tree" (
+  shared: List<Tweak>,
+  before: List<Tweak>,
+  after: List<Tweak>,
+) {
+  expect_device_follows(tweaked(shared + before), tweaked(shared + after))
+}
+
+test "a device can follow a plan between subnets of any size" (
+  shared: List<Part>,
+  before: List<Part>,
+  after: List<Part>,
+) {
+  expect_device_follows(laid_out(shared + before), laid_out(shared + after))
 }

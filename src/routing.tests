@@ -1,3 +1,4 @@
+import ./layouts { Part, laid_out }
 import ./plan
 import ./samples { Tweak, home, tweaked }
 import ./steps
@@ -55,18 +56,25 @@ expect keeps_route(
   ip("192.168.1.50"),
 )
 
+fn expect_steps_keep_routes(from: Tree, to: Tree, operators: [Ip]) {
+  for operator in operators {
+    if not keeps_route(from, to, operator) { continue }
+    var tree = copy from
+    for step in plan.between(from, to) {
+      steps.apply(edit tree, step)
+      expect keeps_route(from, tree, operator)
+    }
+  }
+}
+
 test "if a change keeps a route, so does each step on the way" (
   shared: List<Tweak>,
   change: List<Tweak>,
 ) {
-  from = tweaked(shared)
-  to = tweaked(shared + change)
-  for operator in ["10.0.0.50", "10.1.0.50", "10.2.0.50", "10.9.0.1", "8.8.8.8", "9.9.9.9"] {
-    if not keeps_route(from, to, ip(operator)) { continue }
-    var tree = copy from
-    for step in plan.between(from, to) {
-      steps.apply(edit tree, step)
-      expect keeps_route(from, tree, ip(operator))
-    }
-  }
+  operators = ["10.0.0.50", "10.1.0.50", "10.2.0.50", "10.9.0.1", "8.8.8.8", "9.9.9.9"]
+  expect_steps_keep_routes(tweaked(shared), tweaked(shared + change), operators.map(it => ip(it)))
+}
+
+test "each step keeps a route among subnets of any size" (shared: List<Part>, change: List<Part>) {
+  expect_steps_keep_routes(laid_out(shared), laid_out(shared + change), layouts.probes())
 }

@@ -1,7 +1,12 @@
+import ./layouts { Part, laid_out }
 import ./samples { home }
 
 expect problems(Tree {}) == []
 expect problems(home()) == []
+
+test "a tree that's built to be valid is accepted" (parts: List<Part>) {
+  expect problems(laid_out(parts)) == []
+}
 
 test "a broken reference is reported" {
   (command, problem) = each(
