@@ -9,6 +9,7 @@ import ./routing
 import ./tree { Tree }
 import ./uptime { Countdown, Instant, Seconds }
 import ./validation
+import ./validity { is_valid }
 
 // A tree that has been accepted, for good or on trial. No two have the same number.
 pub data Revision { number: Int, tree: Frozen<Tree> }
@@ -30,12 +31,24 @@ pub type Router { pub readonly confirmed: Revision, trial: Trial? = none, last_n
   claim validation.is_sound(@confirmed.tree)
   claim if @trial is some(trial) { validation.is_sound(trial.revision.tree) }
 
+  // Nor does it come to hold one with any other problem. A plain claim would be checked at each
+  // save, which doubles the time of the largest commit.
+  claim every method {
+    if old @has_valid_trees() { @has_valid_trees() }
+  }
+
   // Whatever happens to a trial short of a confirmation, the tree to go back to is untouched.
   claim every method except [commit, confirm] { identical(@confirmed, old @confirmed) }
 
 pub Router is Bytes
 
+spec fn Router.has_valid_trees(self) -> Bool {
+  is_valid(@confirmed.tree) and if @trial is some(trial) { is_valid(trial.revision.tree) }
+}
+
 pub fn Router.new() -> Router {
+  claim result.has_valid_trees()
+
   Router { confirmed: Revision { number: 0, tree: Frozen.of(Tree {}) } }
 }
 
@@ -104,7 +117,7 @@ pub fn Router.start_trial(edit self, candidate: Candidate, seconds: Seconds, now
 spec fn Router.accepts(self, candidate: Candidate, now: Instant) -> Bool {
   @pending(now) is none
     and (candidate.base == @confirmed.number or candidate.tried == @confirmed.number)
-    and validation.problems(candidate.tree).is_empty()
+    and is_valid(candidate.tree)
 }
 
 fn Router.check_acceptable(self, candidate: Candidate, now: Instant) {

@@ -24,7 +24,8 @@ spec fn has_own_subnet(tree: Tree, name: Name, interface: Interface) -> Bool {
   }
 }
 
-// No reference is broken, and no two subnets overlap.
+// No reference is broken, and no two subnets overlap. This part of being valid is quick enough to
+// check whenever a router is saved or loaded.
 pub spec fn is_sound(tree: Tree) -> Bool {
   references_resolve(tree)
     and every name, interface in tree.interfaces { has_own_subnet(tree, name, interface) }
@@ -133,6 +134,9 @@ fn pool_fault(tree: Tree, name: Name, pool: Pool) -> Text? {
 
 fn route_fault(tree: Tree, destination: Cidr, route: Route) -> Text? {
   claim (result is none) == validity.is_valid_route(tree, destination, route)
+
+  // The parser refuses this too. Two spellings of one destination would be routes that tie.
+  if destination.ip != destination.first() { return "it isn't its subnet's first address" }
 
   interface =
     tree.interfaces.get(route.interface) else return "there's no interface {route.interface}"

@@ -78,6 +78,12 @@ expect with_route("10.0.0.0/8", each("192.168.1.2", "203.0.113.3"))
 expect with_route("10.0.0.0/8", "203.0.113.2")
   == ["route 10.0.0.0/8: its gateway is the router's own address"]
 
+test "a destination with host bits is reported, though no command can set one" {
+  var tree = home()
+  tree.routes[Cidr { ip: 1, length: 0 }] = tree.routes[Cidr { ip: 0, length: 0 }]
+  expect problems(tree) == ["route 0.0.0.1/0: it isn't its subnet's first address"]
+}
+
 test "a route can't take addresses away from an interface's subnet" {
   destination = each("192.168.1.0/24", "192.168.1.50/32")
   expect with_route(destination, "203.0.113.1")

@@ -61,7 +61,8 @@ pub spec fn has_valid_routes(tree: Tree) -> Bool {
 
 pub spec fn is_valid_route(tree: Tree, destination: Cidr, route: Route) -> Bool {
   subnet = tree.interfaces.get(route.interface)?.address else return false
-  subnet.has_host(route.gateway)
+  destination.ip == destination.first()
+    and subnet.has_host(route.gateway)
     and route.gateway != subnet.ip
     and every _, other in tree.interfaces {
       if other.address is some(connected) { not connected.covers(destination) }
