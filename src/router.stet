@@ -4,6 +4,7 @@
 // over. So going back takes no session, no timer and no write to the disk, and can't fail.
 import bytes { Bytes }
 import ./ipv4 { Ip }
+import ./reach
 import ./refusal { Refusal }
 import ./routing
 import ./tree { Tree }
@@ -71,20 +72,28 @@ pub fn Router.commit(edit self, candidate: Candidate, operator: Ip?, now: Instan
 
   spec was = old @running(now).tree.value
 
-  // **Lockouts.** A commit is accepted exactly when a trial would be, and the route is kept.
-  claim succeeds
-    == (old @accepts(candidate, now)
-      and operator is some(ip)
-      and routing.keeps_route(was, candidate.tree, ip))
+  // **Lockouts.** A commit is accepted exactly when a trial would be, and the operator is still
+  // reached the same way.
+  claim if succeeds { old @accepts(candidate, now) and operator is not none }
+  claim if old @has_valid_trees() and old @accepts(candidate, now) and operator is some(ip) {
+    succeeds == reach.stays_reached(was, candidate.tree, ip)
+  }
 
   // An operator who could be reached before a commit still can be.
   claim if succeeds and operator is some(ip) and routing.reaches(was, ip) {
     routing.reaches(@confirmed.tree, ip)
   }
 
+  // No commit deletes, disables or renumbers the operator's own network, or takes a port from it,
+  // even if a default route is left.
+  claim if succeeds and old @has_valid_trees() and operator is some(ip) {
+    reach.leaves_network_alone(was, @confirmed.tree, ip)
+  }
+
   @check_acceptable(candidate, now)
   address = operator else fail Refusal.no_operator
   if not routing.keeps_route(@confirmed.tree, candidate.tree, address) { fail Refusal.needs_trial }
+  proof reach.default_route_is_no_excuse(was, candidate.tree, address)
 
   @confirmed = @new_revision(candidate.tree)
   @trial = none

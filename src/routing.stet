@@ -1,6 +1,8 @@
 // How a tree reaches an address, and whether a change would cut that off.
 import ./ipv4 { Cidr, Ip, dotted }
+import ./reach
 import ./tree { Interface, Name, Route, Tree }
+import ./validity { is_valid }
 
 // The route that packets take. With no gateway, it's the interface's own subnet.
 pub data Way { subnet: Cidr, interface: Name, gateway: Ip? }
@@ -27,21 +29,51 @@ spec fn is_usable(tree: Tree, route: Route) -> Bool {
 // Returns the most specific route to `ip` on an enabled interface. In a valid tree there's no tie.
 pub fn way_to(tree: Tree, ip: Ip) -> Way? {
   claim (result is not none) == reaches(tree, ip)
+  claim if result is some(way) { reach.is_in_use(tree, way, ip) }
+  claim if result is none {
+    every way: Way { not reach.leads_to(tree, way, ip) }
+  }
 
   var best: Way? = none
   for name, interface in tree.interfaces {
+    invariant if best is some(way) { reach.leads_to(tree, way, ip) }
+    invariant every key, other in tree.interfaces {
+      if not _rest.has(key) and is_attached(other, ip) and other.address is some(subnet) {
+        is_as_specific(best, subnet)
+      }
+    }
+
     if interface.is_enabled and interface.address is some(subnet) and subnet.contains(ip) {
       best = more_specific(best, Way { subnet, interface: name, gateway: none })
     }
   }
 
   for subnet, route in tree.routes {
+    invariant if best is some(way) { reach.leads_to(tree, way, ip) }
+    invariant every _, other in tree.interfaces {
+      if is_attached(other, ip) and other.address is some(own) { is_as_specific(best, own) }
+    }
+
+    invariant every key, other in tree.routes {
+      if not _rest.has(key) and key.contains(ip) and is_usable(tree, other) {
+        is_as_specific(best, key)
+      }
+    }
+
     if subnet.contains(ip) and tree.interfaces.get(route.interface)?.is_enabled == true {
       best = more_specific(best, Way { subnet, interface: route.interface, gateway: route.gateway })
     }
   }
 
+  prove every other: Way {
+    if reach.leads_to(tree, other, ip) { is_as_specific(best, other.subnet) }
+  }
+
   best
+}
+
+spec fn is_as_specific(best: Way?, subnet: Cidr) -> Bool {
+  best is some(way) and way.subnet.length >= subnet.length
 }
 
 fn more_specific(best: Way?, other: Way) -> Way {
@@ -52,8 +84,19 @@ fn more_specific(best: Way?, other: Way) -> Way {
 // route is left: a default route matches every address, but won't reach a machine on the LAN.
 pub fn keeps_route(from: Tree, to: Tree, ip: Ip) -> Bool {
   claim if result and reaches(from, ip) { reaches(to, ip) }
+  claim if is_valid(from) and is_valid(to) { result == reach.stays_reached(from, to, ip) }
 
   way = way_to(from, ip) else return true
+  prove every other: Way {
+    if is_valid(from) and reach.is_in_use(from, other, ip) { other == way }
+  } by {
+    reach.ways_never_tie(from, other, way, ip)
+  }
+
+  prove if is_valid(to) and reach.is_in_use(to, way, ip) { way_to(to, ip) == way } by {
+    if way_to(to, ip) is some(found) { reach.ways_never_tie(to, found, way, ip) }
+  }
+
   way_to(to, ip) == way
     and to.interfaces.get(way.interface) == from.interfaces.get(way.interface)
     and keeps_ports(from, to, way.interface)
