@@ -17,9 +17,9 @@ pub data Revision { number: Int, tree: Frozen<Tree> }
 
 pub data Trial { revision: Revision, countdown: Countdown }
 
-// A session's private tree.
-pub data Candidate {
-  tree: Tree,
+// A session's private tree. Only this module can say which revisions it may replace.
+pub type Candidate {
+  pub tree: Tree,
   base: Int,           // the revision that it was copied from, or that its trial stood in for
   tried: Int? = none,  // its latest trial
 }
@@ -41,9 +41,14 @@ pub type Router { pub readonly confirmed: Revision, trial: Trial? = none, last_n
   // Whatever happens to a trial short of a confirmation, the tree to go back to is untouched.
   claim every method except [commit, confirm] { identical(@confirmed, old @confirmed) }
 
+  // A revision number is never used twice.
+  claim @confirmed.number <= @last_number
+  claim if @trial is some(trial) { @confirmed.number < trial.revision.number <= @last_number }
+  claim every method { @follows(old self) }
+
 pub Router is Bytes
 
-spec fn Router.has_valid_trees(self) -> Bool {
+pub spec fn Router.has_valid_trees(self) -> Bool {
   is_valid(@confirmed.tree) and if @trial is some(trial) { is_valid(trial.revision.tree) }
 }
 
@@ -60,10 +65,17 @@ pub fn Router.pending(self, now: Instant) -> Trial? {
 
 pub fn Router.running(self, now: Instant) -> Revision { @pending(now)?.revision else @confirmed }
 
+// Returns a copy of the latest trial's tree, which can be accepted whichever way the trial ends.
+pub fn Router.trial_candidate(self) -> Candidate? {
+  revision = (try @trial).revision
+  Candidate { tree: revision.tree.value, base: @confirmed.number, tried: revision.number }
+}
+
 // ## Accepting a candidate
 
 // Returns the new revision's number.
 pub fn Router.commit(edit self, candidate: Candidate, operator: Ip?, now: Instant) -> Int {
+  claim if succeeds { result == @confirmed.number and result > old @last_number }
   claim if succeeds {
     every later: Instant { identical(@running(later).tree.value, candidate.tree) }
   }
@@ -103,6 +115,7 @@ pub fn Router.commit(edit self, candidate: Candidate, operator: Ip?, now: Instan
 // Returns the new revision's number.
 pub fn Router.start_trial(edit self, candidate: Candidate, seconds: Seconds, now: Instant) -> Int {
   claim succeeds == old @accepts(candidate, now)
+  claim if succeeds { result == @running(now).number and result > old @last_number }
   claim if fails { identical(self, old self) }
 
   // **Trials.** The candidate runs for just that long. After that, or after a restart, what's
@@ -195,4 +208,57 @@ pub fn Router.drop_lapsed_trial(edit self, now: Instant) -> Int? {
 
   if not @has_lapsed_trial(now) { return none }
   @trial.take()?.revision.number
+}
+
+// ## One router at two times
+
+spec fn Router.holds(self, revision: Revision) -> Bool {
+  identical(@confirmed, revision) or (@trial is some(trial) and identical(trial.revision, revision))
+}
+
+// Whether the numbers have only gone up since `earlier`, and each revision is one that it held or
+// has a number that it hadn't given out.
+pub spec fn Router.follows(self, earlier: Router) -> Bool {
+  @last_number >= earlier.last_number
+    and @confirmed.number >= earlier.confirmed.number
+    and (@confirmed.number > earlier.last_number or earlier.holds(@confirmed))
+    and if @trial is some(trial) {
+      trial.revision.number > earlier.last_number or earlier.holds(trial.revision)
+    }
+}
+
+// So the lemmas below hold however many changes come in between.
+pub proof fn follows_is_transitive(first: Router, second: Router, third: Router) {
+  require second.follows(first), third.follows(second)
+  claim third.follows(first)
+}
+
+// A confirm or a revert that comes late can't act on a tree that its sender never saw.
+pub proof fn number_names_one_tree(earlier: Router, then: Instant, later: Router, now: Instant) {
+  require later.follows(earlier), later.is_on_trial(earlier.running(then).number, now)
+  claim identical(later.running(now), earlier.running(then))
+}
+
+// An edited copy can only replace the very revision that it was copied from.
+pub proof fn copy_undoes_nothing(
+  earlier: Router,
+  then: Instant,
+  edited: Tree,
+  later: Router,
+  now: Instant,
+) {
+  require later.follows(earlier)
+
+  spec copied = earlier.running(then)
+  claim later.accepts(Candidate { ..copied.to_candidate(), tree: edited }, now)
+    == (identical(later.running(now), copied) and later.pending(now) is none and is_valid(edited))
+}
+
+// One that has been tried can only replace its trial, or what that stood in for.
+pub proof fn tried_copy_undoes_nothing(earlier: Router, edited: Tree, later: Router, now: Instant) {
+  require later.follows(earlier)
+  claim if earlier.trial_candidate() is some(tried) {
+    later.accepts(Candidate { ..tried, tree: edited }, now)
+      == (earlier.holds(later.running(now)) and later.pending(now) is none and is_valid(edited))
+  }
 }

@@ -84,11 +84,11 @@ fn Session.commit(edit self, running: Revision) -> Int {
 // The session keeps its candidate, so that if the trial is reverted, it can mend it and try again.
 fn Session.start_trial(edit self, seconds: Seconds, running: Revision) -> Int {
   candidate = @candidate_or(running)
-  (number, replaced) = state.change(@run, (router, now) => {
-    (router.start_trial(candidate, seconds, now), router.confirmed.number)
+  (number, tried) = state.change(@run, (router, now) => {
+    (router.start_trial(candidate, seconds, now), router.trial_candidate())
   })
 
-  @candidate = Candidate { tree: candidate.tree, base: replaced, tried: number }
+  @candidate = tried
   number
 }
 
