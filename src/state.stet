@@ -13,8 +13,12 @@ pub type State { router: Router = Router() }
 pub State is store.Tables
 
 pub State is saved_state.Stored {
-  // Router's own methods keep the rules.
-  fn rules(_before: State, _after: State, edit _tx: saved_state.Tx) {}
+  // Router's own methods keep these rules. This proves that no change gets around them, as it
+  // would by putting another Router in its place.
+  fn rules(before: State, after: State, edit _tx: saved_state.Tx) {
+    proved require after.router.follows(before.router)
+    proved require if before.router.has_valid_trees() { after.router.has_valid_trees() }
+  }
 }
 
 pub const database = saved_state.Database<State>.new()
