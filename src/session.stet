@@ -1,12 +1,13 @@
 // What one connection remembers, and what each of its requests does.
 import error
+import server/saved_state
 import ./differences
 import ./edits
 import ./ipv4 { Ip }
 import ./plan
 import ./protocol { Request, ok, ok_revision, refused }
 import ./refusal { Refusal }
-import ./router { Candidate, Revision }
+import ./router { Candidate, Revision, Router }
 import ./routing
 import ./state { Snapshot }
 import ./tree { Tree }
@@ -22,7 +23,23 @@ pub type Session {
 pub fn Session.new(run: Run) -> Session { Session { run } }
 
 // Returns the reply.
-pub fn Session.respond(edit self, request: Request) -> Text {
+pub fn Session.respond(edit self, request: Request) -> Text
+    uses saved_state.Store, Clock, Log, Random, tasks {
+  // **Privacy.** Sessions share only the store, and edits don't reach it until they're handed in.
+  claim before state.change(_, _) { is_saved(request) }
+  claim never uses saved_state.Store except [state.current, state.change]
+
+  // The router is asked just what the client asked for, with the address that it declared.
+  claim before Router.commit(_, _, operator, _) { request is :commit and operator == old @operator }
+  claim before Router.commit(_, candidate, _, _) { old @may_hand_in(candidate) }
+  claim before Router.start_trial(_, candidate, seconds, _) {
+    request == :trial(seconds) and old @may_hand_in(candidate)
+  }
+
+  claim before Router.confirm(_, number, _) { request == :confirm(number) }
+  claim before Router.revert(_, number, _) { request == :revert(number) }
+  claim @operator == if request is :declare_operator(ip) { some(ip) } else { old @operator }
+
   snapshot = state.current(@run)
   @carry_out(request, snapshot) catch e {
     match e {
@@ -38,7 +55,18 @@ pub fn Session.respond(edit self, request: Request) -> Text {
   }
 }
 
+spec fn is_saved(request: Request) -> Bool {
+  request is :commit | :trial(_) | :confirm(_) | :revert(_)
+}
+
+// A session with no candidate hands in a fresh copy of the running tree.
+spec fn Session.may_hand_in(self, candidate: Candidate) -> Bool {
+  if @candidate is some(own) { identical(candidate, own) }
+}
+
 fn Session.carry_out(edit self, request: Request, snapshot: Snapshot) -> Text {
+  claim if succeeds and is_saved(request) { state.change returned _ }
+
   running = snapshot.running()
   match request {
     :declare_operator(address) => {

@@ -72,5 +72,7 @@ pub fn change<T: Copy + Owned>(
   run: Run,
   apply: pure fn(edit Router, Instant) -> T fails Refusal uses nothing,
 ) -> T {
+  claim if succeeds { saved_state.Database.change returned _ }
+
   database.change(rules.no_caller(), (state, _) => apply(edit state.router, run.now()))
 }

@@ -16,6 +16,13 @@ pub const options: listener.Options = listener.Options {
 }
 
 pub fn handle_connection(edit connection: listener.Connection, run: Run) {
+  // Only a whole line runs. Cut short, `delete interface wan address` would be another command.
+  claim before Session.respond(_, request) {
+    last listener.Connection.read_line returned line
+      and protocol.parse(line) returns parsed
+      and parsed == request
+  }
+
   var session = Session(run), has_sent_command = false
   loop {
     connection.mark_idle()  // A shutdown doesn't wait for a connection that is between requests.
