@@ -336,6 +336,89 @@ test "quit and a line that's too long both close the connection" {
   })
 }
 
+// Sends the start of a request, which mustn't be answered.
+fn send_part(session: Str, text: Str) {
+  reply = write_bytes(session, text, 1s)
+  expect reply.bytes() == "" and not reply.is_closed()
+}
+
+fn is_closed(session: Str) -> Bool { write_bytes(session, "", 100ms).is_closed() }
+
+test "a request doesn't run until its line has ended" {
+  with_home(() => {
+    send_part("ann", "delete interface wan")
+    wait(25s)
+    run("ann", [" address"])
+    expect listing("ann", "diff") == ["- interface wan address 203.0.113.2/30"]
+  })
+}
+
+type Cut = hang_up | stall | shut_down
+
+// Sends a line without its end, and loses the connection.
+fn cut_short(session: Str, text: Str, cut: Cut) {
+  send_part(session, text)
+  match cut {
+    :hang_up => close(session)
+    :stall => {
+      wait(30s)
+      expect is_closed(session)
+    }
+    :shut_down => {
+      send_sigterm()
+      start([])
+    }
+  }
+
+  wait(1s)
+}
+
+test "a commit or a trial that's cut short doesn't run" {
+  with_home(() => {
+    run("ann", [declare, "delete pool guests"])
+    cut_short("ann", each("commit", "commit\r", "trial 600"), each(Cut.all))
+    expect listing("bob", "status") == ["confirmed revision 1"]
+    expect send("bob", "trial 60") == "OK revision 2"
+  })
+}
+
+test "a confirm or a revert that's cut short doesn't run" {
+  with_home(() => {
+    try_without_pool("ann")
+    cut_short("ann", each("confirm 2", "revert 2"), each(Cut.hang_up, Cut.stall))
+    expect listing("bob", "status")[0] == "confirmed revision 1"
+    run("bob", ["revert 2"])
+  })
+}
+
+test "a candidate lasts through 30 idle minutes, counted from the latest request, and no longer" {
+  with_server(() => {
+    run("ann", ["set interface a"])
+    for _ in 0..2 {
+      wait(30m - 5s, jumps: 10)
+      expect listing("ann", "show") == ["interface a"]
+    }
+
+    wait(30m + 5s, jumps: 10)
+    expect is_closed("ann")
+    close("ann")
+    expect listing("ann", "show") == []
+  })
+}
+
+test "a trial outlasts its idle session, and can still be confirmed or lapse" {
+  with_home(() => {
+    run("ann", ["delete pool guests", "trial 3600"])
+    wait(59m, jumps: 10)
+    expect is_closed("ann") and not is_home()
+
+    is_confirmed = each(false, true)
+    if is_confirmed { run("bob", ["confirm 2"]) }
+    wait(1m)
+    expect is_home() != is_confirmed
+  })
+}
+
 // ## Failures
 // Each of these runs many times, with a crash, a power loss, a full disk or a failed sync at each
 // write in turn.
