@@ -464,6 +464,66 @@ test "whatever fails, an acknowledged confirmation is kept, and a refused one is
   })
 }
 
+test "whatever fails, an acknowledged revert holds, and the trial is gone by its deadline" {
+  with_home(() => {
+    try_without_pool("ann")
+    reverted = simulate(() => outcome("ann", "revert 2"))
+    if reverted is "OK" | "no_trial" {
+      expect is_home()
+      expect outcome("bob", "confirm 2") == "no_trial"
+    }
+
+    wait(1m)
+    expect is_home()
+    expect send("cy", "trial 60") == "OK revision 3"
+  })
+}
+
+test "a revert that a full disk refuses leaves the trial as it was, to lapse or be ended later" {
+  with_home(() => {
+    try_without_pool("ann")
+    set_disk_fault(:full)
+    expect outcome("ann", "revert 2") == "not_saved"
+    expect is_without_pool()
+    expect listing("bob", "status") == ["confirmed revision 1", "trial revision 2 reverts in 60 s"]
+
+    if each(false, true) {
+      set_disk_fault(:ok)
+      wait(10s)
+      run("ann", ["revert 2"])
+    } else {
+      wait(1m)
+    }
+
+    expect is_home()
+  })
+}
+
+test "a revert whose sync fails isn't acknowledged, and the previous tree returns all the same" {
+  with_home(() => {
+    try_without_pool("ann")
+    set_disk_fault(:error)
+    expect outcome("ann", "revert 2") == "unsure"
+    wait(1m)
+    expect is_home()
+  })
+}
+
+test "a trial that lapsed on a full disk doesn't come back when there's room" {
+  with_home(() => {
+    try_without_pool("ann")
+    set_disk_fault(:full)
+    wait(1m)
+    expect outcome("ann", each("confirm 2", "revert 2")) == "no_trial"
+
+    set_disk_fault(:ok)
+    wait(10s)
+    expect is_home()
+    expect outcome("ann", "confirm 2") == "no_trial"
+    expect send("ann", "trial 60") == "OK revision 3"
+  })
+}
+
 // ## A model
 // It works as a real router might: a trial overwrites the tree, and a backup is put back later.
 
