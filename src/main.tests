@@ -526,6 +526,7 @@ test "a trial that lapsed on a full disk doesn't come back when there's room" {
 
 // ## A model
 // It works as a real router might: a trial overwrites the tree, and a backup is put back later.
+// It tells a stale draft by what has happened since the draft began, and not by any number.
 
 type Person = ann | bob
 
@@ -545,7 +546,14 @@ type Actions = List<Action> where it.size <= 14
 
 // A tree is the commands that make it out of the home router.
 data Version { number: Int, commands: List<Text> }
-data Draft { commands: List<Text>, fair_bases: List<Int> }
+
+// What the trial that's running means to a draft.
+type Tie =
+  | unrelated  // It's stale if the trial is confirmed.
+  | copied     // It's stale if the trial is reverted.
+  | own
+
+data Draft { commands: List<Text>, tie: Tie, is_stale: Bool = false }
 
 type Model {
   running: Version = Version { number: 1, commands: [] },
@@ -558,7 +566,8 @@ const sessions: List<Text> = ["ann", "bob", "reader"]
 const cut_lan = "set bridge lan disabled"
 
 fn Model.draft(self, person: Person) -> Draft {
-  @drafts.get(person) else Draft { commands: @running.commands, fair_bases: [@running.number] }
+  tie: Tie = if @backup is none { :unrelated } else { :copied }
+  @drafts.get(person) else Draft { commands: @running.commands, tie }
 }
 
 fn Model.set(edit self, person: Person, command: Text) {
@@ -572,23 +581,34 @@ fn Model.set(edit self, person: Person, command: Text) {
 fn Model.accept(edit self, person: Person, is_trial: Bool) -> Text {
   draft = @draft(person)
   if @backup is not none { return "trial_pending" }
-  if not draft.fair_bases.has(@running.number) { return "stale" }
+  if draft.is_stale { return "stale" }
   locks_out = draft.commands.has(cut_lan) and not @running.commands.has(cut_lan)
   if locks_out and not is_trial { return "needs_trial" }
 
   @last_number += 1
   if is_trial {
     @backup = @running
-    @drafts[person] = Draft { ..draft, fair_bases: [@running.number, @last_number] }
+    @drafts[person] = Draft { ..draft, tie: :own }
   } else {
     @drafts.swap_remove(person)
+    @outdate(:unrelated)
   }
 
   @running = Version { number: @last_number, commands: draft.commands }
   "OK"
 }
 
-fn Model.restore(edit self) { @running = @backup.take() else @running }
+fn Model.outdate(edit self, losers: Tie) {
+  for _, edit draft in @drafts {
+    if draft.tie == losers { draft.is_stale = true }
+    draft.tie = :unrelated
+  }
+}
+
+fn Model.restore(edit self) {
+  @running = @backup.take() else return
+  @outdate(:copied)
+}
 
 fn Model.act(edit self, action: Action, turn: Int) {
   ending = if @backup is none { "no_trial" } else { "OK" }
@@ -606,9 +626,9 @@ fn Model.act(edit self, action: Action, turn: Int) {
     :trial(person) => expect outcome(person.name, "trial 30") == @accept(person, is_trial: true)
     :confirm(person) => {
       expect outcome(person.name, "confirm {@last_number}") == ending
-      if @backup.take() is not none and @draft(person).commands == @running.commands {
-        @drafts.swap_remove(person)
-      }
+      if @backup.take() is none { return }
+      @outdate(:unrelated)
+      if @draft(person).commands == @running.commands { @drafts.swap_remove(person) }
     }
     :revert(person) => {
       expect outcome(person.name, "revert {@last_number}") == ending
@@ -632,16 +652,108 @@ fn Model.act(edit self, action: Action, turn: Int) {
   }
 }
 
-test "the server agrees with a router that keeps a backup" (actions: Actions) {
+fn expect_agreement(actions: [Action]) {
   with_home(() => {
     for session in sessions { run(session, ["status"]) }  // This opens its connection.
     var model = Model {}
     for turn, action in actions {
       model.act(action, turn)
       expect listing("reader", "show running") == samples.home(model.running.commands).lines()
+      expect listing("reader", "status").last()?.words().get(2) == "{model.running.number}"
       for person in Person.all {
         expect listing(person.name, "show") == samples.home(model.draft(person).commands).lines()
       }
     }
+  })
+}
+
+test "the server agrees with a router that keeps a backup" (actions: Actions) {
+  expect_agreement(actions)
+}
+
+// Drawn actions seldom line up like this.
+test "it agrees whenever a draft began, and however another's trial ended" {
+  var actions: List<Action> = [:add_bridge(:bob), :trial(:bob)]
+  actions.push(
+    each(Action.confirm(:ann), Action.confirm(:bob), Action.revert(:bob), Action.wait_out)
+  )
+  actions.insert(each(0..=3), :add_bridge(:ann))
+  if each(false, true) {
+    actions.append([:add_bridge(:bob), :trial(:bob), :confirm(:bob)])
+  }
+
+  expect_agreement(actions + [each(Action.commit(:ann), Action.trial(:ann)), :commit(:bob)])
+}
+
+// ## Several people at once
+// Nobody here deletes anything, so a bridge that goes missing was undone by someone else.
+
+data Receipt { revision: Int, bridge: Text, is_kept: Bool }
+
+// Adds a bridge and hands it in, starting again whenever someone else got there first.
+fn hand_in(session: Str, bridge: Str, request: Str) -> Text {
+  for _ in 0..30 {
+    for step in ["discard", declare, "set bridge {bridge}"] {
+      // After a lost connection, the next write would open a new session, without the bridge.
+      answer = write_bytes(session, "{step}\n", 10s)
+      if answer.is_closed() or not answer.bytes().ends_with("OK\n") { return "no reply" }
+    }
+
+    reply = send(session, request)
+    if not reply.starts_with("ERR stale") and not reply.starts_with("ERR trial_pending") {
+      return reply
+    }
+  }
+
+  "no turn"
+}
+
+// Adds a bridge by a commit, or by a trial that `ending` ends. Returns none if that fails.
+fn add_bridge(session: Str, bridge: Str, ending: Str?) -> Receipt? {
+  reply = hand_in(session, bridge, if ending is none { "commit" } else { "trial 5" })
+  revision = try (try reply.strip_prefix("OK revision ")).to_int()
+  verb = ending else return Receipt { revision, bridge, is_kept: true }
+  is_ended = outcome(session, "{verb} {revision}") == "OK"
+  Receipt { revision, bridge, is_kept: is_ended and verb == "confirm" }
+}
+
+// Three sessions take turns at a commit, a confirmed trial and a reverted one, each starting with
+// a different one.
+fn add_bridges_at_once(turns: Int) -> List<Receipt> {
+  endings: List<Text?> = [none, "confirm", "revert"]
+  by_person = tasks.map_index(3, person => {
+    List.filled_by(turns, turn => {
+      add_bridge("s{person}", "b{person}-{turn}", endings[(person + turn) % 3])
+    })
+  })
+
+  by_person.flat_map(receipts => receipts.filter_map(receipt => receipt))
+}
+
+// Returns the running tree's lines, once any trial is over.
+fn expect_nothing_undone(receipts: [Receipt]) -> List<Text> {
+  wait(5s)
+  running = listing("reader", "show running")
+  expect receipts.all(receipt => not receipt.is_kept or running.has("bridge {receipt.bridge}"))
+
+  run("latecomer", [declare])
+  numbers = receipts.map(receipt => receipt.revision)
+  next = send("latecomer", "commit").trim_prefix("OK revision ").to_int() else panic("it commits")
+  expect Set.of(numbers).size == numbers.size and numbers.all(number => number < next)
+  running
+}
+
+test "sessions that work at once never undo each other, or share a revision number" {
+  with_server(() => {
+    receipts = simulate(only: [], () => add_bridges_at_once(turns: 3))
+    kept = receipts.filter(receipt => receipt.is_kept).map(receipt => "bridge {receipt.bridge}")
+    expect receipts.size == 9 and kept.size == 6
+    expect expect_nothing_undone(receipts) == kept.sorted()
+  })
+}
+
+test "whatever fails, nothing acknowledged is undone, and no revision number is given twice" {
+  with_server(() => {
+    _ = expect_nothing_undone(simulate(() => add_bridges_at_once(turns: 1)))
   })
 }
