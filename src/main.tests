@@ -64,6 +64,60 @@ test "edits are private until they're committed" {
   })
 }
 
+// Returns all that Bob is told while Ann holds these edits, and does all but get them accepted.
+fn told_to_bob(anns_edits: [Text]) -> List<Text> {
+  var replies = List<Text>()
+  with_home(() => {
+    run("ann", ["operator 8.8.8.8", "delete route 0.0.0.0/0"])  // So her commits are refused.
+    for edit_command in anns_edits { run("ann", [edit_command]) }
+    for request in bobs_requests {
+      for look in ["show", "validate", "diff", "plan"] { _ = send("ann", look) }
+      expect outcome("ann", "commit") != "OK"
+      replies.push(send("bob", request))
+    }
+
+    run("ann", ["revert 4"])
+    close("ann")
+    for request in ["status", "show", "diff"] { replies.push(send("cy", request)) }
+  })
+
+  replies
+}
+
+const bobs_requests: List<Text> = [
+  "show",
+  "show running",
+  "status",
+  "operator 10.9.0.2",
+  "delete bridge secret",
+  "set interface secret bridge lan",
+  "set interface eth3 bridge vault",
+  "validate",
+  "commit",
+  "trial 60",
+  "delete interface eth3",
+  "set bridge dmz address 10.9.0.1/24",
+  "diff",
+  "plan",
+  "commit",
+  declare,
+  "commit",
+  "delete pool guests",
+  "trial 600",
+  "plan revert",
+  "confirm 3",
+  "discard",
+  "trial 600",
+]
+
+test "nothing that another session is told depends on my edits" {
+  edits = each(
+    "set bridge secret address 10.9.0.1/24;set bridge vault",
+    "delete bridge lan;set pool secret on vault from 10.9.0.5 to 10.9.0.9",
+  )
+  expect told_to_bob(edits.split(';').map(command => Text(command))) == told_to_bob([])
+}
+
 test "a commit doesn't undo one that came after its first edit" {
   with_server(() => {
     run("ann", [declare, "set interface a"])
