@@ -13,6 +13,9 @@ pub fn between(from: Tree, to: Tree) -> List<Step> {
   claim steps.are_in_order(from, result)
   claim steps.lead_to(from, result, to)
 
+  // Nothing is created twice, or destroyed while anything stands on it.
+  claim steps.all_fit(from, result)
+
   var plan = Plan { start: proof_only(from), tree: from }
   plan.remove_routes(to)
   plan.remove_pools(to)
@@ -29,12 +32,12 @@ pub fn between(from: Tree, to: Tree) -> List<Step> {
 type Plan { start: ProofOnly<Tree>, steps: List<Step> = [], tree: Tree }
   claim steps.are_in_order(@start, @steps)
   claim steps.lead_to(@start, @steps, @tree)
+  claim steps.all_fit(@start, @steps)
+  claim references_resolve(@tree)
   claim every method { identical(@start, old @start) }
 
 fn Plan.add(edit self, step: Step) {
-  proved require every name: Name {
-    if step.needs(name) { @tree.interfaces.has(name) }
-  }
+  proved require step.fits(@tree)
 
   steps.apply(edit @tree, step)
   @steps.push(step)
@@ -53,6 +56,17 @@ fn keeps_address(from: Tree, to: Tree, name: Name) -> Bool {
   successor(name, interface, to) is some(wanted) and wanted.address == interface.address
 }
 
+spec fn is_firm(tree: Tree, to: Tree, name: Name) -> Bool {
+  interface = tree.interfaces.get(name) else return false
+  successor(name, interface, to) is some(wanted) and wanted.address == interface.address
+}
+
+// Whether the pools and routes that are left all stand on an address that stays.
+spec fn is_lifted(tree: Tree, to: Tree) -> Bool {
+  (every _, pool in tree.pools { is_firm(tree, to, pool.interface) })
+    and (every _, route in tree.routes { is_firm(tree, to, route.interface) })
+}
+
 // Whether an interface has nothing that `wanted` doesn't, so that adding to it is enough.
 spec fn is_part_of(interface: Interface, wanted: Interface) -> Bool {
   interface.kind == wanted.kind
@@ -62,7 +76,8 @@ spec fn is_part_of(interface: Interface, wanted: Interface) -> Bool {
 }
 
 spec fn is_stripped(name: Name, interface: Interface, to: Tree) -> Bool {
-  if successor(name, interface, to) is some(wanted) { is_part_of(interface, wanted) } else { true }
+  bare = Interface { kind: interface.kind, is_enabled: false }
+  is_part_of(interface, successor(name, interface, to) else bare)
 }
 
 spec fn has_only_parts_of(tree: Tree, to: Tree) -> Bool {
@@ -74,8 +89,10 @@ spec fn has_only_parts_of(tree: Tree, to: Tree) -> Bool {
 // ## Taking down
 
 fn Plan.remove_routes(edit self, to: Tree) {
-  proved require every _, route in @tree.routes { @tree.interfaces.has(route.interface) }
-  claim every destination, route in @tree.routes { to.routes.get(destination) == route }
+  claim every destination, route in @tree.routes {
+    to.routes.get(destination) == route and is_firm(@tree, to, route.interface)
+  }
+
   claim identical(@tree, Tree { ..old @tree, routes: @tree.routes })
 
   destinations = @tree.routes.keys().sorted()
@@ -83,7 +100,8 @@ fn Plan.remove_routes(edit self, to: Tree) {
     invariant identical(@tree, Tree { ..old @tree, routes: @tree.routes })
     invariant every key, route in @tree.routes {
       (old @tree).routes.get(key) == route
-        and (to.routes.get(key) == route or destinations[at..].has(key))
+        and ((to.routes.get(key) == route and is_firm(@tree, to, route.interface))
+          or destinations[at..].has(key))
     }
 
     route = @tree.routes[destination]
@@ -93,15 +111,19 @@ fn Plan.remove_routes(edit self, to: Tree) {
 }
 
 fn Plan.remove_pools(edit self, to: Tree) {
-  proved require every _, pool in @tree.pools { @tree.interfaces.has(pool.interface) }
-  claim every name, pool in @tree.pools { to.pools.get(name) == pool }
+  claim every name, pool in @tree.pools {
+    to.pools.get(name) == pool and is_firm(@tree, to, pool.interface)
+  }
+
   claim identical(@tree, Tree { ..old @tree, pools: @tree.pools })
 
   names = @tree.pools.keys().sorted()
   for at, name in names {
     invariant identical(@tree, Tree { ..old @tree, pools: @tree.pools })
     invariant every key, pool in @tree.pools {
-      (old @tree).pools.get(key) == pool and (to.pools.get(key) == pool or names[at..].has(key))
+      (old @tree).pools.get(key) == pool
+        and ((to.pools.get(key) == pool and is_firm(@tree, to, pool.interface))
+          or names[at..].has(key))
     }
 
     pool = @tree.pools[name]
@@ -110,21 +132,16 @@ fn Plan.remove_pools(edit self, to: Tree) {
   }
 }
 
-spec fn has_its_bridges(tree: Tree) -> Bool {
-  every _, port in tree.interfaces {
-    if port.bridge is some(bridge) { tree.interfaces.has(bridge) }
-  }
-}
-
 fn Plan.strip_interfaces(edit self, to: Tree) {
-  proved require has_its_bridges(@tree)
+  proved require is_lifted(@tree, to)
+  claim is_lifted(@tree, to)
   claim every name, interface in @tree.interfaces { is_stripped(name, interface, to) }
   claim identical(@tree, Tree { ..old @tree, interfaces: @tree.interfaces })
 
   names = @tree.interfaces.keys().sorted()
   for at, name in names {
     invariant identical(@tree, Tree { ..old @tree, interfaces: @tree.interfaces })
-    invariant has_its_bridges(@tree)
+    invariant is_lifted(@tree, to)
     invariant every key, interface in @tree.interfaces {
       is_stripped(key, interface, to) or names[at..].has(key)
     }
@@ -134,8 +151,8 @@ fn Plan.strip_interfaces(edit self, to: Tree) {
 }
 
 fn Plan.strip(edit self, name: Name, to: Tree) {
-  proved require has_its_bridges(@tree)
-  claim has_its_bridges(@tree)
+  proved require is_lifted(@tree, to)
+  claim is_lifted(@tree, to)
   claim @tree.interfaces.get(name) is some(stripped) and is_stripped(name, stripped, to)
   claim differ_only_in(name, old @tree, @tree)
 
@@ -156,6 +173,7 @@ spec fn differ_only_in(name: Name, before: Tree, after: Tree) -> Bool {
 }
 
 fn Plan.destroy_interfaces(edit self, to: Tree) {
+  proved require references_resolve(to), is_lifted(@tree, to)
   proved require every name, interface in @tree.interfaces { is_stripped(name, interface, to) }
   claim has_only_parts_of(@tree, to)
   claim identical(@tree, Tree { ..old @tree, interfaces: @tree.interfaces })
@@ -163,6 +181,7 @@ fn Plan.destroy_interfaces(edit self, to: Tree) {
   names = @tree.interfaces.keys().sorted()
   for at, name in names {
     invariant identical(@tree, Tree { ..old @tree, interfaces: @tree.interfaces })
+    invariant is_lifted(@tree, to)
     invariant every key, interface in @tree.interfaces {
       is_stripped(key, interface, to)
         and (successor(key, interface, to) is not none or names[at..].has(key))
@@ -190,7 +209,7 @@ fn Plan.create_interfaces(edit self, to: Tree) {
 }
 
 fn Plan.set_up_interfaces(edit self, to: Tree) {
-  proved require has_its_bridges(to), has_only_parts_of(@tree, to)
+  proved require references_resolve(to), has_only_parts_of(@tree, to)
   proved require every name, _ in to.interfaces { @tree.interfaces.has(name) }
   claim every name: Name { @tree.interfaces.get(name) == to.interfaces.get(name) }
   claim identical(@tree, Tree { ..old @tree, interfaces: @tree.interfaces })
@@ -208,7 +227,7 @@ fn Plan.set_up_interfaces(edit self, to: Tree) {
 
 fn Plan.set_up(edit self, name: Name, wanted: Interface) {
   proved require @tree.interfaces.get(name) is some(part) and is_part_of(part, wanted)
-  proved require if wanted.bridge is some(bridge) { @tree.interfaces.has(bridge) }
+  proved require if wanted.bridge is some(bridge) { @tree.interfaces.get(bridge)?.kind == :bridge }
   claim @tree.interfaces.get(name) == wanted
   claim differ_only_in(name, old @tree, @tree)
 

@@ -124,3 +124,47 @@ pub spec fn are_in_order(from: Tree, steps: [Step]) -> Bool {
     if step.needs(name) { interface_after(from, earlier, name) is not none }
   }
 }
+
+// Whether a router that has `tree` could take the step: it adds only what isn't there, removes only
+// what is, and pulls nothing from under a port, a pool or a route.
+pub spec fn Step.fits(self, tree: Tree) -> Bool {
+  interfaces = tree.interfaces
+  match self {
+    :create(name, _) => not interfaces.has(name)
+    :destroy(name, kind) => {
+      interfaces.get(name) == Interface { kind, is_enabled: false }
+        and carries_nothing(tree, name)
+        and every _, port in interfaces { port.bridge != name }
+    }
+    :enable(name) => interfaces.get(name)?.is_enabled == false
+    :disable(name) => interfaces.get(name)?.is_enabled == true
+    :attach(name, bridge) => {
+      interfaces.get(name) is some(port)
+        and port.bridge is none
+        and interfaces.get(bridge)?.kind == :bridge
+    }
+    :detach(port, bridge) => interfaces.get(port)?.bridge == bridge
+    :add_address(name, _) => interfaces.get(name) is some(interface) and interface.address is none
+    :remove_address(name, address) => {
+      interfaces.get(name)?.address == address and carries_nothing(tree, name)
+    }
+    :add_pool(name, pool) => not tree.pools.has(name) and interfaces.has(pool.interface)
+    :remove_pool(name, pool) => tree.pools.get(name) == pool
+    :add_route(destination, route) => {
+      not tree.routes.has(destination) and interfaces.has(route.interface)
+    }
+    :remove_route(destination, route) => tree.routes.get(destination) == route
+  }
+}
+
+spec fn carries_nothing(tree: Tree, name: Name) -> Bool {
+  (every _, pool in tree.pools { pool.interface != name })
+    and (every _, route in tree.routes { route.interface != name })
+}
+
+// Whether each step fits the tree that the steps before it lead to.
+pub spec fn all_fit(from: Tree, steps: [Step]) -> Bool {
+  step = steps.last() else return true
+  earlier = steps[..steps.size - 1]
+  all_fit(from, earlier) and any tree: Tree { lead_to(from, earlier, tree) and step.fits(tree) }
+}
