@@ -125,6 +125,9 @@ test "a commit doesn't undo one that came after its first edit" {
     expect outcome("ann", "commit") == "stale"
     expect listing("ann", "diff") == ["+ interface a", "- interface b"]
 
+    run("ann", ["set interface c", "validate", "plan"])
+    expect outcome("ann", each("commit", "trial 60")) == "stale"
+
     run("ann", ["discard", "set interface a", "commit"])
     expect listing("bob", "show running") == ["interface a", "interface b"]
   })
@@ -736,6 +739,7 @@ test "it agrees whenever a draft began, and however another's trial ended" {
     actions.append([:add_bridge(:bob), :trial(:bob), :confirm(:bob)])
   }
 
+  if each(false, true) { actions.push(:add_bridge(:ann)) }
   expect_agreement(actions + [each(Action.commit(:ann), Action.trial(:ann)), :commit(:bob)])
 }
 

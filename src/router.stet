@@ -24,6 +24,10 @@ pub type Candidate {
   tried: Int? = none,  // its latest trial
 }
 
+pub spec fn Candidate.is_edit_of(self, earlier: Candidate) -> Bool {
+  @base == earlier.base and @tried == earlier.tried
+}
+
 pub fn Revision.to_candidate(self) -> Candidate { Candidate { tree: @tree.value, base: @number } }
 
 pub type Router { pub readonly confirmed: Revision, trial: Trial? = none, last_number: Int = 0 }

@@ -40,6 +40,11 @@ pub fn Session.respond(edit self, request: Request) -> Text
   claim before Router.revert(_, number, _) { request == :revert(number) }
   claim @operator == if request is :declare_operator(ip) { some(ip) } else { old @operator }
 
+  // Nothing freshens a stale candidate, short of dropping it or an accepted trial.
+  claim if old @candidate is some(own) and @candidate is some(kept) {
+    kept.is_edit_of(own) or (request is :trial(_) and state.change returned _)
+  }
+
   snapshot = state.current(@run)
   @carry_out(request, snapshot) catch e {
     match e {
