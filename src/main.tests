@@ -204,6 +204,19 @@ test "an unconfirmed trial is undone after its session has vanished" {
   })
 }
 
+test "during a trial, a session compares with the trial's tree, and is reached through it" {
+  with_home(() => {
+    run("ann", ["set bridge lan disabled", "trial 60", "delete route 0.0.0.0/0"])
+    expect listing("ann", "diff") == ["- route 0.0.0.0/0 on wan via 203.0.113.1"]
+    expect listing("ann", declare) == ["reached on wan via 203.0.113.1 by route 0.0.0.0/0"]
+
+    wait(1m)
+    expect listing("ann", "diff")
+      == ["+ bridge lan disabled", "- route 0.0.0.0/0 on wan via 203.0.113.1"]
+    expect listing("ann", declare) == ["reached on lan directly"]
+  })
+}
+
 test "the log says when a trial has lapsed, though nobody asks" {
   with_home(() => {
     try_without_pool("ann")
@@ -390,6 +403,14 @@ test "quit and a line that's too long both close the connection" {
     reply = write_bytes("bob", "set interface {"a".repeat(2_000)}\n", 1s)
     expect reply.bytes() == "ERR too_long the line is too long\n"
     expect reply.is_closed()
+  })
+}
+
+test "a line can have 1,024 bytes, and no part of a longer one runs" {
+  with_server(() => {
+    run("ann", [declare, "set interface a".pad_end(1_024)])
+    expect outcome("ann", "commit".pad_end(1_025)) == "too_long"
+    expect listing("bob", "show running") == []
   })
 }
 
