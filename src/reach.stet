@@ -51,7 +51,6 @@ pub proof fn ways_never_tie(tree: Tree, a: Way, b: Way, ip: Ip) {
   claim a == b
 
   ipv4.subnets_nest(a.subnet, b.subnet, ip)
-  ipv4.subnets_nest(b.subnet, a.subnet, ip)
 }
 
 // Whether a change leaves alone the enabled interface whose subnet has `ip`, if there is one.
