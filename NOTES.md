@@ -10,6 +10,8 @@
   plain commit is accepted.
 - **Does a trial outlive a restart?** No. A restart ends it at once, since pulling the plug is what a
   locked-out owner does, and a router's clock can't be trusted afterward.
+- **May a pool include a route's gateway?** Here it may, since that machine could get its address from
+  the pool. But nothing keeps another machine from being handed it.
 - **Who may connect?** The spec has no sign-in, so the server listens only on the loopback address, and
   the firmware's own SSH or web front end decides who reaches it.
 
@@ -39,13 +41,17 @@
 - If another revision has been confirmed since that edit, or the edit began from a trial that was then
   reverted, its commit or trial is refused as stale. Nothing is merged.
 - A session keeps its candidate through its own trial, so after a revert it can mend it and try again.
-- A connection is closed, and its candidate lost, after 30 idle minutes, a line of over 1,024 bytes, or
-  an unknown command before its first good one.
+- A connection is closed, and its candidate lost, after 30 idle minutes, a line of over 1,024 bytes, a
+  line that takes over 30 seconds to arrive, or an unknown command before its first good one.
+- A line that's cut short by a lost connection doesn't run.
+- When the server is full, a new connection gets `ERR busy`. No session that has sent a request is
+  closed to make room.
 
 **Commits and trials**
 - Each takes the next revision number, even if it changes nothing. A revert brings back the old number.
 - There's one trial at a time, and no commit during it. A trial needs no declared address.
 - A commit protects only its own session's address, and a revert protects none.
+- A `revert` has to be saved. If the disk refuses it, the trial goes on until its deadline.
 - A confirmation counts if its turn to be saved comes before the deadline. From the deadline on,
   requests wait for that save, so that nobody sees a trial reverted and then back.
 - A plan lifts a pool or a route while its interface's address changes, and then adds it again.
