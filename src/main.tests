@@ -267,6 +267,15 @@ test "a trial ends on time though the disk is full, or the date is changed" {
   })
 }
 
+test "a trial ends on time though the disk has stopped answering" {
+  with_home(() => {
+    try_without_pool("ann")
+    set_disk_fault(:slow(5m))
+    wait(62s)
+    expect is_home()
+  })
+}
+
 test "a session can go on from its own trial, however that ended" {
   with_home(() => {
     try_without_pool("ann")
