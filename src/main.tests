@@ -611,6 +611,28 @@ test "a trial that lapsed on a full disk doesn't come back when there's room" {
   })
 }
 
+// Sends a request, if there is one, and leaves it to wait for the disk.
+fn send_and_leave(session: Str, request: Str?) {
+  if request is some(line) { _ = write_bytes(session, "{line}\n", 1s) }
+}
+
+test "after a deadline, a request that saves nothing never touches the disk or waits for it" {
+  with_home(() => {
+    try_without_pool("ann")
+    set_disk_fault(each(:slow(5m), :full, :error))
+    send_and_leave("early", each(none, "revert 2", "confirm 1"))
+    wait(62s)
+    send_and_leave("late", each(none, "confirm 2", "revert 2", "trial 60"))
+
+    since = checkpoint()
+    expect is_home()
+    expect listing("ann", "status") == ["confirmed revision 1"]
+    run("ann", [declare, "set bridge dmz", "show", "validate", "diff", "plan", "plan revert"])
+    run("ann", ["discard", "quit"])
+    expect not since.was_logged("can't be saved")
+  })
+}
+
 // ## A model
 // It works as a real router might: a trial overwrites the tree, and a backup is put back later.
 // It tells a stale draft by what has happened since the draft began, and not by any number.

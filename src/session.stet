@@ -27,7 +27,9 @@ pub fn Session.respond(edit self, request: Request) -> Text
     uses saved_state.Store, Clock, Log, Random, tasks {
   // **Privacy.** Sessions share only the store, and edits don't reach it until they're handed in.
   claim before state.change(_, _) { is_saved(request) }
-  claim never uses saved_state.Store except [state.current, state.change]
+
+  // Any other request only reads what's been saved, so it needs nothing of the disk.
+  claim never uses saved_state.Store except [saved_state.Database.state, state.change]
 
   // The router is asked just what the client asked for, with the address that it declared.
   claim before Router.commit(_, _, operator, _) { request is :commit and operator == old @operator }
