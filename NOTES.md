@@ -53,5 +53,6 @@
 - A commit protects only its own session's address, and a revert protects none.
 - A `revert` has to be saved. If the disk refuses it, the trial goes on until its deadline.
 - A confirmation counts if its turn to be saved comes before the deadline. From the deadline on,
-  requests wait for that save, so that nobody sees a trial reverted and then back.
+  requests wait for that save, so that nobody sees a trial reverted and then back. A request that
+  saves nothing waits for no other save.
 - A plan lifts a pool or a route while its interface's address changes, and then adds it again.

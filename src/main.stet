@@ -7,6 +7,7 @@ import system
 import tasks
 import server/listener
 import server/saved_state
+import ./confirmations { Confirmations }
 import ./state { database }
 import ./talk
 import ./uptime { Run }
@@ -35,6 +36,6 @@ fn main() {
   options = cli.read<Options>("routerd")
   folder: Path = options.data?.path() else "data"
   with saved_state.Store = database.open_in(folder, saved_state.Options {}) {
-    database.upkeep().run(() => serve(options.port))
+    with Confirmations = confirmations.Saving() { database.upkeep().run(() => serve(options.port)) }
   }
 }

@@ -181,10 +181,25 @@ test "an invalid candidate is refused with its problems, and can be mended" {
 
 fn is_home() -> Bool { listing("reader", "show running") == samples.home().lines() }
 
+// Sends a request, if there is one, and leaves it to wait for the disk.
+fn send_and_leave(session: Str, request: Str?) {
+  if request is some(line) { _ = write_bytes(session, "{line}\n", 1s) }
+}
+
 // Puts revision 2, which has no pool, on trial for a minute.
 fn try_without_pool(session: Str) {
   run(session, ["delete pool guests"])
   expect send(session, "trial 60") == "OK revision 2"
+}
+
+// Runs `scenario` as that trial begins, on a server that's past its first minute. The store
+// rewrites its journal then, and on a slow disk that would hold up the whole server.
+fn with_later_trial(scenario: fn()) {
+  with_home(() => {
+    wait(70s)
+    try_without_pool("ann")
+    scenario()
+  })
 }
 
 test "an unconfirmed trial is undone after its session has vanished" {
@@ -228,6 +243,19 @@ test "the log says when a trial has lapsed, though nobody asks" {
   })
 }
 
+test "the log says so once, even if a commit comes right after the deadline" {
+  with_home(() => {
+    try_without_pool("ann")
+    run("bob", [declare])
+    since = checkpoint()
+    wait(59_850ms)
+    run("bob", ["commit"])
+    wait(2s)
+    expect since.log_lines().filter(line => line.contains("wasn't confirmed"))
+      == ["revision 2 wasn't confirmed, so revision 1 is running again"]
+  })
+}
+
 test "any session can confirm a trial, and then it stays" {
   with_home(() => {
     try_without_pool("ann")
@@ -268,8 +296,7 @@ test "a trial ends on time though the disk is full, or the date is changed" {
 }
 
 test "a trial ends on time though the disk has stopped answering" {
-  with_home(() => {
-    try_without_pool("ann")
+  with_later_trial(() => {
     set_disk_fault(:slow(5m))
     wait(62s)
     expect is_home()
@@ -310,6 +337,33 @@ test "a confirmation that's still being saved at the deadline never looks revert
       },
     )
     expect confirmed == "OK" and not looked_reverted
+  })
+}
+
+test "nor does it look reverted if its session has vanished, or a second one has been refused" {
+  with_later_trial(() => {
+    wait(57s)
+    set_disk_fault(:slow(8s))
+    send_and_leave("ann", "confirm 2")
+    close("ann")
+    expect outcome("bob", "confirm 1") == "no_trial"
+    wait(3s)
+    expect is_without_pool()
+  })
+}
+
+test "whatever fails as a confirmation meets the deadline, nobody sees the trial come back" {
+  with_later_trial(() => {
+    wait(59s)
+    set_disk_fault(:slow(2s))
+    seen = simulate(() => {
+      send_and_leave("ann", "confirm 2")
+      send("bob", "status")
+    })
+
+    set_disk_fault(:ok)
+    wait(10s)
+    if seen == "  confirmed revision 1\nOK" { expect is_home() }
   })
 }
 
@@ -611,14 +665,8 @@ test "a trial that lapsed on a full disk doesn't come back when there's room" {
   })
 }
 
-// Sends a request, if there is one, and leaves it to wait for the disk.
-fn send_and_leave(session: Str, request: Str?) {
-  if request is some(line) { _ = write_bytes(session, "{line}\n", 1s) }
-}
-
 test "after a deadline, a request that saves nothing never touches the disk or waits for it" {
-  with_home(() => {
-    try_without_pool("ann")
+  with_later_trial(() => {
     set_disk_fault(each(:slow(5m), :full, :error))
     send_and_leave("early", each(none, "revert 2", "confirm 1"))
     wait(62s)

@@ -1,6 +1,7 @@
 // What one connection remembers, and what each of its requests does.
 import error
 import server/saved_state
+import ./confirmations { Confirmations }
 import ./differences
 import ./edits
 import ./ipv4 { Ip }
@@ -24,7 +25,7 @@ pub fn Session.new(run: Run) -> Session { Session { run } }
 
 // Returns the reply.
 pub fn Session.respond(edit self, request: Request) -> Text
-    uses saved_state.Store, Clock, Log, Random, tasks {
+    uses saved_state.Store, Confirmations, Clock, Log, Random, tasks {
   // **Privacy.** Sessions share only the store, and edits don't reach it until they're handed in.
   claim before state.change(_, _) { is_saved(request) }
 
@@ -128,7 +129,7 @@ fn Session.start_trial(edit self, seconds: Seconds, running: Revision) -> Int {
 }
 
 fn Session.confirm(edit self, number: Int, running: Revision) {
-  state.change(@run, (router, now) => router.confirm(number, now))
+  state.confirm(@run, number)
   if @candidate is some(candidate) and candidate.tree == running.tree.value { @candidate = none }
 }
 

@@ -3,6 +3,7 @@ import tasks
 import server/rules
 import server/saved_state
 import server/store
+import ./confirmations { Confirmations }
 import ./refusal { Refusal }
 import ./router { Revision, Router }
 import ./uptime { Instant, Run }
@@ -31,12 +32,12 @@ pub fn Snapshot.running(self) -> Revision { @router.running(@now) }
 fn snapshot(run: Run) -> Snapshot { Snapshot { router: database.state().router, now: run.now() } }
 
 pub fn current(run: Run) -> Snapshot {
-  // A confirmation that came just in time may still be on its way to the disk. Settling waits for
-  // it, so that nobody sees a trial reverted and then back again.
+  // A confirmation that came just in time may still be on its way to the disk. This waits for it,
+  // so that nobody sees a trial reverted and then back again, and waits for nothing else.
   loop {
     latest = snapshot(run)
-    if not latest.router.has_lapsed_trial(latest.now) { return latest }
-    if not settle(run) { return snapshot(run) }
+    if not latest.router.has_lapsed_trial(latest.now) or Confirmations.is_empty() { return latest }
+    if not confirmations.wait_for_all() { return latest }
   }
 }
 
@@ -45,11 +46,7 @@ pub fn current(run: Run) -> Snapshot {
 fn settle(run: Run) -> Bool {
   if not database.state().router.has_lapsed_trial(run.now()) { return true }
   database.change(rules.no_caller(), (state, tx) => {
-    number = state.router.drop_lapsed_trial(run.now()) else return
-    restored = state.router.confirmed.number
-    tx.log_after_commit(
-      "revision {number} wasn't confirmed, so revision {restored} is running again"
-    )
+    drop_lapsed_trial(edit state.router, edit tx, run.now())
   }) catch e {
     Log.line("a trial has been reverted, but that can't be saved: {e}")
     return false
@@ -58,7 +55,13 @@ fn settle(run: Run) -> Bool {
   true
 }
 
-// Settles trials while no session is asking, until it's canceled.
+fn drop_lapsed_trial(edit router: Router, edit tx: saved_state.Tx, now: Instant) {
+  number = router.drop_lapsed_trial(now) else return
+  restored = router.confirmed.number
+  tx.log_after_commit("revision {number} wasn't confirmed, so revision {restored} is running again")
+}
+
+// Settles each trial that lapses, until it's canceled.
 pub fn keep_settled(run: Run) {
   loop {
     pause = if settle(run) { 1s } else { 1m }
@@ -74,5 +77,18 @@ pub fn change<T: Copy + Owned>(
 ) -> T {
   claim if succeeds { saved_state.Database.change returned _ }
 
-  database.change(rules.no_caller(), (state, _) => apply(edit state.router, run.now()))
+  database.change(rules.no_caller(), (state, tx) => {
+    now = run.now()
+    drop_lapsed_trial(edit state.router, edit tx, now)
+    apply(edit state.router, now)
+  })
+}
+
+// Keeps a trial. If its deadline passes meanwhile, `current` waits for this.
+pub fn confirm(run: Run, number: Int) {
+  _ticket = Confirmations.begin()
+
+  // One that has no chance mustn't wait for the disk, and make everyone else wait too.
+  if database.state().router.pending(run.now())?.revision.number != number { fail Refusal.no_trial }
+  change(run, (router, now) => router.confirm(number, now))
 }
