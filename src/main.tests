@@ -620,6 +620,27 @@ test "whatever fails, an acknowledged revert holds, and the trial is gone by its
   })
 }
 
+// Unlike with `set_disk_fault(:full)`, space that the server frees can be written again.
+fn use_up_disk() {
+  scenarios.main_host().edit_disk(disk => { disk.free_bytes = 0 })
+}
+
+test "on a disk with no room left, a trial can be confirmed or reverted, but no other begins" {
+  with_home(() => {
+    try_without_pool("ann")
+    use_up_disk()
+    verb = each("confirm", "revert")
+    run("ann", ["{verb} 2"])
+
+    run("bob", [declare, "set bridge dmz"])
+    expect outcome("bob", each("commit", "trial 60")) == "not_saved"
+
+    power_loss()
+    start([])
+    expect if verb == "confirm" { is_without_pool() } else { is_home() }
+  })
+}
+
 test "a revert that a full disk refuses leaves the trial as it was, to lapse or be ended later" {
   with_home(() => {
     try_without_pool("ann")
