@@ -51,6 +51,8 @@
 - Each takes the next revision number, even if it changes nothing. A revert brings back the old number.
 - There's one trial at a time, and no commit during it. A trial needs no declared address.
 - A commit protects only its own session's address, and a revert protects none.
+- On a full disk, `confirm` and `revert` use room that's kept in reserve, and `commit` and `trial` are
+  refused.
 - A `revert` has to be saved. If the disk refuses it, the trial goes on until its deadline.
 - A confirmation counts if its turn to be saved comes before the deadline. From the deadline on,
   requests wait for that save, so that nobody sees a trial reverted and then back. A request that

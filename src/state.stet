@@ -80,6 +80,9 @@ pub fn change<T: Copy + Owned>(
   database.change(rules.no_caller(), (state, tx) => {
     now = run.now()
     drop_lapsed_trial(edit state.router, edit tx, now)
+
+    // During a trial, the only change is its end, which may use the room that the store reserves.
+    if state.router.pending(now) is not none { tx.allow_when_full() }
     apply(edit state.router, now)
   })
 }
