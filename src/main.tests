@@ -477,17 +477,11 @@ test "a line can have 1,024 bytes, and no part of a longer one runs" {
   })
 }
 
-test "the reply to a saved change doesn't wait for the requests behind it" {
+test "a trial's reply doesn't wait for the requests behind it" {
   with_home(() => {
-    (before, requests, reply) = each(
-      ("validate", "commit\ntrial 60\n", "OK revision 2\n"),
-      ("validate", "trial 60\nrevert 2\n", "OK revision 2\n"),
-      ("trial 60", "confirm 2\ntrial 60\n", "OK\n"),
-      ("trial 60", "revert 2\ntrial 60\n", "OK\n"),
-    )
-    run("ann", [declare, "delete pool guests", before])
     set_disk_fault(:slow(4s))
-    expect write_bytes("ann", requests, 6s).bytes() == reply
+    requests = "delete pool guests\ntrial 60\n{each("confirm", "revert")} 2\n"
+    expect write_bytes("ann", requests, 6s).bytes() == "OK\nOK revision 2\n"
   })
 }
 

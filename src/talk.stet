@@ -39,6 +39,10 @@ pub fn handle_connection(edit connection: listener.Connection, run: Run) {
     has_sent_command = true
     connection.send(session.respond(request))
     if request is :quit { return }
+
+    // `send` holds a reply back if more requests have arrived, but a countdown won't wait for them.
+    // Flushing after a commit too would cut short a script whose sender has already hung up.
+    if request is :trial(_) { connection.flush() }
   }
 }
 

@@ -36,6 +36,11 @@ class Session:
         assert rest == "", (text, rest)
         self.close()
 
+    def quit(self):
+        self.expect("quit", "OK")
+        assert self.replies.read() == ""
+        self.close()
+
     def close(self):
         self.replies.close()
         self.socket.close()
@@ -47,6 +52,19 @@ def cut_requests_short():
         session.expect("operator 192.168.1.50", "not reached by any route", "OK")
         session.expect("set interface wan address 203.0.113.2/30", "OK")
         session.cut_short(text)
+
+
+def hang_up_after_script():
+    """Sends several commits at once, and doesn't stay for the replies."""
+    session = Session()
+    session.socket.sendall(b"operator 192.168.1.50\n" + b"commit\n" * 5)
+    session.close()
+
+    reader = Session()
+    deadline = time.monotonic() + 30
+    while (reply := reader.ask("status")) != ["confirmed revision 7", "OK"]:
+        assert time.monotonic() < deadline, reply
+        time.sleep(0.05)
 
 
 def fill_connections():
@@ -93,10 +111,11 @@ try:
         session.expect("show", "bridge spare", "OK")
 
     # One that leaves makes room for one more.
-    leaver = crowd.pop()
-    leaver.expect("quit", "OK")
-    assert leaver.replies.read() == ""
-    leaver.close()
+    crowd.pop().quit()
     Session().expect("status", "confirmed revision 1", "OK")
+
+    for session in crowd:
+        session.quit()
+    hang_up_after_script()
 finally:
     server.kill()
