@@ -312,6 +312,15 @@ test "a session can go on from its own trial, however that ended" {
   })
 }
 
+test "a session that tries the running tree without editing it goes on following" {
+  with_home(() => {
+    run("ann", ["trial 60", "revert 2"])
+    run("bob", [declare, "set bridge spare", "commit"])
+    expect listing("ann", "diff") == []
+    run("ann", [declare, "set bridge dmz", "commit"])
+  })
+}
+
 test "confirming keeps the edits made since, and otherwise goes back to following" {
   with_home(() => {
     try_without_pool("ann")
