@@ -783,7 +783,7 @@ fn Model.accept(edit self, person: Person, is_trial: Bool) -> Text {
   @last_number += 1
   if is_trial {
     @backup = @running
-    @drafts[person] = Draft { ..draft, tie: :own }
+    if edit @drafts.get(person) is some(tried) { tried.tie = :own }
   } else {
     @drafts.swap_remove(person)
     @outdate(:unrelated)
@@ -879,6 +879,13 @@ test "it agrees whenever a draft began, and however another's trial ended" {
 
   if each(false, true) { actions.push(:add_bridge(:ann)) }
   expect_agreement(actions + [each(Action.commit(:ann), Action.trial(:ann)), :commit(:bob)])
+}
+
+test "it agrees whenever a session's first edit came, and however its own trial ended" {
+  ending = each(Action.confirm(:ann), Action.confirm(:bob), Action.revert(:ann), Action.wait_out)
+  var actions: List<Action> = [:trial(:ann), ending, :add_bridge(:bob), :commit(:bob)]
+  actions.insert(each(0..=4), :add_bridge(:ann))
+  expect_agreement(actions + [Action.commit(:ann)])
 }
 
 // ## Several people at once

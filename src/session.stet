@@ -43,6 +43,9 @@ pub fn Session.respond(edit self, request: Request) -> Text
   claim before Router.revert(_, number, _) { request == :revert(number) }
   claim @operator == if request is :declare_operator(ip) { some(ip) } else { old @operator }
 
+  // Only an edit stops a session from following the running tree.
+  claim if old @candidate is none and request is not :change(_) { @candidate is none }
+
   // Nothing freshens a stale candidate, short of dropping it or an accepted trial.
   claim if old @candidate is some(own) and @candidate is some(kept) {
     kept.is_edit_of(own) or (request is :trial(_) and state.change returned _)
