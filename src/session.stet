@@ -120,14 +120,14 @@ fn Session.commit(edit self, running: Revision) -> Int {
   number
 }
 
-// The session keeps its candidate, so that if the trial is reverted, it can mend it and try again.
+// The session keeps any candidate, so that if the trial is reverted, it can mend it and try again.
 fn Session.start_trial(edit self, seconds: Seconds, running: Revision) -> Int {
   candidate = @candidate_or(running)
   (number, tried) = state.change(@run, (router, now) => {
     (router.start_trial(candidate, seconds, now), router.trial_candidate())
   })
 
-  @candidate = tried
+  if @candidate is not none { @candidate = tried }
   number
 }
 
