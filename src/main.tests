@@ -361,6 +361,22 @@ test "nor does it look reverted if its session has vanished, or a second one has
   })
 }
 
+test "a shutdown that overtakes a confirmation doesn't make it look reverted" {
+  with_later_trial(() => {
+    wait(58s)
+    set_disk_fault(:slow(10s))
+    send_and_leave("ann", "confirm 2")
+    wait(2s)
+    send_and_leave("bob", "status")
+    send_sigterm()
+    expect write_bytes("bob", "", 1s).bytes() == ""
+
+    set_disk_fault(:ok)
+    start([])
+    expect is_without_pool()
+  })
+}
+
 test "whatever fails as a confirmation meets the deadline, nobody sees the trial come back" {
   with_later_trial(() => {
     wait(59s)
