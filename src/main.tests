@@ -267,15 +267,20 @@ test "any session can confirm a trial, and then it stays" {
   })
 }
 
+type Stop = kill | lose_power | shut_down
+
+fn stop_server(stop: Stop) {
+  match stop {
+    :kill => kill()
+    :lose_power => power_loss()
+    :shut_down => send_sigterm()
+  }
+}
+
 test "a restart ends a trial at once" {
   with_home(() => {
     try_without_pool("ann")
-    match each(0..3) {
-      0 => kill()
-      1 => power_loss()
-      else => send_sigterm()
-    }
-
+    stop_server(each(Stop.all))
     start([])
     expect is_home()
     expect outcome("bob", "confirm 2") == "no_trial"
@@ -374,6 +379,27 @@ test "a shutdown that overtakes a confirmation doesn't make it look reverted" {
     set_disk_fault(:ok)
     start([])
     expect is_without_pool()
+  })
+}
+
+test "however the server stops during a confirmation, what it told others holds after a restart" {
+  with_later_trial(() => {
+    requests = "{each("status", "show running", "show", "revert 2")}\nstatus\n"
+    sync_time = each(5s, 20s)
+    wait(58s)
+    set_disk_fault(:slow(sync_time))
+    send_and_leave("ann", "confirm 2")
+    wait(2s)
+    expect write_bytes("bob", requests, 100ms).bytes() == ""
+
+    stop = each(Stop.all)
+    stop_server(stop)
+    told = write_bytes("bob", "", 1s).bytes()
+    set_disk_fault(:ok)
+    start([])
+
+    had_time = stop is :shut_down and sync_time == 5s
+    expect told == if had_time { write_bytes("cy", requests, 1s).bytes() } else { [] }
   })
 }
 
