@@ -44,6 +44,7 @@
 - A connection is closed, and its candidate lost, after 30 idle minutes, a line of over 1,024 bytes, a
   line that takes over 30 seconds to arrive, or an unknown command before its first good one.
 - A line that's cut short by a lost connection doesn't run.
+- A request that's still waiting for the disk when a shutdown runs out of time gets no reply.
 - When the server is full, a new connection gets `ERR busy`, unless it can take the place of one that
   has sent nothing. No session that has sent a request is closed to make room.
 

@@ -33,7 +33,8 @@ fn snapshot(run: Run) -> Snapshot { Snapshot { router: database.state().router, 
 
 pub fn current(run: Run) -> Snapshot {
   // A confirmation that came just in time may still be on its way to the disk. This waits for it,
-  // so that nobody sees a trial reverted and then back again, and waits for nothing else.
+  // so that nobody sees a trial reverted and then back again, and waits for nothing else. If
+  // the task is canceled, the snapshot can't be trusted.
   loop {
     latest = snapshot(run)
     if not latest.router.has_lapsed_trial(latest.now) or Confirmations.is_empty() { return latest }
@@ -48,7 +49,7 @@ fn settle(run: Run) -> Bool {
   database.change(rules.no_caller(), (state, tx) => {
     drop_lapsed_trial(edit state.router, edit tx, run.now())
   }) catch e {
-    Log.line("a trial has been reverted, but that can't be saved: {e}")
+    Log.line("a trial's time is up, but that can't be saved: {e}")
     return false
   }
 

@@ -1,5 +1,6 @@
 // Handles one connection: it reads each line, and sends the reply.
 import net
+import tasks
 import server/listener
 import ./protocol
 import ./session { Session }
@@ -37,7 +38,12 @@ pub fn handle_connection(edit connection: listener.Connection, run: Run) {
     }
 
     has_sent_command = true
-    connection.send(session.respond(request))
+    reply = session.respond(request)
+
+    // A shutdown that runs out of time cuts short the wait for a confirmation, which may yet be
+    // saved. So this reply could show a trial as reverted that will be back after the restart.
+    if tasks.is_canceled() { fail listener.EndReason.draining }
+    connection.send(reply)
     if request is :quit { return }
 
     // `send` holds a reply back if more requests have arrived, but a countdown won't wait for them.
