@@ -7,11 +7,19 @@
   address all have to stay the same, and a bridge has to keep each of its enabled ports.
 - **What if no address was declared, or there's no route to it?** With none declared, only a trial is
   accepted. If the running tree has no route to it, as on a new router, there's none to remove, and a
-  plain commit is accepted.
+  plain commit is accepted. So a mistyped address protects nothing.
+- **Whose addresses are protected?** Only the one that the committing session declared. Its commit can
+  cut off someone else who has declared theirs, and so can a revert.
+- **Should a change to a pool need a trial?** Here it doesn't, since it removes no route. But a commit
+  can delete the pool that the operator's address came from, or add one that hands it to someone else.
 - **Does a trial outlive a restart?** No. A restart ends it at once, since pulling the plug is what a
   locked-out owner does, and a router's clock can't be trusted afterward.
 - **May a pool include a route's gateway?** Here it may, since that machine could get its address from
   the pool. But nothing keeps another machine from being handed it.
+- **What should happen on a disk that has hung?** If a confirmation was sent in time, every request
+  waits from the deadline until it's saved or has failed, with no limit. A limit would let a trial look
+  reverted and then come back. The whole server also waits whenever the store rewrites its journal, as
+  it does a minute after it starts.
 - **Who may connect?** The spec has no sign-in, so the server listens only on the loopback address, and
   the firmware's own SSH or web front end decides who reaches it.
 
@@ -40,9 +48,10 @@
   `confirm` of the tree that it holds.
 - If another revision has been confirmed since that edit, or the edit began from a trial that was then
   reverted, its commit or trial is refused as stale. Nothing is merged.
-- A session keeps its candidate through its own trial, so after a revert it can mend it and try again.
+- A session keeps its edits through its own trial, so after a revert it can mend them and try again.
 - A connection is closed, and its candidate lost, after 30 idle minutes, a line of over 1,024 bytes, a
-  line that takes over 30 seconds to arrive, or an unknown command before its first good one.
+  line that takes over 30 seconds to arrive, a minute in which it reads none of a long reply, or an
+  unknown command before its first good one.
 - A line that's cut short by a lost connection doesn't run.
 - A request that's still waiting for the disk when a shutdown runs out of time gets no reply.
 - When the server is full, a new connection gets `ERR busy`, unless it can take the place of one that
@@ -51,7 +60,7 @@
 **Commits and trials**
 - Each takes the next revision number, even if it changes nothing. A revert brings back the old number.
 - There's one trial at a time, and no commit during it. A trial needs no declared address.
-- A commit protects only its own session's address, and a revert protects none.
+- A trial's countdown includes the time that it takes to save it.
 - On a full disk, `confirm` and `revert` use room that's kept in reserve, and `commit` and `trial` are
   refused.
 - A `revert` has to be saved. If the disk refuses it, the trial goes on until its deadline.

@@ -26,7 +26,7 @@ pub fn Session.new(run: Run) -> Session { Session { run } }
 // Returns the reply.
 pub fn Session.respond(edit self, request: Request) -> Text
     uses saved_state.Store, Confirmations, Clock, Log, Random, tasks {
-  // **Privacy.** Sessions share only the store, and edits don't reach it until they're handed in.
+  // **Privacy.** Edits don't reach the store until they're handed in.
   claim before state.change(_, _) { is_saved(request) }
 
   // Any other request only reads what's been saved, so it needs nothing of the disk.
