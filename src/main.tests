@@ -488,6 +488,88 @@ test "each session has to declare its own address before it can commit" {
   })
 }
 
+// Runs `scenario` on a home router with no default route, which Ann has just set up from its LAN.
+fn with_unrouted_home(scenario: fn()) {
+  with_server(() => {
+    run("ann", [
+      "operator 192.168.1.120",
+      "set bridge lan address 192.168.1.1/24",
+      "set interface eth1 bridge lan",
+      "set interface wan address 203.0.113.2/24",
+      "set pool home on lan from 192.168.1.100 to 192.168.1.199",
+    ])
+    expect send("ann", "commit") == "OK revision 1"
+    scenario()
+  })
+}
+
+test "with a mistyped address, a change is accepted only as a trial" {
+  with_unrouted_home(() => {
+    expect send("ann", "operator 192.168.11.120") == "  not reached by any route\nOK"
+    run("ann", ["delete bridge lan"])
+    expect outcome("ann", "commit") == "invalid"
+
+    run("ann", ["delete interface eth1", "delete pool home"])
+    expect send("ann", "commit")
+      == "ERR not_reached the running tree doesn't reach your address, "
+        + "so declare another, or use a trial"
+    expect listing("ann", "status") == ["confirmed revision 1"]
+    expect listing("ann", "diff").map(line => Text(line.first_bytes(1)))
+      == ["-", "-", "-", "-", "-"]
+    expect send("ann", "trial 60") == "OK revision 2"
+  })
+}
+
+test "an unreached address gets no commit, even one that's empty or would reach it" {
+  with_unrouted_home(() => {
+    run("ann", ["operator 10.0.0.50"])
+    expect outcome("ann", "commit") == "not_reached"
+    run("ann", ["set interface eth2 address 10.0.0.1/24"])
+    expect outcome("ann", "commit") == "not_reached"
+
+    run("ann", ["operator 192.168.1.120"])
+    expect send("ann", "commit") == "OK revision 2"
+  })
+}
+
+test "an address has to be reached at the commit, and not just when it was declared" {
+  with_unrouted_home(() => {
+    expect listing("bob", "operator 203.0.113.9") == ["reached on wan directly"]
+    run("ann", ["set interface wan disabled"])
+    expect send("ann", "commit") == "OK revision 2"
+
+    run("bob", ["set interface eth2"])
+    expect outcome("bob", "commit") == "not_reached"
+  })
+}
+
+test "a trial's way to an address counts only once it's confirmed, and other refusals come first" {
+  with_unrouted_home(() => {
+    run("bob", ["operator 10.0.0.50", "set interface eth2 address 10.0.0.1/24"])
+    run("cy", ["operator 10.9.9.9", "set interface eth3"])
+    run("bob", ["trial 60"])
+    expect outcome("cy", "commit") == "trial_pending"
+    wait(1m)
+    expect outcome("bob", "commit") == "not_reached"
+
+    run("bob", ["trial 60", "confirm 3", "commit"])
+    expect outcome("cy", "commit") == "stale"
+  })
+}
+
+test "a router takes a commit from any address only while it reaches nobody" {
+  with_server(() => {
+    run("ann", ["operator 192.168.1.120"])
+    run("ann", ["set interface wan address 203.0.113.2/24", "set interface wan disabled"])
+    expect send("ann", "commit") == "OK revision 1"
+    run("ann", ["delete interface wan disabled"])
+    expect send("ann", "commit") == "OK revision 2"
+
+    run("ann", ["set bridge lan address 192.168.1.1/24"])
+    expect outcome("ann", "commit") == "not_reached"
+  })
+}
+
 // ## Connections
 
 test "a client that opens with something other than a command is cut off" {
