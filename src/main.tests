@@ -852,6 +852,7 @@ type Person = ann | bob
 type Action =
   | add_bridge(Person)
   | cut_lan(Person)
+  | drop_route(Person)
   | discard(Person)
   | commit(Person)
   | trial(Person)
@@ -883,6 +884,7 @@ type Model {
 
 const sessions: List<Text> = ["ann", "bob", "reader"]
 const cut_lan = "set bridge lan disabled"
+const drop_route = "delete route 0.0.0.0/0"
 
 fn Model.draft(self, person: Person) -> Draft {
   tie: Tie = if @backup is none { :unrelated } else { :copied }
@@ -890,10 +892,22 @@ fn Model.draft(self, person: Person) -> Draft {
 }
 
 fn Model.set(edit self, person: Person, command: Text) {
-  run(person.name, [command])
   var draft = @draft(person)
+  is_gone = command.starts_with("delete") and draft.commands.has(command)
+  expect outcome(person.name, command) == if is_gone { "missing" } else { "OK" }
+  if is_gone { return }
+
   draft.commands.push_unique(command)
   @drafts[person] = draft
+}
+
+// Returns why only a trial can run `draft`. The operator is on the LAN, and while that's cut, the
+// default route matches their address. The uplink always reaches someone.
+fn Model.lockout(self, draft: Draft) -> Text? {
+  is_lan_cut = @running.commands.has(cut_lan)
+  if is_lan_cut and @running.commands.has(drop_route) { return "not_reached" }
+  harmful = if is_lan_cut { drop_route } else { cut_lan }
+  if draft.commands.has(harmful) { "needs_trial" } else { none }
 }
 
 // Returns what a commit or a trial should be answered.
@@ -901,8 +915,7 @@ fn Model.accept(edit self, person: Person, is_trial: Bool) -> Text {
   draft = @draft(person)
   if @backup is not none { return "trial_pending" }
   if draft.is_stale { return "stale" }
-  locks_out = draft.commands.has(cut_lan) and not @running.commands.has(cut_lan)
-  if locks_out and not is_trial { return "needs_trial" }
+  if not is_trial and @lockout(draft) is some(reason) { return reason }
 
   @last_number += 1
   if is_trial {
@@ -934,6 +947,7 @@ fn Model.act(edit self, action: Action, turn: Int) {
   match action {
     :add_bridge(person) => @set(person, "set bridge b{turn}")
     :cut_lan(person) => @set(person, cut_lan)
+    :drop_route(person) => @set(person, drop_route)
     :discard(person) => {
       run(person.name, ["discard"])
       @drafts.swap_remove(person)
@@ -947,7 +961,9 @@ fn Model.act(edit self, action: Action, turn: Int) {
       expect outcome(person.name, "confirm {@last_number}") == ending
       if @backup.take() is none { return }
       @outdate(:unrelated)
-      if @draft(person).commands == @running.commands { @drafts.swap_remove(person) }
+      if @draft(person).commands.sorted() == @running.commands.sorted() {
+        @drafts.swap_remove(person)
+      }
     }
     :revert(person) => {
       expect outcome(person.name, "revert {@last_number}") == ending
@@ -1010,6 +1026,14 @@ test "it agrees whenever a session's first edit came, and however its own trial 
   var actions: List<Action> = [:trial(:ann), ending, :add_bridge(:bob), :commit(:bob)]
   actions.insert(each(0..=4), :add_bridge(:ann))
   expect_agreement(actions + [Action.commit(:ann)])
+}
+
+test "it agrees on which commits are lockouts, whatever an earlier trial took away" {
+  losses = [Action.cut_lan(:bob), Action.drop_route(:bob)]
+  var actions = losses.filter(_ => each(false, true))
+  actions.append([:trial(:bob), each(Action.confirm(:bob), Action.wait_out)])
+  actions.push(each(Action.add_bridge(:ann), Action.cut_lan(:ann), Action.drop_route(:ann)))
+  expect_agreement(actions + [Action.commit(:ann), :trial(:ann)])
 }
 
 // ## Several people at once

@@ -88,16 +88,26 @@ pub fn Router.commit(edit self, candidate: Candidate, operator: Ip?, now: Instan
 
   spec was = old @running(now).tree.value
 
-  // **Lockouts.** A commit is accepted exactly when a trial would be, and the operator is still
-  // reached the same way.
+  // **Lockouts.** A commit is accepted exactly when a trial would be, and either the operator goes
+  // on being reached the same way, or nobody was reached at all.
   claim if succeeds { old @accepts(candidate, now) and operator is not none }
   claim if old @has_valid_trees() and old @accepts(candidate, now) and operator is some(ip) {
-    succeeds == reach.stays_reached(was, candidate.tree, ip)
+    succeeds
+      == if routing.reaches(was, ip) {
+        reach.stays_reached(was, candidate.tree, ip)
+      } else {
+        not routing.reaches_anyone(was)
+      }
   }
 
   // An operator who could be reached before a commit still can be.
   claim if succeeds and operator is some(ip) and routing.reaches(was, ip) {
     routing.reaches(@confirmed.tree, ip)
+  }
+
+  // Once the router reaches anyone, it takes a commit only from an operator whom it reaches.
+  claim if succeeds and old @has_valid_trees() and routing.reaches_anyone(was) {
+    operator is some(ip) and routing.reaches(was, ip) and routing.reaches(@confirmed.tree, ip)
   }
 
   // No commit deletes, disables or renumbers the operator's own network, or takes a port from it,

@@ -18,6 +18,10 @@ pub spec fn reaches(tree: Tree, ip: Ip) -> Bool {
     or (any subnet, route in tree.routes { subnet.contains(ip) and is_usable(tree, route) })
 }
 
+pub spec fn reaches_anyone(tree: Tree) -> Bool {
+  any ip: Ip { reaches(tree, ip) }
+}
+
 spec fn is_attached(interface: Interface, ip: Ip) -> Bool {
   interface.is_enabled and interface.address is some(subnet) and subnet.contains(ip)
 }

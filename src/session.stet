@@ -46,6 +46,11 @@ pub fn Session.respond(edit self, request: Request) -> Text
   // Only an edit stops a session from following the running tree.
   claim if old @candidate is none and request is not :change(_) { @candidate is none }
 
+  // A commit that's refused costs the session none of its edits.
+  claim if request is :commit {
+    state.change returned _ or identical(@candidate, old @candidate)
+  }
+
   // Nothing freshens a stale candidate, short of dropping it or an accepted trial.
   claim if old @candidate is some(own) and @candidate is some(kept) {
     kept.is_edit_of(own) or (request is :trial(_) and state.change returned _)
