@@ -5,9 +5,7 @@
   and not only its loss. If the LAN's subnet is deleted, a default route still matches the operator's
   address, but sends the replies the wrong way. So the destination, the gateway, the interface and its
   address all have to stay the same, and a bridge has to keep each of its enabled ports.
-- **What if no address was declared, or there's no route to it?** With none declared, only a trial is
-  accepted. If the running tree has no route to it, as on a new router, there's none to remove, and a
-  plain commit is accepted. So a mistyped address protects nothing.
+- **What if no address was declared?** Only a trial is accepted.
 - **Whose addresses are protected?** Only the one that the committing session declared. Its commit can
   cut off someone else who has declared theirs, and so can a revert.
 - **Should a change to a pool need a trial?** Here it doesn't, since it removes no route. But a commit
@@ -31,6 +29,8 @@
 4. The router never runs a tree with a broken reference or overlapping subnets.
 5. Nobody sees my edits until I commit them, and my commit never undoes someone else's unawares.
 6. Once I'm told that a commit or a confirmation is saved, it isn't lost.
+7. Once the router reaches anyone, a plain commit is accepted only for a declared address that it
+   reaches, before and after.
 
 ## Other rules
 **Validation**
@@ -56,6 +56,13 @@
 - A request that's still waiting for the disk when a shutdown runs out of time gets no reply.
 - When the server is full, a new connection gets `ERR busy`, unless it can take the place of one that
   has sent nothing. No session that has sent a request is closed to make room.
+
+**Lockouts**
+- If the tree that's running at a commit doesn't reach the declared address, the commit is refused as
+  `not_reached`, even if it changes nothing or would reach the address. The one exception is a running
+  tree in which no enabled interface or bridge has an address, as on a new router.
+- A commit gets the first of these refusals that applies: `trial_pending`, `stale`, `invalid`,
+  `no_operator`, `not_reached`, `needs_trial`.
 
 **Commits and trials**
 - Each takes the next revision number, even if it changes nothing. A revert brings back the old number.

@@ -14,6 +14,7 @@ pub table Refusal | message: Str {
   invalid         | "the candidate has problems"
   stale           | "the running tree has changed since your first edit, so discard and edit again"
   no_operator     | "declare your address with the operator command, or use a trial"
+  not_reached     | "the running tree doesn't reach your address, so declare another, or use a trial"
   needs_trial     | "this removes the route to your address, so it's accepted only as a trial"
   trial_pending   | "a trial has to be confirmed or reverted first"
   no_trial        | "that revision isn't on trial"

@@ -118,6 +118,7 @@ pub fn Router.commit(edit self, candidate: Candidate, operator: Ip?, now: Instan
 
   @check_acceptable(candidate, now)
   address = operator else fail Refusal.no_operator
+  if routing.reaches_only_others(@confirmed.tree, address) { fail Refusal.not_reached }
   if not routing.keeps_route(@confirmed.tree, candidate.tree, address) { fail Refusal.needs_trial }
   proof reach.default_route_is_no_excuse(was, candidate.tree, address)
 

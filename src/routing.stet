@@ -84,6 +84,17 @@ fn more_specific(best: Way?, other: Way) -> Way {
   if best is some(way) and way.subnet.length >= other.subnet.length { way } else { other }
 }
 
+// Whether a tree reaches some address, but not `ip`. A new router reaches none, so it can't tell
+// that an address is wrong.
+pub fn reaches_only_others(tree: Tree, ip: Ip) -> Bool {
+  claim if is_valid(tree) { result == (reaches_anyone(tree) and not reaches(tree, ip)) }
+
+  way_to(tree, ip) is none
+    and tree.interfaces.any(
+      (_, interface) => interface.is_enabled and interface.address is not none
+    )
+}
+
 // Whether a change leaves the route to `ip` as it is, if there is one. It isn't enough that some
 // route is left: a default route matches every address, but won't reach a machine on the LAN.
 pub fn keeps_route(from: Tree, to: Tree, ip: Ip) -> Bool {
