@@ -41,6 +41,9 @@ fn listing(session: Str, request: Str) -> List<Text> {
 // A session has to say this before it can commit. The address is on the home router's LAN.
 const declare = "operator 192.168.1.50"
 
+// This one is beyond the default route, so its owner needs none of the pools.
+const declare_remote = "operator 8.8.8.8"
+
 // Runs `scenario` on a server whose confirmed tree is the home router.
 fn with_home(scenario: fn()) {
   with_server(() => {
@@ -312,7 +315,7 @@ test "a session can go on from its own trial, however that ended" {
   with_home(() => {
     try_without_pool("ann")
     run("bob", ["{each("confirm", "revert")} 2"])
-    run("ann", ["set bridge dmz", "trial 60", "revert 3", declare, "commit"])
+    run("ann", ["set bridge dmz", "trial 60", "revert 3", declare_remote, "commit"])
     expect listing("bob", "show") == samples.home(["delete pool guests", "set bridge dmz"]).lines()
   })
 }
@@ -453,7 +456,8 @@ test "a countdown has to be from a second to a day" {
 test "a change that removes the route to the operator is accepted only as a trial" {
   with_home(() => {
     expect listing("ann", declare) == ["reached on lan directly"]
-    run("ann", ["delete pool guests", "set bridge lan address 10.0.0.1/24"])
+    run("ann", ["set bridge lan address 10.0.0.1/24"])
+    run("ann", ["set pool guests on lan from 10.0.0.100 to 10.0.0.199"])
     expect outcome("ann", "commit") == "needs_trial"
     expect is_home()
 
@@ -657,7 +661,7 @@ fn cut_short(session: Str, text: Str, cut: Cut) {
 
 test "a commit or a trial that's cut short doesn't run" {
   with_home(() => {
-    run("ann", [declare, "delete pool guests"])
+    run("ann", [declare_remote, "delete pool guests"])
     cut_short("ann", each("commit", "commit\r", "trial 600"), each(Cut.all))
     expect listing("bob", "status") == ["confirmed revision 1"]
     expect send("bob", "trial 60") == "OK revision 2"
@@ -711,12 +715,15 @@ fn is_without_pool() -> Bool {
 
 test "whatever fails, a commit happens whole or not at all, and an acknowledged one is kept" {
   with_home(() => {
-    run("ann", [declare, "delete pool guests"])
+    run("ann", [declare_remote, "delete pool guests"])
     committed = simulate(() => outcome("ann", "commit"))
     match committed {
       "OK" => expect is_without_pool()
       "not_saved" => expect is_home()
-      else => expect is_without_pool() or is_home()
+      else => {
+        expect committed is "unsure" | "no reply"
+        expect is_without_pool() or is_home()
+      }
     }
   })
 }

@@ -3,7 +3,7 @@ import ./uptime { Run }
 
 fn at(micros: Size, run: Int = 1) -> Instant { Instant { run: Run { id: run }, micros } }
 
-const operator: Ip = 0xC0A8_0132  // 192.168.1.50
+const operator: Ip = 0x0808_0808  // 8.8.8.8, which needs none of the pools
 const minute = 60_000_000
 
 fn without_pool(base: Int) -> Candidate { Candidate { tree: home(["delete pool guests"]), base } }
