@@ -574,6 +574,47 @@ test "a router takes a commit from any address only while it reaches nobody" {
   })
 }
 
+test "deleting the last pool on the operator's network is accepted only as a trial" {
+  with_unrouted_home(() => {
+    run("ann", ["delete pool home"])
+    expect outcome("ann", "commit") == "needs_trial"
+    run("ann", ["operator 192.168.1.5"])  // It's in no pool.
+    expect outcome("ann", "commit") == "needs_trial"
+    expect listing("ann", "diff") == ["- pool home on lan from 192.168.1.100 to 192.168.1.199"]
+
+    expect send("ann", "trial 60") == "OK revision 2"
+    run("ann", ["confirm 2", "set interface eth2"])
+    expect send("ann", "commit") == "OK revision 3"
+  })
+}
+
+test "pools can be replaced by a plain commit, so long as one is left" {
+  with_unrouted_home(() => {
+    run("ann", ["delete pool home", "set pool small on lan from 192.168.1.20 to 192.168.1.29"])
+    expect send("ann", "commit") == "OK revision 2"
+    run("ann", ["delete pool small"])
+    expect outcome("ann", "commit") == "needs_trial"
+  })
+}
+
+test "moving the last pool away needs a trial only for an operator on the network that loses it" {
+  with_unrouted_home(() => {
+    run("ann", ["set pool home on wan from 203.0.113.100 to 203.0.113.199"])
+    expect outcome("ann", "commit") == "needs_trial"
+    run("ann", ["operator 203.0.113.9"])
+    expect send("ann", "commit") == "OK revision 2"
+  })
+}
+
+test "no pool is protected for an address that's reached through a gateway" {
+  with_unrouted_home(() => {
+    run("ann", ["set route 10.0.0.0/8 on lan via 192.168.1.2"])
+    expect send("ann", "commit") == "OK revision 2"
+    run("ann", ["operator 10.1.1.1", "delete pool home"])
+    expect send("ann", "commit") == "OK revision 3"
+  })
+}
+
 // ## Connections
 
 test "a client that opens with something other than a command is cut off" {
