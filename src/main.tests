@@ -901,6 +901,7 @@ type Action =
   | add_bridge(Person)
   | cut_lan(Person)
   | drop_route(Person)
+  | drop_pool(Person)
   | discard(Person)
   | commit(Person)
   | trial(Person)
@@ -933,6 +934,7 @@ type Model {
 const sessions: List<Text> = ["ann", "bob", "reader"]
 const cut_lan = "set bridge lan disabled"
 const drop_route = "delete route 0.0.0.0/0"
+const drop_pool = "delete pool guests"
 
 fn Model.draft(self, person: Person) -> Draft {
   tie: Tie = if @backup is none { :unrelated } else { :copied }
@@ -954,8 +956,9 @@ fn Model.set(edit self, person: Person, command: Text) {
 fn Model.lockout(self, draft: Draft) -> Text? {
   is_lan_cut = @running.commands.has(cut_lan)
   if is_lan_cut and @running.commands.has(drop_route) { return "not_reached" }
-  harmful = if is_lan_cut { drop_route } else { cut_lan }
-  if draft.commands.has(harmful) { "needs_trial" } else { none }
+  harmful: List<Text> = if is_lan_cut { [drop_route] } else { [cut_lan, drop_pool] }
+  changes = draft.commands.filter(command => not @running.commands.has(command))
+  if changes.any(command => harmful.has(command)) { "needs_trial" } else { none }
 }
 
 // Returns what a commit or a trial should be answered.
@@ -996,6 +999,7 @@ fn Model.act(edit self, action: Action, turn: Int) {
     :add_bridge(person) => @set(person, "set bridge b{turn}")
     :cut_lan(person) => @set(person, cut_lan)
     :drop_route(person) => @set(person, drop_route)
+    :drop_pool(person) => @set(person, drop_pool)
     :discard(person) => {
       run(person.name, ["discard"])
       @drafts.swap_remove(person)
@@ -1077,10 +1081,17 @@ test "it agrees whenever a session's first edit came, and however its own trial 
 }
 
 test "it agrees on which commits are lockouts, whatever an earlier trial took away" {
-  losses = [Action.cut_lan(:bob), Action.drop_route(:bob)]
+  losses = [Action.cut_lan(:bob), Action.drop_route(:bob), Action.drop_pool(:bob)]
   var actions = losses.filter(_ => each(false, true))
   actions.append([:trial(:bob), each(Action.confirm(:bob), Action.wait_out)])
-  actions.push(each(Action.add_bridge(:ann), Action.cut_lan(:ann), Action.drop_route(:ann)))
+  actions.push(
+    each(
+      Action.add_bridge(:ann),
+      Action.cut_lan(:ann),
+      Action.drop_route(:ann),
+      Action.drop_pool(:ann),
+    )
+  )
   expect_agreement(actions + [Action.commit(:ann), :trial(:ann)])
 }
 

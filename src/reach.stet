@@ -96,3 +96,29 @@ proof fn neighbors_are_reached_directly(tree: Tree, way: Way, ip: Ip) {
     }
   }
 }
+
+// ## Leases
+
+pub spec fn has_pool(tree: Tree, name: Name) -> Bool {
+  any _, pool in tree.pools { pool.interface == name }
+}
+
+// Whether the interface that reaches `ip` directly has a pool after a change, if it had one before.
+pub spec fn stays_served(from: Tree, to: Tree, ip: Ip) -> Bool {
+  every way: Way {
+    if is_in_use(from, way, ip) and way.gateway is none and has_pool(from, way.interface) {
+      has_pool(to, way.interface)
+    }
+  }
+}
+
+// Whether a machine at `ip` is on an enabled interface's subnet, and can lease an address in it.
+pub spec fn can_lease(tree: Tree, ip: Ip) -> Bool {
+  any _, pool in tree.pools {
+    tree.interfaces.get(pool.interface) is some(lan)
+      and lan.is_enabled
+      and lan.address is some(subnet)
+      and subnet.contains(ip)
+      and subnet.first() <= pool.first <= pool.last <= subnet.last()
+  }
+}

@@ -89,12 +89,12 @@ pub fn Router.commit(edit self, candidate: Candidate, operator: Ip?, now: Instan
   spec was = old @running(now).tree.value
 
   // **Lockouts.** A commit is accepted exactly when a trial would be, and either the operator goes
-  // on being reached the same way, or nobody was reached at all.
+  // on being reached the same way and isn't left without a pool, or nobody was reached at all.
   claim if succeeds { old @accepts(candidate, now) and operator is not none }
   claim if old @has_valid_trees() and old @accepts(candidate, now) and operator is some(ip) {
     succeeds
       == if routing.reaches(was, ip) {
-        reach.stays_reached(was, candidate.tree, ip)
+        reach.stays_reached(was, candidate.tree, ip) and reach.stays_served(was, candidate.tree, ip)
       } else {
         not routing.reaches_anyone(was)
       }
@@ -114,6 +114,11 @@ pub fn Router.commit(edit self, candidate: Candidate, operator: Ip?, now: Instan
   // even if a default route is left.
   claim if succeeds and old @has_valid_trees() and operator is some(ip) {
     reach.leaves_network_alone(was, @confirmed.tree, ip)
+  }
+
+  // An operator who could lease an address before a commit still can.
+  claim if succeeds and old @has_valid_trees() and operator is some(ip) {
+    if reach.can_lease(was, ip) { reach.can_lease(@confirmed.tree, ip) }
   }
 
   @check_acceptable(candidate, now)
