@@ -8,8 +8,8 @@
 - **What if no address was declared?** Only a trial is accepted.
 - **Whose addresses are protected?** Only the one that the committing session declared. Its commit can
   cut off someone else who has declared theirs, and so can a revert.
-- **Should a change to a pool need a trial?** Here it doesn't, since it removes no route. But a commit
-  can delete the pool that the operator's address came from, or add one that hands it to someone else.
+- **Should adding a pool need a trial?** Here it doesn't, even if it could hand the operator's address
+  to someone else.
 - **Does a trial outlive a restart?** No. A restart ends it at once, since pulling the plug is what a
   locked-out owner does, and a router's clock can't be trusted afterward.
 - **May a pool include a route's gateway?** Here it may, since that machine could get its address from
@@ -31,6 +31,9 @@
 6. Once I'm told that a commit or a confirmation is saved, it isn't lost.
 7. Once the router reaches anyone, a plain commit is accepted only for a declared address that it
    reaches, before and after.
+8. No plain commit takes the last pool from the network that I'm directly on.
+9. Whatever rules 7 and 8 refuse can still be tried as a trial, and the refusal leaves my edits and the
+   router as they were.
 
 ## Other rules
 **Validation**
@@ -61,6 +64,10 @@
 - If the tree that's running at a commit doesn't reach the declared address, the commit is refused as
   `not_reached`, even if it changes nothing or would reach the address. The one exception is a running
   tree in which no enabled interface or bridge has an address, as on a new router.
+- If the declared address is reached directly, on an interface or bridge that has a pool, a commit has
+  to leave some pool there, whether or not the address lies in one. Narrowing, renaming or replacing
+  pools needs no trial. Other interfaces' pools aren't protected, and neither is any pool for an address
+  that's reached through a gateway.
 - A commit gets the first of these refusals that applies: `trial_pending`, `stale`, `invalid`,
   `no_operator`, `not_reached`, `needs_trial`.
 

@@ -122,3 +122,28 @@ pub spec fn can_lease(tree: Tree, ip: Ip) -> Bool {
       and subnet.first() <= pool.first <= pool.last <= subnet.last()
   }
 }
+
+// A pool that's left on the same network is one that a machine there can use.
+pub proof fn leases_go_on(from: Tree, to: Tree, ip: Ip) {
+  claim if is_valid(from) and is_valid(to) and can_lease(from, ip) {
+    if leaves_network_alone(from, to, ip) and stays_served(from, to, ip) { can_lease(to, ip) }
+  }
+
+  prove every _, pool in from.pools {
+    if is_valid(from)
+        and from.interfaces.get(pool.interface) is some(lan)
+        and lan.is_enabled
+        and lan.address is some(own)
+        and own.contains(ip) {
+      is_in_use(from, Way { subnet: own, interface: pool.interface, gateway: none }, ip)
+    }
+  } by {
+    if from.interfaces.get(pool.interface)?.address is some(own) {
+      neighbors_are_reached_directly(
+        from,
+        Way { subnet: own, interface: pool.interface, gateway: none },
+        ip,
+      )
+    }
+  }
+}

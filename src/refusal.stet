@@ -15,7 +15,7 @@ pub table Refusal | message: Str {
   stale           | "the running tree has changed since your first edit, so discard and edit again"
   no_operator     | "declare your address with the operator command, or use a trial"
   not_reached     | "the running tree doesn't reach your address, so declare another, or use a trial"
-  needs_trial     | "this removes the route to your address, so it's accepted only as a trial"
+  needs_trial     | "this removes your network's last pool or the route to your address, so use a trial"
   trial_pending   | "a trial has to be confirmed or reverted first"
   no_trial        | "that revision isn't on trial"
   not_saved       | "the change couldn't be saved, and had no effect"

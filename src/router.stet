@@ -125,7 +125,9 @@ pub fn Router.commit(edit self, candidate: Candidate, operator: Ip?, now: Instan
   address = operator else fail Refusal.no_operator
   if routing.reaches_only_others(@confirmed.tree, address) { fail Refusal.not_reached }
   if not routing.keeps_route(@confirmed.tree, candidate.tree, address) { fail Refusal.needs_trial }
+  if not routing.keeps_a_pool(@confirmed.tree, candidate.tree, address) { fail Refusal.needs_trial }
   proof reach.default_route_is_no_excuse(was, candidate.tree, address)
+  proof reach.leases_go_on(was, candidate.tree, address)
 
   @confirmed = @new_revision(candidate.tree)
   @trial = none

@@ -123,3 +123,20 @@ fn keeps_ports(from: Tree, to: Tree, bridge: Name) -> Bool {
     port.bridge != bridge or not port.is_enabled or to.interfaces.get(name) == port
   })
 }
+
+// Whether a change leaves a pool on the interface that reaches `ip` directly, if that had one.
+// Without it, a machine there loses its address when its lease runs out.
+pub fn keeps_a_pool(from: Tree, to: Tree, ip: Ip) -> Bool {
+  claim if is_valid(from) { result == reach.stays_served(from, to, ip) }
+
+  way = way_to(from, ip) else return true
+  prove every other: Way {
+    if is_valid(from) and reach.is_in_use(from, other, ip) { other == way }
+  } by {
+    reach.ways_never_tie(from, other, way, ip)
+  }
+
+  way.gateway is not none or not has_pool(from, way.interface) or has_pool(to, way.interface)
+}
+
+fn has_pool(tree: Tree, name: Name) -> Bool { tree.pools.any((_, pool) => pool.interface == name) }

@@ -35,7 +35,7 @@ expect 'commit' 'OK revision 1'
 
 # This would lock the operator out, and comes back by itself after the session has gone.
 expect 'set interface lan disabled' OK
-expect 'commit' "ERR needs_trial this removes the route to your address, so it's accepted only as a trial"
+expect 'commit' "ERR needs_trial this removes your network's last pool or the route to your address, so use a trial"
 expect 'trial 1' 'OK revision 2'
 connect
 sleep 1.1
