@@ -38,6 +38,12 @@ pub fn way_to(tree: Tree, ip: Ip) -> Way? {
     every way: Way { not reach.leads_to(tree, way, ip) }
   }
 
+  claim every way: Way {
+    if is_valid(tree) and reach.is_in_use(tree, way, ip) { result == way }
+  } by {
+    if result is some(found) { reach.ways_never_tie(tree, found, way, ip) }
+  }
+
   var best: Way? = none
   for name, interface in tree.interfaces {
     invariant if best is some(way) { reach.leads_to(tree, way, ip) }
@@ -102,16 +108,6 @@ pub fn keeps_route(from: Tree, to: Tree, ip: Ip) -> Bool {
   claim if is_valid(from) and is_valid(to) { result == reach.stays_reached(from, to, ip) }
 
   way = way_to(from, ip) else return true
-  prove every other: Way {
-    if is_valid(from) and reach.is_in_use(from, other, ip) { other == way }
-  } by {
-    reach.ways_never_tie(from, other, way, ip)
-  }
-
-  prove if is_valid(to) and reach.is_in_use(to, way, ip) { way_to(to, ip) == way } by {
-    if way_to(to, ip) is some(found) { reach.ways_never_tie(to, found, way, ip) }
-  }
-
   way_to(to, ip) == way
     and to.interfaces.get(way.interface) == from.interfaces.get(way.interface)
     and keeps_ports(from, to, way.interface)
@@ -130,12 +126,6 @@ pub fn keeps_a_pool(from: Tree, to: Tree, ip: Ip) -> Bool {
   claim if is_valid(from) { result == reach.stays_served(from, to, ip) }
 
   way = way_to(from, ip) else return true
-  prove every other: Way {
-    if is_valid(from) and reach.is_in_use(from, other, ip) { other == way }
-  } by {
-    reach.ways_never_tie(from, other, way, ip)
-  }
-
   way.gateway is not none or not has_pool(from, way.interface) or has_pool(to, way.interface)
 }
 
