@@ -103,5 +103,15 @@ try:
     outcomes = sorted(session.receive()[1].split()[1] for session in crowd)
     assert outcomes == ["revision"] + ["trial_pending"] * 99, outcomes
     bob.ask("confirm 3")
+
+    # No route matches the first address. The second is on the last interface, with the last pool.
+    bob.ask("discard")
+    bob.ask("operator 99.0.0.1")
+    bob.ask("commit", "ERR not_reached")
+    bob.ask("operator 10.3.255.50")
+    bob.ask(f"delete pool {name(1023)}")
+    bob.ask("commit", "ERR needs_trial")
+    bob.ask(f"set pool small on {name(1023)} from 10.3.255.20 to 10.3.255.29")
+    bob.ask("commit", "OK revision 4")
 finally:
     server.kill()
