@@ -1,25 +1,7 @@
 # Notes
 
 ## Open questions about the spec
-- **What counts as removing the route to the operator?** Here it's any change to the route in use,
-  and not only its loss. If the LAN's subnet is deleted, a default route still matches the operator's
-  address, but sends the replies the wrong way. So the destination, the gateway, the interface and its
-  address all have to stay the same, and a bridge has to keep each of its enabled ports.
-- **What if no address was declared?** Only a trial is accepted.
-- **Whose addresses are protected?** Only the one that the committing session declared. Its commit can
-  cut off someone else who has declared theirs, and so can a revert.
-- **Should adding a pool need a trial?** Here it doesn't, even if it could hand the operator's address
-  to someone else.
-- **Does a trial outlive a restart?** No. A restart ends it at once, since pulling the plug is what a
-  locked-out owner does, and a router's clock can't be trusted afterward.
-- **May a pool include a route's gateway?** Here it may, since that machine could get its address from
-  the pool. But nothing keeps another machine from being handed it.
-- **What should happen on a disk that has hung?** If a confirmation was sent in time, every request
-  waits from the deadline until it's saved or has failed, with no limit. A limit would let a trial look
-  reverted and then come back. The whole server also waits whenever the store rewrites its journal, as
-  it does a minute after it starts.
-- **Who may connect?** The spec has no sign-in, so the server listens only on the loopback address, and
-  the firmware's own SSH or web front end decides who reaches it.
+None.
 
 ## Rules that must always hold
 1. If nobody confirms my trial in time, I get exactly the previous tree back, even if my session has
@@ -41,12 +23,15 @@
 - An interface's address is a host of its subnet, which overlaps no other interface's, even a disabled
   one's, and stays out of 0.0.0.0/8, 127.0.0.0/8 and 224.0.0.0/3.
 - A pool lies within the hosts of its interface's subnet, without the router's own address, and
-  overlaps no other pool.
+  overlaps no other pool. It may include the operator's address or a route's gateway, and adding one
+  needs no trial.
 - A route's gateway is another host of its interface's subnet. Its destination may be wider than an
   interface's subnet, but not the same or inside one.
 - Only an entry's first problem is listed. Deleting an interface doesn't delete what refers to it.
 
 **Sessions**
+- The server listens only on the loopback address, with no sign-in. The firmware's own SSH or web front
+  end decides who reaches it.
 - A session follows the running tree until its first edit, and again after `discard`, `commit`, or a
   `confirm` of the tree that it holds.
 - If another revision has been confirmed since that edit, or the edit began from a trial that was then
@@ -61,6 +46,12 @@
   has sent nothing. No session that has sent a request is closed to make room.
 
 **Lockouts**
+- Any change to the route in use counts as removing it, even if a default route would still match. The
+  destination, the gateway, the interface and its address all have to stay the same, and a bridge has to
+  keep each of its enabled ports.
+- With no address declared, only a trial is accepted.
+- Only the committing session's address is protected. Its commit can cut off someone else who has
+  declared theirs, and a revert is never refused for cutting someone off.
 - If the tree that's running at a commit doesn't reach the declared address, the commit is refused as
   `not_reached`, even if it changes nothing or would reach the address. The one exception is a running
   tree in which no enabled interface or bridge has an address, as on a new router.
@@ -74,11 +65,14 @@
 **Commits and trials**
 - Each takes the next revision number, even if it changes nothing. A revert brings back the old number.
 - There's one trial at a time, and no commit during it. A trial needs no declared address.
+- A restart ends a trial at once, since pulling the plug is what a locked-out owner does.
 - A trial's countdown includes the time that it takes to save it.
 - On a full disk, `confirm` and `revert` use room that's kept in reserve, and `commit` and `trial` are
   refused.
 - A `revert` has to be saved. If the disk refuses it, the trial goes on until its deadline.
 - A confirmation counts if its turn to be saved comes before the deadline. From the deadline on,
-  requests wait for that save, so that nobody sees a trial reverted and then back. A request that
-  saves nothing waits for no other save.
+  requests wait for that save, with no limit even on a disk that has hung, so that nobody sees a trial
+  reverted and then back. A request that saves nothing waits for no other save.
+- The whole server waits for the disk whenever the store rewrites its journal, as it does a minute after
+  it starts.
 - A plan lifts a pool or a route while its interface's address changes, and then adds it again.
