@@ -16,6 +16,11 @@ None.
 8. No plain commit takes the last pool from the network that I'm directly on.
 9. Whatever rules 7 and 8 refuse can still be tried as a trial, and the refusal leaves my edits and the
    router as they were.
+10. An update keeps every change of mine and of theirs, except the side of a conflict that I chose to
+    drop, and changes nothing else.
+11. Until the next trial, I can recover a reverted trial's tree exactly, even after a power failure.
+12. Neither `update` nor `recover` changes anything that another session sees. What they give me runs
+    only by a commit or a trial, under all of the rules above.
 
 ## Other rules
 **Validation**
@@ -32,10 +37,10 @@ None.
 **Sessions**
 - The server listens only on the loopback address, with no sign-in. The firmware's own SSH or web front
   end decides who reaches it.
-- A session follows the running tree until its first edit, and again after `discard`, `commit`, or a
-  `confirm` of the tree that it holds.
-- If another revision has been confirmed since that edit, or the edit began from a trial that was then
-  reverted, its commit or trial is refused as stale. Nothing is merged.
+- A session follows the running tree until its first edit or a `recover`, and again after `discard`,
+  `commit`, a `confirm` of the tree that it holds, or an `update` that leaves no differences.
+- A commit or a trial is refused as stale unless the candidate's start is the confirmed revision. Only
+  `update` merges.
 - A session keeps its edits through its own trial, so after a revert it can mend them and try again.
 - A connection is closed, and its candidate lost, after 30 idle minutes, a line of over 1,024 bytes, a
   line that takes over 30 seconds to arrive, a minute in which it reads none of a long reply, or an
@@ -44,6 +49,21 @@ None.
 - A request that's still waiting for the disk when a shutdown runs out of time gets no reply.
 - When the server is full, a new connection gets `ERR busy`, unless it can take the place of one that
   has sent nothing. No session that has sent a request is closed to make room.
+
+**Updates**
+- A candidate's start is the revision that it was copied from or last updated to. Once the session's
+  own trial is confirmed, by anyone and however long ago, that trial is the start.
+- Interfaces and bridges share their names, so one name is one item. If one side replaces an interface
+  with a bridge, that conflicts with the other side's editing or deleting the interface. If both sides
+  replace it, the bridge's settings count as unset at the start.
+- An update gets the first of these refusals that applies: `trial_pending`, even with no candidate,
+  `conflict`, `too_many`.
+
+**Recovering**
+- A trial that ends unconfirmed is kept until the next trial is accepted. A refused trial doesn't drop it.
+- A recovered candidate's start is the revision that the trial stood in for.
+- `not_kept` comes before `has_edits`. A candidate counts as edits even if it has no differences.
+- `update` and `recover` save nothing, so they work on a full disk.
 
 **Lockouts**
 - Any change to the route in use counts as removing it, even if a default route would still match. The
