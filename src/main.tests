@@ -217,7 +217,7 @@ test "an unconfirmed trial is undone after its session has vanished" {
 
     wait(2s)
     expect is_home()
-    expect listing("bob", "status") == ["confirmed revision 1"]
+    expect listing("bob", "status") == ["confirmed revision 1", "reverted revision 2"]
     expect outcome("bob", "confirm 2") == "no_trial"
   })
 }
@@ -417,7 +417,7 @@ test "whatever fails as a confirmation meets the deadline, nobody sees the trial
 
     set_disk_fault(:ok)
     wait(10s)
-    if seen == "  confirmed revision 1\nOK" { expect is_home() }
+    if seen == "  confirmed revision 1\n  reverted revision 2\nOK" { expect is_home() }
   })
 }
 
@@ -884,7 +884,7 @@ test "after a deadline, a request that saves nothing never touches the disk or w
 
     since = checkpoint()
     expect is_home()
-    expect listing("ann", "status") == ["confirmed revision 1"]
+    expect listing("ann", "status") == ["confirmed revision 1", "reverted revision 2"]
     run("ann", [declare, "set bridge dmz", "show", "validate", "diff", "plan", "plan revert"])
     run("ann", ["discard", "quit"])
     expect not since.was_logged("can't be saved")
@@ -928,6 +928,7 @@ type Model {
   running: Version = Version { number: 1, commands: [] },
   backup: Version? = none,
   last_number: Int = 1,
+  reverted: Version? = none,
   drafts: Map<Person, Draft> = Map(),
 }
 
@@ -971,6 +972,7 @@ fn Model.accept(edit self, person: Person, is_trial: Bool) -> Text {
   @last_number += 1
   if is_trial {
     @backup = @running
+    @reverted = none
     if edit @drafts.get(person) is some(tried) { tried.tie = :own }
   } else {
     @drafts.swap_remove(person)
@@ -989,8 +991,20 @@ fn Model.outdate(edit self, losers: Tie) {
 }
 
 fn Model.restore(edit self) {
-  @running = @backup.take() else return
+  backup = @backup.take() else return
+  @reverted = replace(edit @running, backup)
   @outdate(:copied)
+}
+
+// Returns the first three words of each line.
+fn Model.status(self) -> List<Text> {
+  if @backup is some(backup) {
+    return ["confirmed revision {backup.number}", "trial revision {@running.number}"]
+  }
+
+  var lines: List<Text> = ["confirmed revision {@running.number}"]
+  if @reverted is some(reverted) { lines.push("reverted revision {reverted.number}") }
+  lines
 }
 
 fn Model.act(edit self, action: Action, turn: Int) {
@@ -1046,7 +1060,8 @@ fn expect_agreement(actions: [Action]) {
     for turn, action in actions {
       model.act(action, turn)
       expect listing("reader", "show running") == samples.home(model.running.commands).lines()
-      expect listing("reader", "status").last()?.words().get(2) == "{model.running.number}"
+      expect listing("reader", "status").map(line => line.words().list()[..3].join(" "))
+        == model.status()
       for person in Person.all {
         expect listing(person.name, "show") == samples.home(model.draft(person).commands).lines()
       }

@@ -17,6 +17,9 @@ pub data Revision { number: Int, tree: Frozen<Tree> }
 
 pub data Trial { revision: Revision, countdown: Countdown }
 
+// A trial that hasn't been confirmed, and the revision that it stood in for.
+pub data Attempt { revision: Revision, start: Revision }
+
 // A session's private tree. Only this module can say which revisions it may replace.
 pub type Candidate {
   pub tree: Tree,
@@ -30,7 +33,15 @@ pub spec fn Candidate.is_edit_of(self, earlier: Candidate) -> Bool {
 
 pub fn Revision.to_candidate(self) -> Candidate { Candidate { tree: @tree.value, base: @number } }
 
-pub type Router { pub readonly confirmed: Revision, trial: Trial? = none, last_number: Int = 0 }
+pub type Router {
+  pub readonly confirmed: Revision,
+  trial: Trial? = none,
+  last_number: Int = 0,
+  kept: Revision? = none,  // the latest trial, if it ended unconfirmed
+  // What that stood in for, once a commit has replaced it. Saving it sooner would add a third tree
+  // to a revert, which has to fit in a full disk's reserve.
+  kept_start: Revision? = none,
+}
   // The router never runs a tree with a broken reference or overlapping subnets.
   // allow(slow-guard): only its own saved data is read, and that has at most 1,024 interfaces
   claim validation.is_sound(@confirmed.tree)
@@ -44,6 +55,10 @@ pub type Router { pub readonly confirmed: Revision, trial: Trial? = none, last_n
 
   // Whatever happens to a trial short of a confirmation, the tree to go back to is untouched.
   claim every method except [commit, confirm] { identical(@confirmed, old @confirmed) }
+
+  // A trial that isn't confirmed is kept, with what it stood in for, until the next is accepted.
+  claim if @trial is not none { @kept is none and @kept_start is none }
+  claim every method except [start_trial, confirm] { identical(@attempt(), old @attempt()) }
 
   // A revision number is never used twice.
   claim @confirmed.number <= @last_number
@@ -69,6 +84,20 @@ pub fn Router.pending(self, now: Instant) -> Trial? {
 
 pub fn Router.running(self, now: Instant) -> Revision { @pending(now)?.revision else @confirmed }
 
+// Returns the latest trial, unless it was confirmed.
+fn Router.attempt(self) -> Attempt? {
+  if @trial is some(trial) {
+    return Attempt { revision: trial.revision, start: @confirmed }
+  }
+
+  Attempt { revision: try @kept, start: @kept_start else @confirmed }
+}
+
+// Returns the latest trial if it has ended unconfirmed, even if its end hasn't been saved.
+pub fn Router.reverted(self, now: Instant) -> Attempt? {
+  if @pending(now) is none { @attempt() } else { none }
+}
+
 // Returns a copy of the latest trial's tree, which can be accepted whichever way the trial ends.
 pub fn Router.trial_candidate(self) -> Candidate? {
   revision = (try @trial).revision
@@ -82,6 +111,10 @@ pub fn Router.commit(edit self, candidate: Candidate, operator: Ip?, now: Instan
   claim if succeeds { result == @confirmed.number and result > old @last_number }
   claim if succeeds {
     every later: Instant { identical(@running(later).tree.value, candidate.tree) }
+  }
+
+  claim if succeeds {
+    every later: Instant { identical(@reverted(later), old @reverted(now)) }
   }
 
   claim if fails { identical(self, old self) }
@@ -129,6 +162,11 @@ pub fn Router.commit(edit self, candidate: Candidate, operator: Ip?, now: Instan
   proof reach.default_route_is_no_excuse(was, candidate.tree, address)
   proof reach.leases_go_on(was, candidate.tree, address)
 
+  if @attempt() is some(attempt) {
+    @kept = attempt.revision
+    @kept_start = attempt.start
+  }
+
   @confirmed = @new_revision(candidate.tree)
   @trial = none
   @confirmed.number
@@ -141,13 +179,16 @@ pub fn Router.start_trial(edit self, candidate: Candidate, seconds: Seconds, now
   claim if fails { identical(self, old self) }
 
   // **Trials.** The candidate runs for just that long. After that, or after a restart, what's
-  // running is exactly what was before.
+  // running is exactly what was before, and the candidate's tree is kept.
   claim if succeeds {
     every later: Instant {
       if later.run == now.run and later.micros < now.micros + seconds * 1_000_000 {
-        identical(@running(later).tree.value, candidate.tree)
+        identical(@running(later).tree.value, candidate.tree) and @reverted(later) is none
       } else {
         identical(@running(later), old @running(now))
+          and @reverted(later) is some(kept)
+          and identical(kept.revision, @running(now))
+          and identical(kept.start, old @running(now))
       }
     }
   }
@@ -155,6 +196,8 @@ pub fn Router.start_trial(edit self, candidate: Candidate, seconds: Seconds, now
   @check_acceptable(candidate, now)
   revision = @new_revision(candidate.tree)
   @trial = Trial { revision, countdown: Countdown { start: now, seconds } }
+  @kept = none
+  @kept_start = none
   revision.number
 }
 
@@ -191,7 +234,9 @@ spec fn Router.is_on_trial(self, number: Int, now: Instant) -> Bool {
 pub fn Router.confirm(edit self, number: Int, now: Instant) {
   claim succeeds == old @is_on_trial(number, now)
   claim if succeeds {
-    every later: Instant { identical(@running(later), old @running(now)) }
+    every later: Instant {
+      identical(@running(later), old @running(now)) and @reverted(later) is none
+    }
   }
 
   claim if fails { identical(self, old self) }
@@ -203,12 +248,17 @@ pub fn Router.confirm(edit self, number: Int, now: Instant) {
 pub fn Router.revert(edit self, number: Int, now: Instant) {
   claim succeeds == old @is_on_trial(number, now)
   claim if succeeds {
-    every later: Instant { identical(@running(later), old @confirmed) }
+    every later: Instant {
+      identical(@running(later), old @confirmed)
+        and @reverted(later) is some(kept)
+        and identical(kept.revision, old @running(now))
+        and identical(kept.start, old @confirmed)
+    }
   }
 
   claim if fails { identical(self, old self) }
 
-  _ = @on_trial(number, now)
+  @kept = @on_trial(number, now)
   @trial = none
 }
 
@@ -218,18 +268,20 @@ fn Router.on_trial(self, number: Int, now: Instant) -> Revision {
   trial.revision
 }
 
-// Whether a trial's time is up, and its tree is still stored.
+// Whether a trial's time is up, and that hasn't been recorded.
 pub fn Router.has_lapsed_trial(self, now: Instant) -> Bool {
   @trial is not none and @pending(now) is none
 }
 
-// Drops such a trial, and returns its number. This doesn't change what's running.
+// Ends such a trial, and returns its number. This changes neither what's running nor what's kept.
 pub fn Router.drop_lapsed_trial(edit self, now: Instant) -> Int? {
   claim identical(@running(now), old @running(now))
+  claim identical(@reverted(now), old @reverted(now))
   claim @trial is none or identical(self, old self)
 
   if not @has_lapsed_trial(now) { return none }
-  @trial.take()?.revision.number
+  @kept = @trial.take()?.revision
+  @kept?.number
 }
 
 // ## One router at two times

@@ -150,6 +150,10 @@ fn step_lines(snapshot: Snapshot, to: Tree) -> List<Text> {
 fn status_lines(snapshot: Snapshot) -> List<Text> {
   Snapshot { router, now } = snapshot
   confirmed = "confirmed revision {router.confirmed.number}"
+  if router.reverted(now) is some(kept) {
+    return [confirmed, "reverted revision {kept.revision.number}"]
+  }
+
   trial = router.pending(now) else return [confirmed]
   seconds = trial.countdown.micros_left(now).ceil_div(1_000_000)
   [confirmed, "trial revision {trial.revision.number} reverts in {seconds} s"]

@@ -62,7 +62,7 @@ def hang_up_after_script():
 
     reader = Session()
     deadline = time.monotonic() + 30
-    while (reply := reader.ask("status")) != ["confirmed revision 7", "OK"]:
+    while (reply := reader.ask("status")) != ["confirmed revision 7", "reverted revision 2", "OK"]:
         assert time.monotonic() < deadline, reply
         time.sleep(0.05)
 
@@ -112,7 +112,7 @@ try:
 
     # One that leaves makes room for one more.
     crowd.pop().quit()
-    Session().expect("status", "confirmed revision 1", "OK")
+    Session().expect("status", "confirmed revision 1", "reverted revision 2", "OK")
 
     for session in crowd:
         session.quit()
