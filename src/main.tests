@@ -369,6 +369,16 @@ test "nor does it look reverted if its session has vanished, or a second one has
   })
 }
 
+test "nor can it be recovered meanwhile" {
+  with_later_trial(() => {
+    wait(57s)
+    set_disk_fault(:slow(8s))
+    send_and_leave("ann", "confirm 2")
+    wait(3s)
+    expect outcome("bob", "recover 2") == "not_kept"
+  })
+}
+
 test "a shutdown that overtakes a confirmation doesn't make it look reverted" {
   with_later_trial(() => {
     wait(58s)
@@ -615,6 +625,104 @@ test "no pool is protected for an address that's reached through a gateway" {
   })
 }
 
+// ## Recovering a trial
+
+const declare_at_home = "operator 192.168.1.120"
+
+// Runs `scenario` on the unrouted home router, with Bob on its LAN too.
+fn with_two_at_home(scenario: fn()) {
+  with_unrouted_home(() => {
+    run("bob", [declare_at_home])
+    scenario()
+  })
+}
+
+// Restarts the server, and connects Ann and Bob again.
+fn restart(stop: Stop) {
+  stop_server(stop)
+  start([])
+  for session in ["ann", "bob"] {
+    close(session)
+    run(session, [declare_at_home])
+  }
+}
+
+test "a trial that cut its owner off can be recovered, without the edits made since it began" {
+  with_two_at_home(() => {
+    run("ann", [
+      "set bridge lan address 10.0.0.1/24",
+      "set pool home on lan from 10.0.0.100 to 10.0.0.199",
+      "trial 1",
+      "set interface eth2",
+    ])
+    close("ann")
+    wait(2s)
+    expect listing("bob", "status") == ["confirmed revision 1", "reverted revision 2"]
+    expect outcome("bob", "recover 1") == "not_kept"
+    expect listing("bob", "recover 2") == [
+      "- bridge lan address 192.168.1.1/24",
+      "+ bridge lan address 10.0.0.1/24",
+      "- pool home on lan from 192.168.1.100 to 192.168.1.199",
+      "+ pool home on lan from 10.0.0.100 to 10.0.0.199",
+    ]
+    expect outcome("bob", "recover 2") == "has_edits"
+    expect outcome("bob", "commit") == "needs_trial"
+    expect send("bob", "trial 60") == "OK revision 3"
+
+    run("bob", ["confirm 3"])
+    expect listing("bob", "status") == ["confirmed revision 3"]
+    expect outcome("bob", "recover 2") == "not_kept"
+    expect not listing("bob", "show running").has("interface eth2")
+  })
+}
+
+test "a trial that a restart ended is kept through commits and restarts, but goes stale" {
+  with_two_at_home(() => {
+    stop = each(Stop.all)
+    run("ann", ["set interface wan disabled", "trial 600"])
+    restart(stop)
+    run("ann", ["set interface eth2"])
+    expect send("ann", "commit") == "OK revision 3"
+    restart(stop)
+
+    expect listing("ann", "status") == ["confirmed revision 3", "reverted revision 2"]
+    expect listing("ann", "recover 2") == ["+ interface wan disabled"]
+    expect outcome("ann", "commit") == "stale"
+  })
+}
+
+test "any number of sessions can recover a trial, and nobody else sees it" {
+  with_home(() => {
+    try_without_pool("ann")
+    expect outcome("bob", "recover 2") == "not_kept"
+    run("ann", ["revert 2"])
+
+    names = ["bob", "cy"]
+    expect simulate(only: [], () => tasks.map(names, name => outcome(name, "recover 2")))
+      == ["OK", "OK"]
+    run("bob", ["set bridge dmz"])
+    expect listing("cy", "show") == samples.home(["delete pool guests"]).lines()
+    expect listing("reader", "show") == samples.home().lines()
+    expect listing("reader", "status") == ["confirmed revision 1", "reverted revision 2"]
+  })
+}
+
+test "a refused recovery leaves my edits, and a refused trial leaves the one that's kept" {
+  with_home(() => {
+    expect outcome("bob", "recover {each(0, 1)}") == "not_kept"
+    try_without_pool("ann")
+    run("bob", ["revert 2", "delete bridge lan"])
+    before = listing("bob", "show")
+    for number in [-1, 0, 1, 3] { expect outcome("bob", "recover {number}") == "not_kept" }
+    for request in ["recover", "recover two"] { expect outcome("bob", request) == "syntax" }
+    expect outcome("bob", "recover 2") == "has_edits"
+    expect listing("bob", "show") == before
+
+    expect outcome("bob", "trial 60") == "invalid"
+    run("bob", ["discard", "recover 2"])
+  })
+}
+
 // ## Connections
 
 test "a client that opens with something other than a command is cut off" {
@@ -809,6 +917,23 @@ test "whatever fails, an acknowledged revert holds, and the trial is gone by its
   })
 }
 
+test "whatever fails, a trial that was acknowledged can be recovered after it ends" {
+  with_home(() => {
+    try_without_pool("ann")
+    is_reverted = each(false, true)
+    simulate(() => {
+      if is_reverted { _ = send("ann", "revert 2") } else { wait(1m) }
+      _ = add_bridge("bob", "dmz", none)
+    })
+
+    power_loss()
+    start([])
+    expect listing("cy", "recover 2")
+      == ["- pool guests on lan from 192.168.1.100 to 192.168.1.199"]
+    expect listing("cy", "show") == samples.home(["delete pool guests"]).lines()
+  })
+}
+
 // Unlike with `set_disk_fault(:full)`, space that the server frees can be written again.
 fn use_up_disk() {
   scenarios.main_host().edit_disk(disk => { disk.free_bytes = 0 })
@@ -886,7 +1011,7 @@ test "after a deadline, a request that saves nothing never touches the disk or w
     expect is_home()
     expect listing("ann", "status") == ["confirmed revision 1", "reverted revision 2"]
     run("ann", [declare, "set bridge dmz", "show", "validate", "diff", "plan", "plan revert"])
-    run("ann", ["discard", "quit"])
+    run("ann", ["discard", "recover 2", "quit"])
     expect not since.was_logged("can't be saved")
   })
 }

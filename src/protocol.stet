@@ -16,6 +16,7 @@ pub type Request =
   | plan
   | plan_revert
   | discard
+  | recover(revision: Int)
   | commit
   | trial(Seconds)
   | confirm(revision: Int)
@@ -24,7 +25,7 @@ pub type Request =
 
 const verbs: List<Text> = [
   "operator", "show", "status", "validate", "diff", "plan", "discard", "commit", "trial", "confirm",
-  "revert", "quit",
+  "revert", "recover", "quit",
 ]
 
 pub fn parse(line: [u8]) -> Request {
@@ -42,6 +43,7 @@ pub fn parse(line: [u8]) -> Request {
     ["plan"] => :plan
     ["plan", "revert"] => :plan_revert
     ["discard"] => :discard
+    ["recover", revision] => :recover(parse_number(revision))
     ["commit"] => :commit
     ["trial", seconds] => :trial(Seconds.of(parse_number(seconds)) else fail Refusal.bad_seconds)
     ["confirm", revision] => :confirm(parse_number(revision))

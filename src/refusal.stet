@@ -18,6 +18,8 @@ pub table Refusal | message: Str {
   needs_trial     | "this removes your network's last pool or the route to your address, so use a trial"
   trial_pending   | "a trial has to be confirmed or reverted first"
   no_trial        | "that revision isn't on trial"
+  not_kept        | "that revision isn't the latest trial, or it wasn't reverted"
+  has_edits       | "this would replace your candidate, so commit or discard that first"
   not_saved       | "the change couldn't be saved, and had no effect"
   unsure          | "the change may or may not have been saved"
   too_long        | "the line is too long"

@@ -33,6 +33,10 @@ pub spec fn Candidate.is_edit_of(self, earlier: Candidate) -> Bool {
 
 pub fn Revision.to_candidate(self) -> Candidate { Candidate { tree: @tree.value, base: @number } }
 
+pub fn Attempt.to_candidate(self) -> Candidate {
+  Candidate { tree: @revision.tree.value, base: @start.number }
+}
+
 pub type Router {
   pub readonly confirmed: Revision,
   trial: Trial? = none,

@@ -43,8 +43,8 @@ pub fn Session.respond(edit self, request: Request) -> Text
   claim before Router.revert(_, number, _) { request == :revert(number) }
   claim @operator == if request is :declare_operator(ip) { some(ip) } else { old @operator }
 
-  // Only an edit stops a session from following the running tree.
-  claim if old @candidate is none and request is not :change(_) { @candidate is none }
+  // Only an edit or a recovery stops a session from following the running tree.
+  claim if old @candidate is none and request is not :change(_) | :recover(_) { @candidate is none }
 
   // A commit that's refused costs the session none of its edits.
   claim if request is :commit {
@@ -98,6 +98,7 @@ fn Session.carry_out(edit self, request: Request, snapshot: Snapshot) -> Text {
     :plan => return ok(step_lines(snapshot, @candidate_or(running).tree))
     :plan_revert => return ok(step_lines(snapshot, snapshot.router.confirmed.tree))
     :discard | :quit => @candidate = none
+    :recover(number) => return ok(@recover(number, snapshot))
     :commit => return ok_revision(@commit(running))
     :trial(seconds) => return ok_revision(@start_trial(seconds, running))
     :confirm(number) => @confirm(number, running)
@@ -116,6 +117,15 @@ fn Session.change(edit self, change: edits.Edit, running: Revision) {
   var candidate = running.to_candidate()
   edits.apply(edit candidate.tree, change)
   @candidate = candidate
+}
+
+// Returns how the trial differs from what it stood in for.
+fn Session.recover(edit self, number: Int, snapshot: Snapshot) -> List<Text> {
+  kept = snapshot.router.reverted(snapshot.now) else fail Refusal.not_kept
+  if kept.revision.number != number { fail Refusal.not_kept }
+  if @candidate is not none { fail Refusal.has_edits }
+  @candidate = kept.to_candidate()
+  differences.between(kept.start.tree, kept.revision.tree)
 }
 
 fn Session.commit(edit self, running: Revision) -> Int {
