@@ -9,6 +9,12 @@ const max_interfaces = 1_024
 const max_pools = 1_024
 const max_routes = 4_096
 
+pub fn is_within_limits(tree: Tree) -> Bool {
+  tree.interfaces.size <= max_interfaces
+    and tree.pools.size <= max_pools
+    and tree.routes.size <= max_routes
+}
+
 pub type Field = address | bridge | disabled
 pub type Setting = address(Cidr) | bridge(Name) | disabled
 

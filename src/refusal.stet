@@ -13,6 +13,7 @@ pub table Refusal | message: Str {
   missing         | "the candidate has no such entry"
   invalid         | "the candidate has problems"
   stale           | "the running tree has changed since your first edit, so discard and edit again"
+  conflict        | "these were changed on both sides, so use update mine or update theirs"
   no_operator     | "declare your address with the operator command, or use a trial"
   not_reached     | "the running tree doesn't reach your address, so declare another, or use a trial"
   needs_trial     | "this removes your network's last pool or the route to your address, so use a trial"
