@@ -8,6 +8,7 @@ import tasks
 import server/listener
 import server/saved_state
 import ./confirmations { Confirmations }
+import ./seats { Seats }
 import ./state { database }
 import ./talk
 import ./uptime { Run }
@@ -36,6 +37,8 @@ fn main() {
   options = cli.read<Options>("routerd")
   folder: Path = options.data?.path() else "data"
   with saved_state.Store = database.open_in(folder, saved_state.Options {}) {
-    with Confirmations = confirmations.Saving() { database.upkeep().run(() => serve(options.port)) }
+    with Confirmations = confirmations.Saving(), Seats = seats.Seating() {
+      database.upkeep().run(() => serve(options.port))
+    }
   }
 }

@@ -15,7 +15,11 @@ import ./validity { is_valid }
 // A tree that has been accepted, for good or on trial. No two have the same number.
 pub data Revision { number: Int, tree: Frozen<Tree> }
 
-pub data Trial { revision: Revision, countdown: Countdown }
+pub data Trial {
+  revision: Revision,
+  countdown: Countdown,
+  seat: Int = 0,  // of the session that began it
+}
 
 // A trial that hasn't been confirmed, and the revision that it stood in for.
 pub data Attempt { revision: Revision, start: Revision }
@@ -23,18 +27,18 @@ pub data Attempt { revision: Revision, start: Revision }
 // A session's private tree. Only this module can say which revisions it may replace.
 pub type Candidate {
   pub tree: Tree,
-  base: Int,           // the revision that it was copied from, or that its trial stood in for
-  tried: Int? = none,  // its latest trial
+  base: Revision,        // what it was copied from, or what its trial stood in for
+  tried: Trial? = none,  // its latest trial
 }
 
 pub spec fn Candidate.is_edit_of(self, earlier: Candidate) -> Bool {
-  @base == earlier.base and @tried == earlier.tried
+  identical(@base, earlier.base) and identical(@tried, earlier.tried)
 }
 
-pub fn Revision.to_candidate(self) -> Candidate { Candidate { tree: @tree.value, base: @number } }
+pub fn Revision.to_candidate(self) -> Candidate { Candidate { tree: @tree.value, base: self } }
 
 pub fn Attempt.to_candidate(self) -> Candidate {
-  Candidate { tree: @revision.tree.value, base: @start.number }
+  Candidate { tree: @revision.tree.value, base: @start }
 }
 
 pub type Router {
@@ -45,6 +49,9 @@ pub type Router {
   // What that stood in for, once a commit has replaced it. Saving it sooner would add a third tree
   // to a revert, which has to fit in a full disk's reserve.
   kept_start: Revision? = none,
+  // The latest confirmed trial's number for each seat. A session may not ask how its trial ended
+  // until many others have come and gone.
+  confirmed_trials: Map<Int, Int> = Map(),
 }
   // The router never runs a tree with a broken reference or overlapping subnets.
   // allow(slow-guard): only its own saved data is read, and that has at most 1,024 interfaces
@@ -104,8 +111,15 @@ pub fn Router.reverted(self, now: Instant) -> Attempt? {
 
 // Returns a copy of the latest trial's tree, which can be accepted whichever way the trial ends.
 pub fn Router.trial_candidate(self) -> Candidate? {
-  revision = (try @trial).revision
-  Candidate { tree: revision.tree.value, base: @confirmed.number, tried: revision.number }
+  trial = try @trial
+  Candidate { tree: trial.revision.tree.value, base: @confirmed, tried: trial }
+}
+
+// Returns the revision that a candidate's changes are measured from.
+fn Router.start_of(self, candidate: Candidate) -> Revision {
+  trial = candidate.tried else return candidate.base
+  is_confirmed = @confirmed_trials.get(trial.seat) == trial.revision.number
+  if is_confirmed { trial.revision } else { candidate.base }
 }
 
 // ## Accepting a candidate
@@ -177,7 +191,13 @@ pub fn Router.commit(edit self, candidate: Candidate, operator: Ip?, now: Instan
 }
 
 // Returns the new revision's number.
-pub fn Router.start_trial(edit self, candidate: Candidate, seconds: Seconds, now: Instant) -> Int {
+pub fn Router.start_trial(
+  edit self,
+  candidate: Candidate,
+  seconds: Seconds,
+  seat: Int,
+  now: Instant,
+) -> Int {
   claim succeeds == old @accepts(candidate, now)
   claim if succeeds { result == @running(now).number and result > old @last_number }
   claim if fails { identical(self, old self) }
@@ -199,7 +219,7 @@ pub fn Router.start_trial(edit self, candidate: Candidate, seconds: Seconds, now
 
   @check_acceptable(candidate, now)
   revision = @new_revision(candidate.tree)
-  @trial = Trial { revision, countdown: Countdown { start: now, seconds } }
+  @trial = Trial { revision, countdown: Countdown { start: now, seconds }, seat }
   @kept = none
   @kept_start = none
   revision.number
@@ -207,7 +227,8 @@ pub fn Router.start_trial(edit self, candidate: Candidate, seconds: Seconds, now
 
 spec fn Router.accepts(self, candidate: Candidate, now: Instant) -> Bool {
   @pending(now) is none
-    and (candidate.base == @confirmed.number or candidate.tried == @confirmed.number)
+    and (candidate.base.number == @confirmed.number
+      or candidate.tried?.revision.number == @confirmed.number)
     and is_valid(candidate.tree)
 }
 
@@ -216,7 +237,8 @@ fn Router.check_acceptable(self, candidate: Candidate, now: Instant) {
   if @pending(now) is not none { fail Refusal.trial_pending }
 
   // A session can go on from its own trial, whichever way that ended.
-  if candidate.base != @confirmed.number and candidate.tried != @confirmed.number {
+  number = @confirmed.number
+  if candidate.base.number != number and candidate.tried?.revision.number != number {
     fail Refusal.stale
   }
 
@@ -245,7 +267,9 @@ pub fn Router.confirm(edit self, number: Int, now: Instant) {
 
   claim if fails { identical(self, old self) }
 
-  @confirmed = @on_trial(number, now)
+  trial = @on_trial(number, now)
+  @confirmed = trial.revision
+  @confirmed_trials[trial.seat] = number
   @trial = none
 }
 
@@ -262,14 +286,14 @@ pub fn Router.revert(edit self, number: Int, now: Instant) {
 
   claim if fails { identical(self, old self) }
 
-  @kept = @on_trial(number, now)
+  @kept = @on_trial(number, now).revision
   @trial = none
 }
 
-fn Router.on_trial(self, number: Int, now: Instant) -> Revision {
+fn Router.on_trial(self, number: Int, now: Instant) -> Trial {
   trial = @pending(now) else fail Refusal.no_trial
   if trial.revision.number != number { fail Refusal.no_trial }
-  trial.revision
+  trial
 }
 
 // Whether a trial's time is up, and that hasn't been recorded.

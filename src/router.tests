@@ -6,14 +6,20 @@ fn at(micros: Size, run: Int = 1) -> Instant { Instant { run: Run { id: run }, m
 
 const operator: Ip = 0x0808_0808  // 8.8.8.8, which needs none of the pools
 const minute = 60_000_000
+const seat = 1
 
-fn without_pool(base: Int) -> Candidate { Candidate { tree: home(["delete pool guests"]), base } }
+// Only the number of a candidate's base decides whether it's accepted.
+fn candidate_on(number: Int, tree: Tree) -> Candidate {
+  Candidate { tree, base: Revision { number, tree: Frozen.of(Tree {}) } }
+}
+
+fn without_pool(base: Int) -> Candidate { candidate_on(base, home(["delete pool guests"])) }
 
 // Revision 1 is the home router, and revision 2 is on trial for the first minute.
 fn on_trial() -> Router {
   var router = Router()
-  expect router.commit(Candidate { tree: home(), base: 0 }, operator, at(0)) == 1
-  expect router.start_trial(without_pool(1), 60, at(0)) == 2
+  expect router.commit(candidate_on(0, home()), operator, at(0)) == 1
+  expect router.start_trial(without_pool(1), 60, seat, at(0)) == 2
   router
 }
 
@@ -41,7 +47,7 @@ test "nothing else is accepted during a trial, and its number isn't used again" 
   var router = on_trial()
   candidate = without_pool(each(1, 2))
   expect router.commit(candidate, operator, at(1)) fails :trial_pending
-  expect router.start_trial(candidate, 60, at(1)) fails :trial_pending
+  expect router.start_trial(candidate, 60, seat, at(1)) fails :trial_pending
 
   router.revert(2, at(1))
   expect router.commit(without_pool(1), operator, at(2)) == 3
@@ -55,8 +61,8 @@ test "a copy of a trial's tree can't bring it back after it has lapsed" {
 
 test "a tree with problems can't even be tried" {
   var router = Router()
-  broken = Candidate { tree: home(["delete bridge lan"]), base: 0 }
-  expect router.start_trial(broken, 60, at(0)) fails :invalid
+  broken = candidate_on(0, home(["delete bridge lan"]))
+  expect router.start_trial(broken, 60, seat, at(0)) fails :invalid
 }
 
 test "a trial that isn't confirmed is kept through commits, until the next one is accepted" {
@@ -80,10 +86,26 @@ test "a trial that isn't confirmed is kept through commits, until the next one i
     expect router.commit(candidate, operator, now) == number
   }
 
-  expect router.start_trial(router.running(now).to_candidate(), 60, now) == 6
+  expect router.start_trial(router.running(now).to_candidate(), 60, seat, now) == 6
   expect router.reverted(now) is none
   router.revert(6, now)
   expect router.reverted(now)?.revision.number == 6 and router.reverted(now)?.start.number == 5
+}
+
+test "a candidate's start is its trial only if that was confirmed, whatever has happened since" {
+  var router = on_trial()
+  tried = router.trial_candidate() else panic("it's on trial")
+  expect router.start_of(tried).number == 1
+
+  is_confirmed = each(false, true)
+  if is_confirmed { router.confirm(2, at(1)) } else { router.revert(2, at(1)) }
+  for _ in 0..20 {
+    number = router.start_trial(router.confirmed.to_candidate(), 60, seat + 1, at(2))
+    if number % 3 == 0 { router.revert(number, at(2)) } else { router.confirm(number, at(2)) }
+    expect router.start_of(tried).number == if is_confirmed { 2 } else { 1 }
+  }
+
+  expect router.confirmed_trials.size <= 2
 }
 
 // Revision 1 has a bridge, and revision 2 is on trial with an interface in its place.

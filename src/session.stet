@@ -17,11 +17,12 @@ import ./validation
 
 pub type Session {
   run: Run,
+  seat: Int,
   operator: Ip? = none,
   candidate: Candidate? = none,  // Until its first edit, a session follows the running tree.
 }
 
-pub fn Session.new(run: Run) -> Session { Session { run } }
+pub fn Session.new(run: Run, seat: Int) -> Session { Session { run, seat } }
 
 // Returns the reply.
 pub fn Session.respond(edit self, request: Request) -> Text
@@ -35,8 +36,8 @@ pub fn Session.respond(edit self, request: Request) -> Text
   // The router is asked just what the client asked for, with the address that it declared.
   claim before Router.commit(_, _, operator, _) { request is :commit and operator == old @operator }
   claim before Router.commit(_, candidate, _, _) { old @may_hand_in(candidate) }
-  claim before Router.start_trial(_, candidate, seconds, _) {
-    request == :trial(seconds) and old @may_hand_in(candidate)
+  claim before Router.start_trial(_, candidate, seconds, seat, _) {
+    request == :trial(seconds) and seat == old @seat and old @may_hand_in(candidate)
   }
 
   claim before Router.confirm(_, number, _) { request == :confirm(number) }
@@ -139,7 +140,7 @@ fn Session.commit(edit self, running: Revision) -> Int {
 fn Session.start_trial(edit self, seconds: Seconds, running: Revision) -> Int {
   candidate = @candidate_or(running)
   (number, tried) = state.change(@run, (router, now) => {
-    (router.start_trial(candidate, seconds, now), router.trial_candidate())
+    (router.start_trial(candidate, seconds, @seat, now), router.trial_candidate())
   })
 
   if @candidate is not none { @candidate = tried }

@@ -3,6 +3,7 @@ import net
 import tasks
 import server/listener
 import ./protocol
+import ./seats { Seats }
 import ./session { Session }
 import ./uptime { Run }
 
@@ -24,7 +25,8 @@ pub fn handle_connection(edit connection: listener.Connection, run: Run) {
       and parsed == request
   }
 
-  var session = Session(run), has_sent_command = false
+  seat = Seats.occupy()
+  var session = Session(run, seat.number), has_sent_command = false
   loop {
     connection.mark_idle()  // A shutdown doesn't wait for a connection that is between requests.
     line = connection.read_line(max_line_size)
