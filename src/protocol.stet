@@ -1,6 +1,7 @@
 // Turns a line into a request, and a reply into lines.
 import ./edits { Edit, Field, Setting }
 import ./ipv4 { Cidr, Ip }
+import ./merge { Side }
 import ./refusal { Refusal }
 import ./tree { Kind, Name, Pool, Route }
 import ./uptime { Seconds }
@@ -16,6 +17,7 @@ pub type Request =
   | plan
   | plan_revert
   | discard
+  | update(winner: Side?)
   | recover(revision: Int)
   | commit
   | trial(Seconds)
@@ -25,7 +27,7 @@ pub type Request =
 
 const verbs: List<Text> = [
   "operator", "show", "status", "validate", "diff", "plan", "discard", "commit", "trial", "confirm",
-  "revert", "recover", "quit",
+  "revert", "update", "recover", "quit",
 ]
 
 pub fn parse(line: [u8]) -> Request {
@@ -43,6 +45,8 @@ pub fn parse(line: [u8]) -> Request {
     ["plan"] => :plan
     ["plan", "revert"] => :plan_revert
     ["discard"] => :discard
+    ["update"] => :update(none)
+    ["update", side] => :update(Side.from_name(side) else fail Refusal.syntax)
     ["recover", revision] => :recover(parse_number(revision))
     ["commit"] => :commit
     ["trial", seconds] => :trial(Seconds.of(parse_number(seconds)) else fail Refusal.bad_seconds)

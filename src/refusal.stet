@@ -12,7 +12,7 @@ pub table Refusal | message: Str {
   too_many        | "the candidate has as many of those as it may"
   missing         | "the candidate has no such entry"
   invalid         | "the candidate has problems"
-  stale           | "the running tree has changed since your first edit, so discard and edit again"
+  stale           | "the running tree has changed since your candidate's start, so use update"
   conflict        | "these were changed on both sides, so use update mine or update theirs"
   no_operator     | "declare your address with the operator command, or use a trial"
   not_reached     | "the running tree doesn't reach your address, so declare another, or use a trial"

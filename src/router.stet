@@ -4,6 +4,7 @@
 // over. So going back takes no session, no timer and no write to the disk, and can't fail.
 import bytes { Bytes }
 import ./ipv4 { Ip }
+import ./merge { Side }
 import ./reach
 import ./refusal { Refusal }
 import ./routing
@@ -27,7 +28,7 @@ pub data Attempt { revision: Revision, start: Revision }
 // A session's private tree. Only this module can say which revisions it may replace.
 pub type Candidate {
   pub tree: Tree,
-  base: Revision,        // what it was copied from, or what its trial stood in for
+  base: Revision,        // what it was copied from or updated to, or what its trial stood in for
   tried: Trial? = none,  // its latest trial
 }
 
@@ -120,6 +121,19 @@ fn Router.start_of(self, candidate: Candidate) -> Revision {
   trial = candidate.tried else return candidate.base
   is_confirmed = @confirmed_trials.get(trial.seat) == trial.revision.number
   if is_confirmed { trial.revision } else { candidate.base }
+}
+
+// ## Updating a candidate
+
+// Returns a candidate that starts from the running tree, with the changes that this one has.
+pub fn Router.updated(self, candidate: Candidate, winner: Side?, now: Instant) -> Candidate {
+  if @pending(now) is not none { fail Refusal.trial_pending }
+  tree = merge.merge(@start_of(candidate).tree, candidate.tree, @confirmed.tree, winner)
+  Candidate { tree, base: @confirmed }
+}
+
+pub fn Router.conflicts(self, candidate: Candidate) -> List<Text> {
+  merge.conflicts(@start_of(candidate).tree, candidate.tree, @confirmed.tree)
 }
 
 // ## Accepting a candidate

@@ -5,6 +5,7 @@ import ./confirmations { Confirmations }
 import ./differences
 import ./edits
 import ./ipv4 { Ip }
+import ./merge { Side }
 import ./plan
 import ./protocol { Request, ok, ok_revision, refused }
 import ./refusal { Refusal }
@@ -52,9 +53,11 @@ pub fn Session.respond(edit self, request: Request) -> Text
     state.change returned _ or identical(@candidate, old @candidate)
   }
 
-  // Nothing freshens a stale candidate, short of dropping it or an accepted trial.
+  // Nothing freshens a stale candidate, short of dropping it, an update or an accepted trial.
   claim if old @candidate is some(own) and @candidate is some(kept) {
-    kept.is_edit_of(own) or (request is :trial(_) and state.change returned _)
+    kept.is_edit_of(own)
+      or request is :update(_)
+      or (request is :trial(_) and state.change returned _)
   }
 
   snapshot = state.current(@run)
@@ -62,6 +65,9 @@ pub fn Session.respond(edit self, request: Request) -> Text
     match e {
       Refusal(:invalid) => {
         refused(:invalid, validation.problems(@candidate_or(snapshot.running()).tree))
+      }
+      Refusal(:conflict) => {
+        refused(:conflict, snapshot.router.conflicts(@candidate_or(snapshot.running())))
       }
       Refusal(reason) => refused(reason)
       error.Error(failure) => {
@@ -99,6 +105,7 @@ fn Session.carry_out(edit self, request: Request, snapshot: Snapshot) -> Text {
     :plan => return ok(step_lines(snapshot, @candidate_or(running).tree))
     :plan_revert => return ok(step_lines(snapshot, snapshot.router.confirmed.tree))
     :discard | :quit => @candidate = none
+    :update(winner) => return ok(@update(winner, snapshot))
     :recover(number) => return ok(@recover(number, snapshot))
     :commit => return ok_revision(@commit(running))
     :trial(seconds) => return ok_revision(@start_trial(seconds, running))
@@ -118,6 +125,15 @@ fn Session.change(edit self, change: edits.Edit, running: Revision) {
   var candidate = running.to_candidate()
   edits.apply(edit candidate.tree, change)
   @candidate = candidate
+}
+
+// Returns how the new candidate differs from the running tree.
+fn Session.update(edit self, winner: Side?, snapshot: Snapshot) -> List<Text> {
+  running = snapshot.running()
+  updated = snapshot.router.updated(@candidate_or(running), winner, snapshot.now)
+  lines = differences.between(running.tree, updated.tree)
+  @candidate = if updated.tree == running.tree.value { none } else { updated }
+  lines
 }
 
 // Returns how the trial differs from what it stood in for.
