@@ -1170,10 +1170,13 @@ type Person = ann | bob
 
 type Action =
   | add_bridge(Person)
+  | toggle_spare(Person)
   | cut_lan(Person)
   | drop_route(Person)
   | drop_pool(Person)
   | discard(Person)
+  | update(Person)
+  | recover(Person)
   | commit(Person)
   | trial(Person)
   | confirm(Person)
@@ -1193,24 +1196,25 @@ type Tie =
   | copied     // It's stale if the trial is reverted.
   | own
 
-data Draft { commands: List<Text>, tie: Tie, is_stale: Bool = false }
+data Draft { commands: List<Text>, start: List<Text>, tie: Tie, is_stale: Bool = false }
 
 type Model {
   running: Version = Version { number: 1, commands: [] },
   backup: Version? = none,
   last_number: Int = 1,
-  reverted: Version? = none,
+  reverted: (Int, Draft)? = none,  // its number, and what recovering it gives
   drafts: Map<Person, Draft> = Map(),
 }
 
 const sessions: List<Text> = ["ann", "bob", "reader"]
+const spare = "set bridge spare"
 const cut_lan = "set bridge lan disabled"
 const drop_route = "delete route 0.0.0.0/0"
 const drop_pool = "delete pool guests"
 
 fn Model.draft(self, person: Person) -> Draft {
   tie: Tie = if @backup is none { :unrelated } else { :copied }
-  @drafts.get(person) else Draft { commands: @running.commands, tie }
+  @drafts.get(person) else Draft { commands: @running.commands, start: @running.commands, tie }
 }
 
 fn Model.set(edit self, person: Person, command: Text) {
@@ -1221,6 +1225,41 @@ fn Model.set(edit self, person: Person, command: Text) {
 
   draft.commands.push_unique(command)
   @drafts[person] = draft
+}
+
+// This is the one edit that can be taken back, so it shows which tree a draft started from.
+fn Model.toggle_spare(edit self, person: Person) {
+  var draft = @draft(person)
+  if not draft.commands.has(spare) { return @set(person, spare) }
+  run(person.name, ["delete bridge spare"])
+  draft.commands.retain(command => command != spare)
+  @drafts[person] = draft
+}
+
+// Each command is an item that's either there or not, so two changes never conflict.
+fn Model.update(edit self, person: Person) -> Text {
+  if @backup is not none { return "trial_pending" }
+  mine = @draft(person)
+  var commands =
+    @running.commands.filter(command => mine.commands.has(command) or not mine.start.has(command))
+  for command in mine.commands {
+    if not mine.start.has(command) { commands.push_unique(command) }
+  }
+
+  @drafts[person] = Draft { commands, start: @running.commands, tie: :unrelated }
+  if commands.sorted() == @running.commands.sorted() { @drafts.swap_remove(person) }
+  "OK"
+}
+
+// Asks for the revision that was reverted, or else for the latest one.
+fn Model.recover(edit self, person: Person) {
+  answer = outcome(person.name, "recover {@reverted?.0 else @last_number}")
+  if @reverted is some((_, draft)) {
+    expect answer == if @drafts.has(person) { "has_edits" } else { "OK" }
+    _ = @drafts.get_or_insert(person, draft)
+  } else {
+    expect answer == "not_kept"
+  }
 }
 
 // Returns why only a trial can run `draft`. The operator is on the LAN, and while that's cut, the
@@ -1248,6 +1287,7 @@ fn Model.accept(edit self, person: Person, is_trial: Bool) -> Text {
   } else {
     @drafts.swap_remove(person)
     @outdate(:unrelated)
+    if edit @reverted is some(reverted) { reverted.1.is_stale = true }
   }
 
   @running = Version { number: @last_number, commands: draft.commands }
@@ -1263,7 +1303,9 @@ fn Model.outdate(edit self, losers: Tie) {
 
 fn Model.restore(edit self) {
   backup = @backup.take() else return
-  @reverted = replace(edit @running, backup)
+  draft = Draft { commands: @running.commands, start: backup.commands, tie: :unrelated }
+  @reverted = (@running.number, draft)
+  @running = backup
   @outdate(:copied)
 }
 
@@ -1274,7 +1316,7 @@ fn Model.status(self) -> List<Text> {
   }
 
   var lines: List<Text> = ["confirmed revision {@running.number}"]
-  if @reverted is some(reverted) { lines.push("reverted revision {reverted.number}") }
+  if @reverted is some((number, _)) { lines.push("reverted revision {number}") }
   lines
 }
 
@@ -1282,6 +1324,7 @@ fn Model.act(edit self, action: Action, turn: Int) {
   ending = if @backup is none { "no_trial" } else { "OK" }
   match action {
     :add_bridge(person) => @set(person, "set bridge b{turn}")
+    :toggle_spare(person) => @toggle_spare(person)
     :cut_lan(person) => @set(person, cut_lan)
     :drop_route(person) => @set(person, drop_route)
     :drop_pool(person) => @set(person, drop_pool)
@@ -1289,6 +1332,8 @@ fn Model.act(edit self, action: Action, turn: Int) {
       run(person.name, ["discard"])
       @drafts.swap_remove(person)
     }
+    :update(person) => expect outcome(person.name, "update") == @update(person)
+    :recover(person) => @recover(person)
     :commit(person) => {
       run(person.name, [declare])
       expect outcome(person.name, "commit") == @accept(person, is_trial: false)
@@ -1297,6 +1342,10 @@ fn Model.act(edit self, action: Action, turn: Int) {
     :confirm(person) => {
       expect outcome(person.name, "confirm {@last_number}") == ending
       if @backup.take() is none { return }
+      for _, edit draft in @drafts {
+        if draft.tie is :own { draft.start = @running.commands }
+      }
+
       @outdate(:unrelated)
       if @draft(person).commands.sorted() == @running.commands.sorted() {
         @drafts.swap_remove(person)
@@ -1364,6 +1413,25 @@ test "it agrees whenever a session's first edit came, and however its own trial 
   var actions: List<Action> = [:trial(:ann), ending, :add_bridge(:bob), :commit(:bob)]
   actions.insert(each(0..=4), :add_bridge(:ann))
   expect_agreement(actions + [Action.commit(:ann)])
+}
+
+test "it agrees on what an update keeps, however two trials in a row ended" {
+  var actions: List<Action> = [:toggle_spare(:ann), :trial(:ann)]
+  actions.push(each(Action.confirm(:bob), Action.wait_out))
+  second = each(Person.all)
+  actions.append([:toggle_spare(second), :trial(second)])
+  actions.push(each(Action.confirm(:bob), Action.revert(:bob)))
+  actions.insert(each(2, 5), :add_bridge(each(Person.all)))
+  expect_agreement(actions + [Action.update(:ann), :commit(:ann), :update(:bob), :commit(:bob)])
+}
+
+test "it agrees on what's recovered, whenever a commit or a power failure came" {
+  var actions: List<Action> = [:toggle_spare(:ann), :trial(:ann), :add_bridge(:ann)]
+  actions.append([each(Action.revert(:bob), Action.wait_out, Action.lose_power), :recover(:bob)])
+  at = each(4, 5)
+  actions.insert(at, :commit(:ann))
+  if each(false, true) { actions.insert(at + 1, :lose_power) }
+  expect_agreement(actions + [Action.trial(:bob), :update(:bob), :trial(:bob), :recover(:ann)])
 }
 
 test "it agrees on which commits are lockouts, whatever an earlier trial took away" {
