@@ -697,6 +697,31 @@ test "a trial that a restart ended is kept through commits and restarts, and can
   })
 }
 
+test "a trial is kept through any number of commits, and only until the next trial" {
+  with_home(() => {
+    try_without_pool("ann")
+    match each(0..3) {
+      0 => run("ann", ["revert 2"])
+      1 => wait(62s)
+      else => wait(59_900ms)  // The commit is the first to find that its time is up.
+    }
+
+    for number in 3..=5 {
+      run("bob", [declare, "set bridge b{number}", "commit"])
+      expect listing("cy", "recover 2")
+        == ["- pool guests on lan from 192.168.1.100 to 192.168.1.199"]
+      expect listing("cy", "show") == samples.home(["delete pool guests"]).lines()
+      run("cy", ["discard"])
+    }
+
+    run("bob", ["set bridge dmz", "trial 60"])
+    expect outcome("cy", "recover 2") == "not_kept"
+    run("bob", ["revert 6"])
+    expect outcome("cy", "recover 2") == "not_kept"
+    expect listing("cy", "recover 6") == ["+ bridge dmz"]
+  })
+}
+
 test "any number of sessions can recover a trial, and nobody else sees it" {
   with_home(() => {
     try_without_pool("ann")
@@ -1098,6 +1123,38 @@ test "on a disk with no room left, a trial can be confirmed or reverted, but no 
     power_loss()
     start([])
     expect if verb == "confirm" { is_without_pool() } else { is_home() }
+  })
+}
+
+test "on such a disk, the largest trial can be confirmed, or reverted and then recovered" {
+  set_time_limit(120s)
+  with_server(() => {
+    var script = ""
+    for i in 0..1_024 {
+      (name, network) = ("interface-{i.zero_pad(5)}", "10.{i / 256}.{i % 256}")
+      script.add("set interface {name} address {network}.1/24\n")
+      script.add("set pool {name} on {name} from {network}.100 to {network}.199\n")
+      for j in 0..4 {
+        script.add("set route 20{j}.{i / 256}.{i % 256}.0/24 on {name} via {network}.2\n")
+      }
+    }
+
+    expect write_bytes("ann", script, 20s).bytes() == "OK\n".repeat(6 * 1_024).bytes
+    change = "interface interface-00007 disabled"
+    run("ann", ["operator 10.0.0.5", "commit", "set {change}", "trial 60"])
+    use_up_disk()
+    verb = each("confirm", "revert")
+    run("ann", ["{verb} 2"])
+
+    power_loss()
+    start([])
+    if verb == "confirm" {
+      expect listing("bob", "status") == ["confirmed revision 2"]
+      return
+    }
+
+    expect listing("bob", "recover 2") == ["+ {change}"]
+    expect listing("bob", "update") == ["+ {change}"]
   })
 }
 

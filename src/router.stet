@@ -46,10 +46,6 @@ pub type Router {
   pub readonly confirmed: Revision,
   trial: Trial? = none,
   last_number: Int = 0,
-  kept: Revision? = none,  // the latest trial, if it ended unconfirmed
-  // What that stood in for, once a commit has replaced it. Saving it sooner would add a third tree
-  // to a revert, which has to fit in a full disk's reserve.
-  kept_start: Revision? = none,
   // The latest confirmed trial's number for each seat. A session may not ask how its trial ended
   // until many others have come and gone.
   confirmed_trials: Map<Int, Int> = Map(),
@@ -67,10 +63,6 @@ pub type Router {
 
   // Whatever happens to a trial short of a confirmation, the tree to go back to is untouched.
   claim every method except [commit, confirm] { identical(@confirmed, old @confirmed) }
-
-  // A trial that isn't confirmed is kept, with what it stood in for, until the next is accepted.
-  claim if @trial is not none { @kept is none and @kept_start is none }
-  claim every method except [start_trial, confirm] { identical(@attempt(), old @attempt()) }
 
   // A revision number is never used twice.
   claim @confirmed.number <= @last_number
@@ -96,18 +88,9 @@ pub fn Router.pending(self, now: Instant) -> Trial? {
 
 pub fn Router.running(self, now: Instant) -> Revision { @pending(now)?.revision else @confirmed }
 
-// Returns the latest trial, unless it was confirmed.
-fn Router.attempt(self) -> Attempt? {
-  if @trial is some(trial) {
-    return Attempt { revision: trial.revision, start: @confirmed }
-  }
-
-  Attempt { revision: try @kept, start: @kept_start else @confirmed }
-}
-
-// Returns the latest trial if it has ended unconfirmed, even if its end hasn't been saved.
-pub fn Router.reverted(self, now: Instant) -> Attempt? {
-  if @pending(now) is none { @attempt() } else { none }
+// Returns the trial whose end hasn't been recorded, even if its time is up.
+pub fn Router.attempt(self) -> Attempt? {
+  Attempt { revision: (try @trial).revision, start: @confirmed }
 }
 
 // Returns a copy of the latest trial's tree, which can be accepted whichever way the trial ends.
@@ -143,10 +126,6 @@ pub fn Router.commit(edit self, candidate: Candidate, operator: Ip?, now: Instan
   claim if succeeds { result == @confirmed.number and result > old @last_number }
   claim if succeeds {
     every later: Instant { identical(@running(later).tree.value, candidate.tree) }
-  }
-
-  claim if succeeds {
-    every later: Instant { identical(@reverted(later), old @reverted(now)) }
   }
 
   claim if fails { identical(self, old self) }
@@ -194,11 +173,6 @@ pub fn Router.commit(edit self, candidate: Candidate, operator: Ip?, now: Instan
   proof reach.default_route_is_no_excuse(was, candidate.tree, address)
   proof reach.leases_go_on(was, candidate.tree, address)
 
-  if @attempt() is some(attempt) {
-    @kept = attempt.revision
-    @kept_start = attempt.start
-  }
-
   @confirmed = @new_revision(candidate.tree)
   @trial = none
   @confirmed.number
@@ -216,17 +190,20 @@ pub fn Router.start_trial(
   claim if succeeds { result == @running(now).number and result > old @last_number }
   claim if fails { identical(self, old self) }
 
+  claim if succeeds {
+    @attempt() is some(attempt)
+      and identical(attempt.revision, @running(now))
+      and identical(attempt.start, old @running(now))
+  }
+
   // **Trials.** The candidate runs for just that long. After that, or after a restart, what's
-  // running is exactly what was before, and the candidate's tree is kept.
+  // running is exactly what was before.
   claim if succeeds {
     every later: Instant {
       if later.run == now.run and later.micros < now.micros + seconds * 1_000_000 {
-        identical(@running(later).tree.value, candidate.tree) and @reverted(later) is none
+        identical(@running(later).tree.value, candidate.tree)
       } else {
         identical(@running(later), old @running(now))
-          and @reverted(later) is some(kept)
-          and identical(kept.revision, @running(now))
-          and identical(kept.start, old @running(now))
       }
     }
   }
@@ -234,8 +211,6 @@ pub fn Router.start_trial(
   @check_acceptable(candidate, now)
   revision = @new_revision(candidate.tree)
   @trial = Trial { revision, countdown: Countdown { start: now, seconds }, seat }
-  @kept = none
-  @kept_start = none
   revision.number
 }
 
@@ -274,9 +249,7 @@ spec fn Router.is_on_trial(self, number: Int, now: Instant) -> Bool {
 pub fn Router.confirm(edit self, number: Int, now: Instant) {
   claim succeeds == old @is_on_trial(number, now)
   claim if succeeds {
-    every later: Instant {
-      identical(@running(later), old @running(now)) and @reverted(later) is none
-    }
+    every later: Instant { identical(@running(later), old @running(now)) }
   }
 
   claim if fails { identical(self, old self) }
@@ -290,17 +263,12 @@ pub fn Router.confirm(edit self, number: Int, now: Instant) {
 pub fn Router.revert(edit self, number: Int, now: Instant) {
   claim succeeds == old @is_on_trial(number, now)
   claim if succeeds {
-    every later: Instant {
-      identical(@running(later), old @confirmed)
-        and @reverted(later) is some(kept)
-        and identical(kept.revision, old @running(now))
-        and identical(kept.start, old @confirmed)
-    }
+    every later: Instant { identical(@running(later), old @confirmed) }
   }
 
   claim if fails { identical(self, old self) }
 
-  @kept = @on_trial(number, now).revision
+  _ = @on_trial(number, now)
   @trial = none
 }
 
@@ -310,20 +278,18 @@ fn Router.on_trial(self, number: Int, now: Instant) -> Trial {
   trial
 }
 
-// Whether a trial's time is up, and that hasn't been recorded.
+// Whether a trial's time is up, and its tree is still stored.
 pub fn Router.has_lapsed_trial(self, now: Instant) -> Bool {
   @trial is not none and @pending(now) is none
 }
 
-// Ends such a trial, and returns its number. This changes neither what's running nor what's kept.
+// Drops such a trial, and returns its number. This doesn't change what's running.
 pub fn Router.drop_lapsed_trial(edit self, now: Instant) -> Int? {
   claim identical(@running(now), old @running(now))
-  claim identical(@reverted(now), old @reverted(now))
   claim @trial is none or identical(self, old self)
 
   if not @has_lapsed_trial(now) { return none }
-  @kept = @trial.take()?.revision
-  @kept?.number
+  @trial.take()?.revision.number
 }
 
 // ## One router at two times

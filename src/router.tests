@@ -1,5 +1,4 @@
-import codec
-import ./samples { edited, home }
+import ./samples { home }
 import ./uptime { Run }
 
 fn at(micros: Size, run: Int = 1) -> Instant { Instant { run: Run { id: run }, micros } }
@@ -65,33 +64,6 @@ test "a tree with problems can't even be tried" {
   expect router.start_trial(broken, 60, seat, at(0)) fails :invalid
 }
 
-test "a trial that isn't confirmed is kept through commits, until the next one is accepted" {
-  var router = on_trial()
-  expect router.reverted(at(minute - 1)) is none
-
-  now = each(at(minute), at(1, run: 2))
-  match each(0..3) {
-    0 => router.revert(2, at(1))
-    1 => expect router.drop_lapsed_trial(now) == 2
-    else => {}  // Its end couldn't be saved.
-  }
-
-  for number in 3..=5 {
-    kept = router.reverted(now) else panic("it's kept")
-    expect kept.revision.number == 2 and kept.revision.tree.value == home(["delete pool guests"])
-    expect kept.start.number == 1 and kept.start.tree.value == home()
-
-    var candidate = router.running(now).to_candidate()
-    candidate.tree = home(["set bridge b{number}"])
-    expect router.commit(candidate, operator, now) == number
-  }
-
-  expect router.start_trial(router.running(now).to_candidate(), 60, seat, now) == 6
-  expect router.reverted(now) is none
-  router.revert(6, now)
-  expect router.reverted(now)?.revision.number == 6 and router.reverted(now)?.start.number == 5
-}
-
 test "a candidate's start is its trial only if that was confirmed, whatever has happened since" {
   var router = on_trial()
   tried = router.trial_candidate() else panic("it's on trial")
@@ -106,17 +78,4 @@ test "a candidate's start is its trial only if that was confirmed, whatever has 
   }
 
   expect router.confirmed_trials.size <= 2
-}
-
-// Revision 1 has a bridge, and revision 2 is on trial with an interface in its place.
-const saved_before_recover = "837f10a444ae5702825f0d8eb982f4615cab820764959d81d85d0100183c825e5976"
-  + "6b838c15767ba4936060624377616e843905503b1493a8ece0c0dad501e002825e59766b838c15767ba49360606243"
-  + "6c616e843905503b1493a8ece0c0a8ec01e001"
-
-test "a router that was saved before trials were kept still loads, and its trial is kept" {
-  saved = codec.from_hex(saved_before_recover) else panic("it's hex")
-  router = bytes.try_decode<Router>(saved) else panic("it loads")
-  expect router.running(at(0, run: 2)).tree.value == edited(Tree {}, ["set bridge lan"])
-  expect router.reverted(at(0, run: 2))?.revision.tree.value
-    == edited(Tree {}, ["set interface wan"])
 }

@@ -138,7 +138,7 @@ fn Session.update(edit self, winner: Side?, snapshot: Snapshot) -> List<Text> {
 
 // Returns how the trial differs from what it stood in for.
 fn Session.recover(edit self, number: Int, snapshot: Snapshot) -> List<Text> {
-  kept = snapshot.router.reverted(snapshot.now) else fail Refusal.not_kept
+  kept = snapshot.reverted() else fail Refusal.not_kept
   if kept.revision.number != number { fail Refusal.not_kept }
   if @candidate is not none { fail Refusal.has_edits }
   @candidate = kept.to_candidate()
@@ -175,9 +175,9 @@ fn step_lines(snapshot: Snapshot, to: Tree) -> List<Text> {
 }
 
 fn status_lines(snapshot: Snapshot) -> List<Text> {
-  Snapshot { router, now } = snapshot
+  Snapshot { router, now, .. } = snapshot
   confirmed = "confirmed revision {router.confirmed.number}"
-  if router.reverted(now) is some(kept) {
+  if snapshot.reverted() is some(kept) {
     return [confirmed, "reverted revision {kept.revision.number}"]
   }
 

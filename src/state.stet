@@ -5,11 +5,16 @@ import server/saved_state
 import server/store
 import ./confirmations { Confirmations }
 import ./refusal { Refusal }
-import ./router { Revision, Router }
+import ./router { Attempt, Revision, Router }
 import ./uptime { Instant, Run }
 
 // A tree is checked, replaced and restored as a whole, so it's one value and not a table of rows.
-pub type State { router: Router = Router() }
+pub type State {
+  router: Router = Router(),
+  // The latest trial, unless it was confirmed. It's saved apart from the router, and as the trial
+  // begins, since a full disk's reserve has room for a revert to write just one large tree.
+  kept: Attempt? = none,
+}
 
 pub State is store.Tables
 
@@ -22,14 +27,31 @@ pub State is saved_state.Stored {
   }
 }
 
+// Data from an earlier release can have a trial in the router alone.
+fn State.attempt(self) -> Attempt? { @router.attempt() else @kept }
+
+// Call this after each change to the router, with the attempt that it had before.
+fn State.keep_attempt(edit self, earlier: Attempt?) {
+  latest = @router.attempt() else earlier else return
+  @kept = if latest.revision.number == @router.confirmed.number { none } else { latest }
+}
+
 pub const database = saved_state.Database<State>.new()
 
 // The router as it is on disk at one moment.
-pub data Snapshot { router: Router, now: Instant }
+pub data Snapshot { router: Router, attempt: Attempt?, now: Instant }
 
 pub fn Snapshot.running(self) -> Revision { @router.running(@now) }
 
-fn snapshot(run: Run) -> Snapshot { Snapshot { router: database.state().router, now: run.now() } }
+// Returns the latest trial if it has ended unconfirmed, even if its end hasn't been saved.
+pub fn Snapshot.reverted(self) -> Attempt? {
+  if @router.pending(@now) is none { @attempt } else { none }
+}
+
+fn snapshot(run: Run) -> Snapshot {
+  state = database.state()
+  Snapshot { router: state.router, attempt: state.attempt(), now: run.now() }
+}
 
 pub fn current(run: Run) -> Snapshot {
   // A confirmation that came just in time may still be on its way to the disk. This waits for it,
@@ -47,7 +69,7 @@ pub fn current(run: Run) -> Snapshot {
 fn settle(run: Run) -> Bool {
   if not database.state().router.has_lapsed_trial(run.now()) { return true }
   database.change(rules.no_caller(), (state, tx) => {
-    drop_lapsed_trial(edit state.router, edit tx, run.now())
+    drop_lapsed_trial(edit state, edit tx, run.now())
   }) catch e {
     Log.line("a trial's time is up, but that can't be saved: {e}")
     return false
@@ -56,9 +78,11 @@ fn settle(run: Run) -> Bool {
   true
 }
 
-fn drop_lapsed_trial(edit router: Router, edit tx: saved_state.Tx, now: Instant) {
-  number = router.drop_lapsed_trial(now) else return
-  restored = router.confirmed.number
+fn drop_lapsed_trial(edit state: State, edit tx: saved_state.Tx, now: Instant) {
+  earlier = state.router.attempt()
+  number = state.router.drop_lapsed_trial(now) else return
+  state.keep_attempt(earlier)
+  restored = state.router.confirmed.number
   tx.log_after_commit("revision {number} wasn't confirmed, so revision {restored} is running again")
 }
 
@@ -80,11 +104,14 @@ pub fn change<T: Copy + Owned>(
 
   database.change(rules.no_caller(), (state, tx) => {
     now = run.now()
-    drop_lapsed_trial(edit state.router, edit tx, now)
+    drop_lapsed_trial(edit state, edit tx, now)
 
     // During a trial, the only change is its end, which may use the room that the store reserves.
     if state.router.pending(now) is not none { tx.allow_when_full() }
-    apply(edit state.router, now)
+    earlier = state.router.attempt()
+    answer = apply(edit state.router, now)
+    state.keep_attempt(earlier)
+    answer
   })
 }
 

@@ -113,5 +113,35 @@ try:
     bob.ask("commit", "ERR needs_trial")
     bob.ask(f"set pool small on {name(1023)} from 10.3.255.20 to 10.3.255.29")
     bob.ask("commit", "OK revision 4")
+
+    # Every address, route and pool is changed on both sides, apart from the one pool named small.
+    third = largest_tree(2)
+    cy = Session()
+    for session, lines in [(bob, second), (cy, third)]:
+        session.set_all(line for line in lines if not line.startswith(f"pool {name(1023)}"))
+        session.ask("delete pool small")
+    bob.ask("trial 600", "OK revision 5")
+    bob.ask("confirm 5")
+    assert len(cy.ask("update", "ERR conflict")) == 2 * (changed - 1)
+    assert len(cy.ask("update mine")) == 2 * (changed - 1)
+
+    # The router then holds three full trees: the running one, a reverted one and its start.
+    tried = cy.ask("show")
+    cy.ask("trial 600", "OK revision 6")
+    cy.ask("revert 6")
+    bob.ask("operator 10.0.9.50")
+    bob.ask(f"set pool small on {name(1023)} from 10.0.0.20 to 10.0.0.29")
+    bob.ask("commit", "OK revision 7")
+    server.kill()
+    server.wait()
+    server = start()
+
+    dee = Session()
+    assert len(dee.ask("recover 6")) == 2 * (changed - 1)
+    assert dee.ask("show") == tried
+    dee.ask(f"set pool one-too-many on {name(0)} from 10.0.2.20 to 10.0.2.29")
+    dee.ask("update", "ERR too_many")
+    dee.ask("delete pool one-too-many")
+    assert len(dee.ask("update")) == 2 * (changed - 1)
 finally:
     server.kill()
