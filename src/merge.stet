@@ -1,4 +1,5 @@
 // Combines two trees that were edited from the same start.
+import ./changes
 import ./differences
 import ./edits
 import ./refusal { Refusal }
@@ -8,6 +9,15 @@ pub type Side = mine | theirs
 
 // Returns a tree with both sides' changes. Only a winner can settle a conflict.
 pub fn merge(start: Tree, mine: Tree, theirs: Tree, winner: Side?) -> Tree {
+  claim if succeeds { changes.keeps_both(start, mine, theirs, winner, result) }
+  claim (fails Refusal.conflict) == (winner is none and changes.has_conflict(start, mine, theirs))
+
+  // No merge gets around the limits, and nothing else stops one.
+  claim if succeeds { edits.is_within_limits(result) }
+  claim if fails and not (fails Refusal.conflict) {
+    not edits.is_within_limits(combine(start, mine, theirs, winner else :mine))
+  }
+
   merged = combine(start, mine, theirs, winner else :mine)
 
   // Two changes conflict just when it matters who wins.
@@ -22,6 +32,8 @@ pub fn conflicts(start: Tree, mine: Tree, theirs: Tree) -> List<Text> {
 }
 
 fn combine(start: Tree, mine: Tree, theirs: Tree, winner: Side) -> Tree {
+  claim changes.keeps_both(start, mine, theirs, winner, result)
+
   Tree {
     interfaces: entries(start.interfaces, mine.interfaces, theirs.interfaces, (was, my, their) => {
       pick_interface(was, my, their, winner)
@@ -41,6 +53,17 @@ fn entries<K: Key + Copy, V: Copy + Owned>(
   theirs: Map<K, V>,
   choose: fn(V?, V?, V?) -> V?,
 ) -> Map<K, V> {
+  claim every key: K {
+    identical(
+      result.get(key),
+      if mine.has(key) or theirs.has(key) {
+        choose(start.get(key), mine.get(key), theirs.get(key))
+      } else {
+        none
+      },
+    )
+  }
+
   var chosen = Map<K, V>()
   for key in Set.of(theirs.keys() + mine.keys()) {
     chosen[key] = choose(start.get(key), mine.get(key), theirs.get(key)) else continue

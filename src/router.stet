@@ -3,6 +3,7 @@
 // A trial never overwrites the confirmed tree, but only stands in for it until its countdown is
 // over. So going back takes no session, no timer and no write to the disk, and can't fail.
 import bytes { Bytes }
+import ./changes
 import ./ipv4 { Ip }
 import ./merge { Side }
 import ./reach
@@ -100,7 +101,7 @@ pub fn Router.trial_candidate(self) -> Candidate? {
 }
 
 // Returns the revision that a candidate's changes are measured from.
-fn Router.start_of(self, candidate: Candidate) -> Revision {
+pub fn Router.start_of(self, candidate: Candidate) -> Revision {
   trial = candidate.tried else return candidate.base
   is_confirmed = @confirmed_trials.get(trial.seat) == trial.revision.number
   if is_confirmed { trial.revision } else { candidate.base }
@@ -110,6 +111,23 @@ fn Router.start_of(self, candidate: Candidate) -> Revision {
 
 // Returns a candidate that starts from the running tree, with the changes that this one has.
 pub fn Router.updated(self, candidate: Candidate, winner: Side?, now: Instant) -> Candidate {
+  spec start = @start_of(candidate).tree.value
+  spec running = @running(now)
+  claim if succeeds {
+    changes.keeps_both(start, candidate.tree, running.tree, winner, result.tree)
+  }
+
+  claim (fails Refusal.trial_pending) == (@pending(now) is not none)
+  claim (fails Refusal.conflict)
+    == (@pending(now) is none
+      and winner is none
+      and changes.has_conflict(start, candidate.tree, running.tree))
+
+  // It's an edited copy like any other, so it can only replace the revision that it was updated to.
+  claim if succeeds {
+    identical(result, Candidate { ..running.to_candidate(), tree: result.tree })
+  }
+
   if @pending(now) is not none { fail Refusal.trial_pending }
   tree = merge.merge(@start_of(candidate).tree, candidate.tree, @confirmed.tree, winner)
   Candidate { tree, base: @confirmed }

@@ -1,6 +1,7 @@
 // What one connection remembers, and what each of its requests does.
 import error
 import server/saved_state
+import ./changes
 import ./confirmations { Confirmations }
 import ./differences
 import ./edits
@@ -43,6 +44,10 @@ pub fn Session.respond(edit self, request: Request) -> Text
 
   claim before Router.confirm(_, number, _) { request == :confirm(number) }
   claim before Router.revert(_, number, _) { request == :revert(number) }
+  claim before Router.updated(_, candidate, winner, _) {
+    request == :update(winner) and old @may_hand_in(candidate)
+  }
+
   claim @operator == if request is :declare_operator(ip) { some(ip) } else { old @operator }
 
   // Only an edit or a recovery stops a session from following the running tree.
@@ -129,6 +134,15 @@ fn Session.change(edit self, change: edits.Edit, running: Revision) {
 
 // Returns how the new candidate differs from the running tree.
 fn Session.update(edit self, winner: Side?, snapshot: Snapshot) -> List<Text> {
+  claim if fails { identical(self, old self) }
+
+  spec own = old @candidate_or(snapshot.running())
+  spec start = snapshot.router.start_of(own).tree.value
+  spec theirs = snapshot.running().tree.value
+  claim if succeeds {
+    changes.keeps_both(start, own.tree, theirs, winner, @candidate_or(snapshot.running()).tree)
+  }
+
   running = snapshot.running()
   updated = snapshot.router.updated(@candidate_or(running), winner, snapshot.now)
   lines = differences.between(running.tree, updated.tree)
