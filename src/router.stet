@@ -40,6 +40,9 @@ pub spec fn Candidate.is_edit_of(self, earlier: Candidate) -> Bool {
 pub fn Revision.to_candidate(self) -> Candidate { Candidate { tree: @tree.value, base: self } }
 
 pub fn Attempt.to_candidate(self) -> Candidate {
+  // It's an edited copy of its start, so that's the only revision that it can replace.
+  claim identical(result, Candidate { ..@start.to_candidate(), tree: @revision.tree.value })
+
   Candidate { tree: @revision.tree.value, base: @start }
 }
 
@@ -64,6 +67,10 @@ pub type Router {
 
   // Whatever happens to a trial short of a confirmation, the tree to go back to is untouched.
   claim every method except [commit, confirm] { identical(@confirmed, old @confirmed) }
+
+  // Only a confirmation makes a trial count as confirmed.
+  claim every method except [confirm] { identical(@confirmed_trials, old @confirmed_trials) }
+  claim every _, number in @confirmed_trials { number <= @confirmed.number }
 
   // A revision number is never used twice.
   claim @confirmed.number <= @last_number
@@ -96,6 +103,8 @@ pub fn Router.attempt(self) -> Attempt? {
 
 // Returns a copy of the latest trial's tree, which can be accepted whichever way the trial ends.
 pub fn Router.trial_candidate(self) -> Candidate? {
+  claim if result is some(candidate) { identical(@start_of(candidate), @confirmed) }
+
   trial = try @trial
   Candidate { tree: trial.revision.tree.value, base: @confirmed, tried: trial }
 }
@@ -270,6 +279,18 @@ pub fn Router.confirm(edit self, number: Int, now: Instant) {
     every later: Instant { identical(@running(later), old @running(now)) }
   }
 
+  // The trial becomes the start of the candidate that it came from, and no other seat's start
+  // moves.
+  claim if succeeds and (old self).trial_candidate() is some(tried) {
+    identical(@start_of(tried), @confirmed)
+  }
+
+  claim every other: Candidate {
+    if other.tried?.seat != old @trial?.seat {
+      identical(@start_of(other), (old self).start_of(other))
+    }
+  }
+
   claim if fails { identical(self, old self) }
 
   trial = @on_trial(number, now)
@@ -325,6 +346,10 @@ pub spec fn Router.follows(self, earlier: Router) -> Bool {
     and if @trial is some(trial) {
       trial.revision.number > earlier.last_number or earlier.holds(trial.revision)
     }
+}
+
+pub spec fn Router.has_begun_trial_since(self, earlier: Router) -> Bool {
+  @trial is some(trial) and trial.revision.number > earlier.last_number
 }
 
 // So the lemmas below hold however many changes come in between.

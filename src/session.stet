@@ -152,6 +152,13 @@ fn Session.update(edit self, winner: Side?, snapshot: Snapshot) -> List<Text> {
 
 // Returns how the trial differs from what it stood in for.
 fn Session.recover(edit self, number: Int, snapshot: Snapshot) -> List<Text> {
+  claim succeeds == (snapshot.reverted()?.revision.number == number and old @candidate is none)
+  claim if succeeds and snapshot.reverted() is some(attempt) {
+    @candidate is some(own) and identical(own, attempt.to_candidate())
+  }
+
+  claim if fails { identical(self, old self) }
+
   kept = snapshot.reverted() else fail Refusal.not_kept
   if kept.revision.number != number { fail Refusal.not_kept }
   if @candidate is not none { fail Refusal.has_edits }

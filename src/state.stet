@@ -24,11 +24,25 @@ pub State is saved_state.Stored {
   fn rules(before: State, after: State, edit _tx: saved_state.Tx) {
     proved require after.router.follows(before.router)
     proved require if before.router.has_valid_trees() { after.router.has_valid_trees() }
+    proved require after.keeps_attempt_of(before)
   }
 }
 
 // Data from an earlier release can have a trial in the router alone.
 fn State.attempt(self) -> Attempt? { @router.attempt() else @kept }
+
+// Whether the latest trial is kept exactly, with what it stood in for, unless it has just been
+// confirmed or another has begun.
+spec fn State.keeps_attempt_of(self, earlier: State) -> Bool {
+  if @router.has_begun_trial_since(earlier.router) {
+    identical(@attempt(), @router.attempt())
+  } else if earlier.router.attempt() is some(attempt)
+      and identical(@router.confirmed, attempt.revision) {
+    @attempt() is none
+  } else {
+    identical(@attempt(), earlier.attempt())
+  }
+}
 
 // Call this after each change to the router, with the attempt that it had before.
 fn State.keep_attempt(edit self, earlier: Attempt?) {
