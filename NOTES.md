@@ -1,7 +1,8 @@
 # Notes
 
 ## Open questions about the spec
-None.
+- If I replace an interface with a bridge of the same name, and someone else just deletes that
+  interface, is that a conflict? For now it is, so that nothing is settled without my choosing.
 
 ## Rules that must always hold
 1. If nobody confirms my trial in time, I get exactly the previous tree back, even if my session has

@@ -14,7 +14,7 @@ pub const options: listener.Options = listener.Options {
   request_read_timeout: 30s,
   shutdown_timeout: 4s,
   files_per_connection: 0,
-  memory_per_connection: 4 << 20,  // the largest candidate, and the longest reply about it
+  memory_per_connection: 4 << 20,  // the largest candidate with its start, and the longest reply
 }
 
 pub fn handle_connection(edit connection: listener.Connection, run: Run) {
