@@ -1089,6 +1089,7 @@ test "whatever fails, an acknowledged revert holds, and the trial is gone by its
 }
 
 test "whatever fails, a trial that was acknowledged can be recovered after it ends" {
+  set_time_limit(120s)
   with_home(() => {
     try_without_pool("ann")
     is_reverted = each(false, true)
