@@ -1,8 +1,7 @@
 # Notes
 
 ## Open questions about the spec
-- If I replace an interface with a bridge of the same name, and someone else just deletes that
-  interface, is that a conflict? For now it is, so that nothing is settled without my choosing.
+None.
 
 ## Rules that must always hold
 1. If nobody confirms my trial in time, I get exactly the previous tree back, even if my session has
@@ -22,6 +21,8 @@
 11. Until the next trial, I can recover a reverted trial's tree exactly, even after a power failure.
 12. Neither `update` nor `recover` changes anything that another session sees. What they give me runs
     only by a commit or a trial, under all of the rules above.
+13. Extending never shortens a trial, and every session sees the same time left.
+14. Extending changes no tree and no session's candidate, and uses up no revision number.
 
 ## Other rules
 **Validation**
@@ -65,6 +66,14 @@
 - A recovered candidate's start is the revision that the trial stood in for.
 - `not_kept` comes before `has_edits`. A candidate counts as edits even if it has no differences.
 - `update` and `recover` save nothing, so they work on a full disk.
+
+**Extending**
+- An extension moves the trial's deadline, and every rule about that deadline then means the new one.
+- A trial whose time is up can't be extended, and a restart ends an extended trial like any other.
+- `extend` saves nothing, so it works on a disk that's full or has hung, and leaves the reserve to
+  `confirm` and `revert`.
+- It gets the first of these refusals that applies: `syntax`, `bad_seconds`, `no_trial`. A whole number
+  of any length counts as a number here, though other commands answer `syntax` past 64 bits.
 
 **Lockouts**
 - Any change to the route in use counts as removing it, even if a default route would still match. The
