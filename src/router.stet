@@ -266,6 +266,28 @@ fn Router.new_revision(edit self, tree: Tree) -> Revision {
   Revision { number: @last_number, tree: Frozen.of(tree) }
 }
 
+// ## Extending a trial
+
+// The countdown that a trial has been given in place of its own. Only this module can grant one.
+pub type Extension { number: Int, countdown: Countdown }
+
+// Returns what leaves the trial with `seconds` from now, or with what it has if that's longer.
+pub fn Router.extension(self, number: Int, seconds: Seconds, now: Instant) -> Extension {
+  own = @on_trial(number, now).countdown
+  asked = Countdown { start: now, seconds }
+  Extension {
+    number,
+    countdown: if own.micros_left(now) < asked.micros_left(now) { asked } else { own },
+  }
+}
+
+// An extension means nothing once its trial has gone.
+pub fn Router.extend(edit self, extension: Extension) {
+  if edit @trial is some(trial) and trial.revision.number == extension.number {
+    trial.countdown = extension.countdown
+  }
+}
+
 // ## Ending a trial
 // A request names its trial, so that one that comes late can't end somebody else's.
 

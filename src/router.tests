@@ -35,11 +35,35 @@ test "a trial that's confirmed at the last moment stays" {
   expect router.running(each(at(minute), at(0, run: 2))).number == 2
 }
 
-test "a trial can't be ended late, or under another number" {
+test "a trial can't be ended or extended late, or under another number" {
   var router = on_trial()
   (number, now) = each((2, at(minute)), (2, at(0, run: 2)), (1, at(0)), (3, at(0)))
   expect router.confirm(number, now) fails :no_trial
   expect router.revert(number, now) fails :no_trial
+  expect router.extension(number, 600, now) fails :no_trial
+}
+
+test "an extended trial runs until the later of its two deadlines, or until a restart" {
+  var router = on_trial()
+  (seconds, asked_at, deadline) = each(
+    (600, 0, 10 * minute),
+    (60, minute - 1, 2 * minute - 1),
+    (1, 0, minute),
+    (30, minute / 2, minute),
+    (30, minute / 2 + 1, minute + 1),
+  )
+  router.extend(router.extension(2, seconds, at(asked_at)))
+  expect router.running(at(deadline - 1)) == on_trial().running(at(0))
+  expect router.running(each(at(deadline), at(asked_at, run: 2))) == on_trial().confirmed
+}
+
+test "one trial's extension gives the next no more time" {
+  var router = on_trial()
+  extension = router.extension(2, 600, at(0))
+  router.revert(2, at(0))
+  expect router.start_trial(without_pool(1), 60, seat, at(0)) == 3
+  router.extend(extension)
+  expect router.running(at(minute)).number == 1
 }
 
 test "nothing else is accepted during a trial, and its number isn't used again" {
