@@ -8,6 +8,7 @@ import tasks
 import server/listener
 import server/saved_state
 import ./confirmations { Confirmations }
+import ./extensions { Extensions }
 import ./seats { Seats }
 import ./state { database }
 import ./talk
@@ -37,7 +38,9 @@ fn main() {
   options = cli.read<Options>("routerd")
   folder: Path = options.data?.path() else "data"
   with saved_state.Store = database.open_in(folder, saved_state.Options {}) {
-    with Confirmations = confirmations.Saving(), Seats = seats.Seating() {
+    with Confirmations = confirmations.Saving(),
+        Extensions = extensions.Granted(),
+        Seats = seats.Seating() {
       database.upkeep().run(() => serve(options.port))
     }
   }

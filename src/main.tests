@@ -894,6 +894,125 @@ test "sessions that update and commit at once all get their edits in" {
   })
 }
 
+// ## Extending a trial
+
+fn time_left(seconds: Int) -> Text { "trial revision 2 reverts in {seconds} s" }
+
+// Runs `scenario` as Ann's trial of revision 2, with no uplink, begins.
+fn with_trial_of(seconds: Int, scenario: fn()) {
+  with_unrouted_home(() => {
+    run("ann", ["set interface wan disabled"])
+    expect send("ann", "trial {seconds}") == "OK revision 2"
+    scenario()
+  })
+}
+
+test "an extension counts from now, and every session sees it" {
+  with_trial_of(60, () => {
+    expect send("ann", "extend 2 600") == "  trial revision 2 reverts in 600 s\nOK"
+    expect listing("bob", "status") == ["confirmed revision 1", time_left(600)]
+    expect listing("ann", "extend 2 600") == [time_left(600)]
+    expect listing("ann", "extend 2 86400") == [time_left(86_400)]
+  })
+}
+
+test "any session can extend a trial, and confirm it after its first deadline" {
+  with_trial_of(3, () => {
+    close("ann")
+    run("bob", ["extend 2 60"])
+    wait(4s)
+    expect listing("bob", "show running").has("interface wan disabled")
+    run("bob", ["confirm 2"])
+    expect listing("bob", "status") == ["confirmed revision 2"]
+  })
+}
+
+test "a trial that has longer keeps it, whether it began with that or was extended" {
+  is_extended = each(false, true)
+  with_trial_of(if is_extended { 1 } else { 600 }, () => {
+    if is_extended { run("bob", ["extend 2 600"]) }
+    expect listing("ann", "extend 2 1") == [time_left(600)]
+    wait(2s)
+    expect listing("ann", "status") == ["confirmed revision 1", time_left(598)]
+  })
+}
+
+test "an extension has to name the trial, and be from a second to a day" {
+  with_unrouted_home(() => {
+    expect outcome("ann", "extend 1 60") == "no_trial"
+    expect send("ann", "trial 60") == "OK revision 2"
+    huge = "9".repeat(20)
+    (refusal, requests) = each(
+      ("no_trial", ["3 600", "1 600", "-2 600", "{huge} 600"]),
+      ("bad_seconds", ["2 0", "2 86401", "3 0", "2 -5"]),
+      ("bad_seconds", ["2 {huge}", "2 -{huge}", "{huge} 0", "3 {huge}"]),
+      ("syntax", ["", "600", "2 ten", "2 600 now"]),
+      ("syntax", ["two 0", "2 1.5", "2 {huge}s", "{huge} ten"]),
+    )
+    for words in requests {
+      expect (words, outcome("ann", "extend {words}")) == (words, refusal)
+    }
+
+    expect listing("ann", "status") == ["confirmed revision 1", time_left(60)]
+
+    run("ann", ["confirm 2"])
+    expect outcome("ann", "extend 2 600") == "no_trial"
+  })
+}
+
+test "extending changes no tree or candidate, and uses no revision number" {
+  with_unrouted_home(() => {
+    run("ann", ["set interface eth2", "trial 60", "set interface eth3", "extend 2 600"])
+    running = listing("bob", "show running")
+    expect running.has("interface eth2") and not running.has("interface eth3")
+    expect listing("ann", "diff") == ["+ interface eth3"]
+    run("bob", ["confirm 2"])
+    expect send("ann", "commit") == "OK revision 3"
+  })
+}
+
+test "an extended trial can be reverted and recovered, before its first deadline or after" {
+  with_trial_of(60, () => {
+    run("ann", ["extend 2 600"])
+    if each(false, true) { wait(2m) }
+    run("ann", ["revert 2"])
+    expect outcome("ann", "extend 2 600") == "no_trial"
+    expect listing("bob", "status") == ["confirmed revision 1", "reverted revision 2"]
+    expect listing("bob", "recover 2") == ["+ interface wan disabled"]
+  })
+}
+
+test "an extended trial keeps other changes out until its new deadline, and lapses then" {
+  with_trial_of(3, () => {
+    since = checkpoint()
+    run("bob", ["extend 2 10"])
+    wait(9s)
+    for request in ["commit", "trial 60", "update"] {
+      expect outcome("ann", request) == "trial_pending"
+    }
+
+    expect outcome("bob", "recover 2") == "not_kept"
+    expect not since.was_logged("wasn't confirmed")
+
+    wait(500ms)
+    expect outcome("bob", each("extend 2 600", "confirm 2")) == "no_trial"
+    expect not listing("bob", "show running").has("interface wan disabled")
+    wait(1s)
+    expect since.was_logged("revision 2 wasn't confirmed, so revision 1 is running again")
+  })
+}
+
+test "a trial can be extended again and again, for more than a day in all" {
+  with_trial_of(60, () => {
+    for day in 0..3 {
+      expect listing("visitor{day}", "extend 2 86400") == [time_left(86_400)]
+      wait(23h, jumps: 10)
+    }
+
+    run("cy", ["confirm 2"])
+  })
+}
+
 // ## Connections
 
 test "a client that opens with something other than a command is cut off" {

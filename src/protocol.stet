@@ -21,13 +21,14 @@ pub type Request =
   | recover(revision: Int)
   | commit
   | trial(Seconds)
+  | extend(revision: Int, seconds: Seconds)
   | confirm(revision: Int)
   | revert(revision: Int)
   | quit
 
 const verbs: List<Text> = [
   "operator", "show", "status", "validate", "diff", "plan", "discard", "commit", "trial", "confirm",
-  "revert", "update", "recover", "quit",
+  "revert", "update", "recover", "extend", "quit",
 ]
 
 pub fn parse(line: [u8]) -> Request {
@@ -50,12 +51,26 @@ pub fn parse(line: [u8]) -> Request {
     ["recover", revision] => :recover(parse_number(revision))
     ["commit"] => :commit
     ["trial", seconds] => :trial(Seconds.of(parse_number(seconds)) else fail Refusal.bad_seconds)
+    ["extend", revision, seconds] => parse_extend(revision, seconds)
     ["confirm", revision] => :confirm(parse_number(revision))
     ["revert", revision] => :revert(parse_number(revision))
     ["quit"] => :quit
     [verb, ..] if verbs.has(verb) => fail Refusal.syntax
     else => fail Refusal.unknown
   }
+}
+
+// A number that's too long for an Int is still a number, so it isn't an error of syntax.
+fn parse_extend(revision: Str, duration: Str) -> Request {
+  if not is_number(revision) or not is_number(duration) { fail Refusal.syntax }
+  number = duration.to_int() else fail Refusal.bad_seconds
+  seconds = Seconds.of(number) else fail Refusal.bad_seconds
+  :extend(revision.to_int() else fail Refusal.no_trial, seconds)
+}
+
+fn is_number(word: Str) -> Bool {
+  _ = word.parse_int() catch e { return e is :too_large }
+  true
 }
 
 fn parse_set(path: [Str]) -> Edit {

@@ -269,7 +269,7 @@ fn Router.new_revision(edit self, tree: Tree) -> Revision {
 // ## Extending a trial
 
 // The countdown that a trial has been given in place of its own. Only this module can grant one.
-pub type Extension { number: Int, countdown: Countdown }
+pub type Extension { number: Int, pub readonly countdown: Countdown }
 
 // Returns what leaves the trial with `seconds` from now, or with what it has if that's longer.
 pub fn Router.extension(self, number: Int, seconds: Seconds, now: Instant) -> Extension {
@@ -282,7 +282,8 @@ pub fn Router.extension(self, number: Int, seconds: Seconds, now: Instant) -> Ex
 }
 
 // An extension means nothing once its trial has gone.
-pub fn Router.extend(edit self, extension: Extension) {
+pub fn Router.extend(edit self, latest: Extension?) {
+  extension = latest else return
   if edit @trial is some(trial) and trial.revision.number == extension.number {
     trial.countdown = extension.countdown
   }

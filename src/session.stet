@@ -5,6 +5,7 @@ import ./changes
 import ./confirmations { Confirmations }
 import ./differences
 import ./edits
+import ./extensions { Extensions }
 import ./ipv4 { Ip }
 import ./merge { Side }
 import ./plan
@@ -28,7 +29,7 @@ pub fn Session.new(run: Run, seat: Int) -> Session { Session { run, seat } }
 
 // Returns the reply.
 pub fn Session.respond(edit self, request: Request) -> Text
-    uses saved_state.Store, Confirmations, Clock, Log, Random, tasks {
+    uses saved_state.Store, Confirmations, Extensions, Clock, Log, Random, tasks {
   // **Privacy.** Edits don't reach the store until they're handed in.
   claim before state.change(_, _) { is_saved(request) }
 
@@ -114,6 +115,7 @@ fn Session.carry_out(edit self, request: Request, snapshot: Snapshot) -> Text {
     :recover(number) => return ok(@recover(number, snapshot))
     :commit => return ok_revision(@commit(running))
     :trial(seconds) => return ok_revision(@start_trial(seconds, running))
+    :extend(number, seconds) => return ok([trial_line(number, state.extend(@run, number, seconds))])
     :confirm(number) => @confirm(number, running)
     :revert(number) => state.change(@run, (router, now) => router.revert(number, now))
   }
@@ -203,6 +205,9 @@ fn status_lines(snapshot: Snapshot) -> List<Text> {
   }
 
   trial = router.pending(now) else return [confirmed]
-  seconds = trial.countdown.micros_left(now).ceil_div(1_000_000)
-  [confirmed, "trial revision {trial.revision.number} reverts in {seconds} s"]
+  [confirmed, trial_line(trial.revision.number, trial.countdown.micros_left(now))]
+}
+
+fn trial_line(number: Int, micros_left: Int) -> Text {
+  "trial revision {number} reverts in {micros_left.ceil_div(1_000_000)} s"
 }

@@ -4,9 +4,10 @@ import server/rules
 import server/saved_state
 import server/store
 import ./confirmations { Confirmations }
+import ./extensions { Extensions }
 import ./refusal { Refusal }
 import ./router { Attempt, Revision, Router }
-import ./uptime { Instant, Run }
+import ./uptime { Instant, Run, Seconds }
 
 // A tree is checked, replaced and restored as a whole, so it's one value and not a table of rows.
 pub type State {
@@ -52,7 +53,7 @@ fn State.keep_attempt(edit self, earlier: Attempt?) {
 
 pub const database = saved_state.Database<State>.new()
 
-// The router as it is on disk at one moment.
+// The router as it is on disk at one moment, with any more time that its trial has been given.
 pub data Snapshot { router: Router, attempt: Attempt?, now: Instant }
 
 pub fn Snapshot.running(self) -> Revision { @router.running(@now) }
@@ -64,7 +65,9 @@ pub fn Snapshot.reverted(self) -> Attempt? {
 
 fn snapshot(run: Run) -> Snapshot {
   state = database.state()
-  Snapshot { router: state.router, attempt: state.attempt(), now: run.now() }
+  var router = copy state.router
+  router.extend(Extensions.latest())
+  Snapshot { router, attempt: state.attempt(), now: run.now() }
 }
 
 pub fn current(run: Run) -> Snapshot {
@@ -81,9 +84,12 @@ pub fn current(run: Run) -> Snapshot {
 // Records the end of a trial whose time is up, if there is one. Returns false if that couldn't be
 // saved, and the trial is over all the same.
 fn settle(run: Run) -> Bool {
-  if not database.state().router.has_lapsed_trial(run.now()) { return true }
+  Snapshot { router, now, .. } = current(run)
+  if not router.has_lapsed_trial(now) { return true }
+
+  // It goes by that time and not by its turn's, when a newer trial could only seem to have lapsed.
   database.change(rules.no_caller(), (state, tx) => {
-    drop_lapsed_trial(edit state, edit tx, run.now())
+    drop_lapsed_trial(edit state, edit tx, now)
   }) catch e {
     Log.line("a trial's time is up, but that can't be saved: {e}")
     return false
@@ -108,6 +114,9 @@ pub fn keep_settled(run: Run) {
   }
 }
 
+// A trial's deadline passed while a change was waiting for its turn.
+type Overtaken {}
+
 // Runs `apply` after all earlier changes, and waits until its edits are on disk. It's given the
 // time at which its turn came.
 pub fn change<T: Copy + Owned>(
@@ -116,17 +125,38 @@ pub fn change<T: Copy + Owned>(
 ) -> T {
   claim if succeeds { saved_state.Database.change returned _ }
 
-  database.change(rules.no_caller(), (state, tx) => {
-    now = run.now()
-    drop_lapsed_trial(edit state, edit tx, now)
+  loop {
+    (extension, asked_at) = (Extensions.latest(), run.now())
+    return database.change(rules.no_caller(), (state, tx) => {
+      now = run.now()
+      state.router.extend(extension)
 
-    // During a trial, the only change is its end, which may use the room that the store reserves.
-    if state.router.pending(now) is not none { tx.allow_when_full() }
-    earlier = state.router.attempt()
-    answer = apply(edit state.router, now)
-    state.keep_attempt(earlier)
-    answer
-  })
+      // The trial may have been extended since, which a change can't see. So it has to ask again.
+      if state.router.has_lapsed_trial(now) and not state.router.has_lapsed_trial(asked_at) {
+        fail Overtaken {}
+      }
+
+      drop_lapsed_trial(edit state, edit tx, now)
+
+      // During a trial, the only change is its end, which may use the room that the store reserves.
+      if state.router.pending(now) is not none { tx.allow_when_full() }
+      earlier = state.router.attempt()
+      answer = apply(edit state.router, now)
+      state.keep_attempt(earlier)
+      answer
+    }) catch Overtaken(_) {
+      continue
+    }
+  }
+}
+
+// Gives a trial more time, and returns how many microseconds it has left. This never waits, so
+// nobody can find the trial lapsed between the check and the grant.
+pub fn extend(run: Run, number: Int, seconds: Seconds) -> Int {
+  Snapshot { router, now, .. } = snapshot(run)
+  extension = router.extension(number, seconds, now)
+  Extensions.grant(extension)
+  extension.countdown.micros_left(now)
 }
 
 // Keeps a trial. If its deadline passes meanwhile, `current` waits for this.
@@ -134,6 +164,7 @@ pub fn confirm(run: Run, number: Int) {
   _ticket = Confirmations.begin()
 
   // One that has no chance mustn't wait for the disk, and make everyone else wait too.
-  if database.state().router.pending(run.now())?.revision.number != number { fail Refusal.no_trial }
+  Snapshot { router: latest, now: asked_at, .. } = snapshot(run)
+  if latest.pending(asked_at)?.revision.number != number { fail Refusal.no_trial }
   change(run, (router, now) => router.confirm(number, now))
 }
