@@ -1,4 +1,5 @@
 // These tests run the real main on a simulated network, disk and clock.
+import sim
 import tasks
 import server/scenarios {
   checkpoint, close, kill, move_clock, power_loss, send_sigterm, set_disk_fault, start, wait,
@@ -1013,6 +1014,74 @@ test "a trial can be extended again and again, for more than a day in all" {
   })
 }
 
+test "a restart ends an extended trial at once, and it can be recovered" {
+  with_trial_of(60, () => {
+    run("bob", ["extend 2 600"])
+    restart(each(Stop.all))
+    expect outcome("bob", "extend 2 600") == "no_trial"
+    expect listing("bob", "status") == ["confirmed revision 1", "reverted revision 2"]
+    expect listing("bob", "recover 2") == ["+ interface wan disabled"]
+  })
+}
+
+test "a trial is extended at once, and ends on time, though the disk is full or has hung" {
+  with_later_trial(() => {
+    set_disk_fault(each(:slow(5m), :full))
+    send_and_leave("early", each(none, "revert 2"))
+    wait(58s)
+    expect listing("bob", "extend 2 30") == [time_left(30)]
+    wait(29s)
+    expect listing("cy", "status") == ["confirmed revision 1", time_left(1)]
+    wait(2s)
+    expect is_home()
+  })
+}
+
+test "a confirmation that's still being saved at the new deadline never looks reverted" {
+  with_later_trial(() => {
+    run("bob", ["extend 2 90"])
+    wait(87s)
+    set_disk_fault(:slow(8s))
+    send_and_leave("ann", "confirm 2")
+    wait(3s)
+    expect is_without_pool()
+  })
+}
+
+test "of the sessions that extend at once, the longest wins" {
+  with_trial_of(60, () => {
+    asked = [300, 900, 5]
+    replies = simulate(only: [], () => {
+      sim.set_max_delay(1ms)
+      tasks.map(asked, seconds => listing("s{seconds}", "extend 2 {seconds}"))
+    })
+
+    expect replies[0] == [time_left(300)] or replies[0] == [time_left(900)]
+    expect replies[1] == [time_left(900)]
+    expect [60, 300, 900].any(seconds => replies[2] == [time_left(seconds)])
+    expect listing("reader", "status") == ["confirmed revision 1", time_left(900)]
+  })
+}
+
+test "when an extension, a commit and the deadline race, the router does what it replied" {
+  with_home(() => {
+    run("bob", [declare, "set bridge dmz"])
+    try_without_pool("ann")
+    wait(59_900ms - each(5ms, 10ms, 20ms, 30ms))  // The trial's reply took 100 ms.
+    (committed, extended) = simulate(only: [], () => {
+      sim.set_max_delay(10ms)
+      tasks.all(() => outcome("bob", "commit"), () => outcome("ann", "extend 2 600"))
+    })
+
+    if extended == "OK" {
+      expect committed == "trial_pending" and is_without_pool()
+    } else {
+      expect extended == "no_trial" and committed is "OK" | "trial_pending"
+      expect not is_without_pool()
+    }
+  })
+}
+
 // ## Connections
 
 test "a client that opens with something other than a command is cut off" {
@@ -1179,6 +1248,18 @@ test "whatever fails, an unconfirmed trial is gone by its deadline" {
   })
 }
 
+test "whatever fails, an extended trial is gone by its new deadline" {
+  with_home(() => {
+    run("ann", ["delete pool guests", "trial 2"])
+    simulate(() => {
+      _ = send("ann", "extend 2 4")
+      wait(5s)
+    })
+
+    expect is_home()
+  })
+}
+
 test "whatever fails, an acknowledged confirmation is kept, and a refused one isn't" {
   with_home(() => {
     try_without_pool("ann")
@@ -1263,6 +1344,7 @@ test "on such a disk, the largest trial can be confirmed, or reverted and then r
     change = "interface interface-00007 disabled"
     run("ann", ["operator 10.0.0.5", "commit", "set {change}", "trial 60"])
     use_up_disk()
+    for seconds in 61..=80 { run("ann", ["extend 2 {seconds}"]) }  // These mustn't use the reserve.
     verb = each("confirm", "revert")
     run("ann", ["{verb} 2"])
 
