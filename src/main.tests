@@ -1427,6 +1427,9 @@ test "after a deadline, a request that saves nothing never touches the disk or w
 
 type Person = ann | bob
 
+// The model counts time in waits of 30 seconds. All of a test's requests take less than one.
+type Waits = Int where 1 <= it <= 2
+
 type Action =
   | add_bridge(Person)
   | toggle_spare(Person)
@@ -1438,6 +1441,7 @@ type Action =
   | recover(Person)
   | commit(Person)
   | trial(Person)
+  | extend(Person, waits: Waits)
   | confirm(Person)
   | revert(Person)
   | hang_up(Person)
@@ -1460,6 +1464,7 @@ data Draft { commands: List<Text>, start: List<Text>, tie: Tie, is_stale: Bool =
 type Model {
   running: Version = Version { number: 1, commands: [] },
   backup: Version? = none,
+  waits_left: Int = 0,  // until the backup is put back
   last_number: Int = 1,
   reverted: (Int, Draft)? = none,  // its number, and what recovering it gives
   drafts: Map<Person, Draft> = Map(),
@@ -1541,6 +1546,7 @@ fn Model.accept(edit self, person: Person, is_trial: Bool) -> Text {
   @last_number += 1
   if is_trial {
     @backup = @running
+    @waits_left = 1
     @reverted = none
     if edit @drafts.get(person) is some(tried) { tried.tie = :own }
   } else {
@@ -1598,6 +1604,10 @@ fn Model.act(edit self, action: Action, turn: Int) {
       expect outcome(person.name, "commit") == @accept(person, is_trial: false)
     }
     :trial(person) => expect outcome(person.name, "trial 30") == @accept(person, is_trial: true)
+    :extend(person, waits) => {
+      expect outcome(person.name, "extend {@last_number} {30 * waits}") == ending
+      @waits_left = max(@waits_left, waits)
+    }
     :confirm(person) => {
       expect outcome(person.name, "confirm {@last_number}") == ending
       if @backup.take() is none { return }
@@ -1620,7 +1630,8 @@ fn Model.act(edit self, action: Action, turn: Int) {
     }
     :wait_out => {
       wait(30s)
-      @restore()
+      @waits_left -= 1
+      if @waits_left == 0 { @restore() }
     }
     :lose_power => {
       power_loss()
@@ -1691,6 +1702,14 @@ test "it agrees on what's recovered, whenever a commit or a power failure came" 
   actions.insert(at, :commit(:ann))
   if each(false, true) { actions.insert(at + 1, :lose_power) }
   expect_agreement(actions + [Action.trial(:bob), :update(:bob), :trial(:bob), :recover(:ann)])
+}
+
+test "it agrees on how long an extended trial lasts, and on the trial after it" {
+  var actions: List<Action> = [:add_bridge(:bob), :trial(:bob), :extend(:ann, 2)]
+  if each(false, true) { actions.push(:wait_out) }
+  actions.append([:add_bridge(:bob), :extend(:bob, each(1, 2)), :wait_out])
+  actions.push(each(Action.confirm(:ann), Action.revert(:ann), Action.wait_out, Action.lose_power))
+  expect_agreement(actions + [Action.recover(:ann), :trial(:bob), :wait_out, :commit(:ann)])
 }
 
 test "it agrees on which commits are lockouts, whatever an earlier trial took away" {
