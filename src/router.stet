@@ -273,6 +273,8 @@ pub type Extension { number: Int, pub readonly countdown: Countdown }
 
 // Returns what leaves the trial with `seconds` from now, or with what it has if that's longer.
 pub fn Router.extension(self, number: Int, seconds: Seconds, now: Instant) -> Extension {
+  claim succeeds == @is_on_trial(number, now)
+
   own = @on_trial(number, now).countdown
   asked = Countdown { start: now, seconds }
   Extension {
@@ -283,9 +285,53 @@ pub fn Router.extension(self, number: Int, seconds: Seconds, now: Instant) -> Ex
 
 // An extension means nothing once its trial has gone.
 pub fn Router.extend(edit self, latest: Extension?) {
+  // It's still the same trial, and no tree, revision number or candidate's start changes.
+  claim identical(self, Router { ..old self, trial: @trial })
+  claim identical(@attempt(), old @attempt()) and @trial?.seat == old @trial?.seat
+
+  // No other trial gets any more time, or less.
+  claim if latest?.number != old @trial?.revision.number { identical(self, old self) }
+
   extension = latest else return
   if edit @trial is some(trial) and trial.revision.number == extension.number {
     trial.countdown = extension.countdown
+  }
+}
+
+pub fn Router.extended(self, latest: Extension?) -> Router {
+  var router = copy self
+  router.extend(latest)
+  router
+}
+
+// Each extension takes the place of the one before, over the router as it was saved.
+pub proof fn extension_adds_just_the_time_asked(
+  saved: Router,
+  earlier: Extension?,
+  number: Int,
+  seconds: Seconds,
+  now: Instant,
+  later: Instant,
+) {
+  spec before = saved.extended(earlier)
+
+  // The trial runs for that long from now, or for as long as it would have. After that, or after a
+  // restart, the previous tree is back.
+  claim if before.extension(number, seconds, now) returns granted {
+    identical(
+      saved.extended(granted).running(later),
+      if later.run == now.run and later.micros < now.micros + seconds * 1_000_000 {
+        before.running(now)
+      } else {
+        before.running(later)
+      },
+    )
+  }
+
+  // So there's no moment at which it would have been running, and now isn't.
+  claim if before.extension(number, seconds, now) returns granted
+      and before.is_on_trial(number, later) {
+    saved.extended(granted).is_on_trial(number, later)
   }
 }
 

@@ -43,6 +43,7 @@ pub fn Session.respond(edit self, request: Request) -> Text
     request == :trial(seconds) and seat == old @seat and old @may_hand_in(candidate)
   }
 
+  claim before Router.extension(_, number, seconds, _) { request == :extend(number, seconds) }
   claim before Router.confirm(_, number, _) { request == :confirm(number) }
   claim before Router.revert(_, number, _) { request == :revert(number) }
   claim before Router.updated(_, candidate, winner, _) {
@@ -58,6 +59,10 @@ pub fn Session.respond(edit self, request: Request) -> Text
   claim if request is :commit {
     state.change returned _ or identical(@candidate, old @candidate)
   }
+
+  // Only `extend` moves a deadline, and it leaves the session as it was.
+  claim before Extensions.grant(_) { request is :extend(_, _) }
+  claim if request is :extend(_, _) { identical(self, old self) }
 
   // Nothing freshens a stale candidate, short of dropping it, an update or an accepted trial.
   claim if old @candidate is some(own) and @candidate is some(kept) {
@@ -137,6 +142,7 @@ fn Session.change(edit self, change: edits.Edit, running: Revision) {
 // Returns how the new candidate differs from the running tree.
 fn Session.update(edit self, winner: Side?, snapshot: Snapshot) -> List<Text> {
   claim if fails { identical(self, old self) }
+  claim if old @candidate is none { @candidate is none }
 
   spec own = old @candidate_or(snapshot.running())
   spec start = snapshot.router.start_of(own).tree.value

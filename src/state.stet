@@ -65,8 +65,7 @@ pub fn Snapshot.reverted(self) -> Attempt? {
 
 fn snapshot(run: Run) -> Snapshot {
   state = database.state()
-  var router = copy state.router
-  router.extend(Extensions.latest())
+  router = state.router.extended(Extensions.latest())
   Snapshot { router, attempt: state.attempt(), now: run.now() }
 }
 
