@@ -102,6 +102,13 @@ try:
         session.send("trial 600")
     outcomes = sorted(session.receive()[1].split()[1] for session in crowd)
     assert outcomes == ["revision"] + ["trial_pending"] * 99, outcomes
+
+    # Then they all ask for more time at once, and the longest request wins.
+    for i, session in enumerate(crowd):
+        session.send(f"extend 3 {86400 - 800 * i}")
+    assert all(session.receive()[1] == "OK" for session in crowd)
+    [line] = bob.ask("extend 3 1")
+    assert line.startswith("trial revision 3 reverts in ") and int(line.split()[-2]) > 85600, line
     bob.ask("confirm 3")
 
     # No route matches the first address. The second is on the last interface, with the last pool.

@@ -41,9 +41,10 @@ connect
 sleep 1.1
 expect 'operator 192.168.1.50' '  reached on lan directly;OK'
 
-# A kill ends a trial that had an hour left.
+# A kill ends a trial that had hours left.
 expect 'delete interface lan' OK
 expect 'trial 3600' 'OK revision 3'
+expect 'extend 3 7200' '  trial revision 3 reverts in 7200 s;OK'
 expect 'show running' OK
 kill -9 "$pid"
 wait "$pid" 2> /dev/null || true
