@@ -75,3 +75,82 @@ Each of these was seen. All but the last are named in README.md or NOTES.md, and
   opened twice. The store refuses most damage. But a journal that's cut short after a kill loads as an
   earlier revision, with a line in the log, and a folder that's moved while in use takes later commits
   with it.
+
+## 2027-01-07, at 16de596 (a second look, at the same code)
+Three bugs, each of which takes a small disk or little memory, as a router may have. None was found on a
+roomy machine.
+
+"The largest tree" is `largest_tree(0)` of test/largest.py, committed as revision 1 after
+`operator 10.0.0.5`. The disk's size was faked in two ways, and both showed bugs 1 and 2: on the built
+server, by a tracer that counted 4 KB blocks, and in a scene with `autostart: false`, by setting
+`disk.free_bytes` before `start([])`.
+
+### Bug 1: with under 21 MB free at startup, a full disk blocks `confirm` and `revert`
+**Input.** Start a new router with 16 MB free. On the largest tree, send
+`set interface interface-00009 disabled` and `trial 600`. Fill the disk, and send `confirm 2` or
+`revert 2`.
+
+**The right answer** is `OK`, as it is with 24 MB free. NOTES.md says that on a full disk both use room
+that's kept in reserve, and README.md that a trial can still be confirmed or reverted. Neither asks for
+any free space at startup.
+
+**What it did.** Each answered `ERR not_saved`, and the trial went on running. So a good change can't be
+kept, and a bad one can't be cut short. The only warning is in the log: "the disk has less than 21 MB
+free, so no space is being reserved". A tree of 50 interfaces did the same. So did the home tree in a
+scene, though on the built server its save fitted in the file's last block. In a scene, a router that
+began with plenty of room also failed this way, once it had used its reserve and restarted with 8 MB free.
+
+### Bug 2: the server fills a small disk with old revisions, and then takes no more changes
+**Input.** Start a new router with 4 MB free, and let nothing else write there. Commit the largest tree,
+which takes 258 KB, and wait 70 s. Then send `trial 600` and `confirm N` three times.
+
+**The right answer** is `OK` each time, as it was for 3,000 rounds with 8 MB free. What has to be kept
+is under 1 MB, and the rest of the disk is the server's own outdated data.
+
+**What it did.** The third `confirm` got `ERR not_saved`, and so did `revert`. After that every `trial`
+and `commit` was refused, even one that cut the tree to a single interface, and state.0 stayed at 3.85 MB.
+A restart didn't help, and in a scene neither did 58 hours. It shrank once the disk was given more room.
+Smaller trees stop too: with 50 interfaces and 1 MB free, the 16th trial was refused, though there a
+restart cleared it.
+
+### Bug 3: with little memory, `trial` drops the connection and its edits
+**Input.** Start with `STET_MEMORY=16M`. From one session, on the largest tree:
+
+    set interface interface-00009 disabled
+    trial 600
+    revert 2
+    set interface interface-00010 disabled
+    trial 600
+
+**The right answer** is `OK revision 3`, or a refusal that leaves the candidate. The tree is within the
+limits, and NOTES.md's list of what closes a connection has nothing like this.
+
+**What it did.** The connection was reset with no reply, and the candidate was lost. The log says "task
+stopped: Memory". A new session's `recover 2` and `trial 600` ended the same way. At 16M the log warns
+that the limit is small, but this also happened at 18M, at 20M with two sessions, and at 32M with four,
+three of which had long replies waiting. I didn't see it from 40M up.
+
+### For the owner to decide
+1. **Following the server's advice can lose a reverted trial for good.** I renumbered the LAN by a trial,
+   reconnected, and sent `set interface eth2` before it lapsed. `recover 2` then got `ERR has_edits`, and
+   `trial 60` got `ERR stale`, which says to use `update`. That listed only `+ interface eth2`, and after
+   the next `trial 60`, `recover 2` got `ERR not_kept`. Each step keeps the rules, but the only way to
+   keep both changes is to discard one and type it again.
+2. **The server doesn't start on a disk that's read-only or whose syncs fail.** It exits with 1. So on
+   such a disk, the restart that would end a trial (item 2 of the review above) leaves nothing to ask for
+   the previous tree. It does start on a full disk.
+
+### What else was tried, and found nothing
+- Data saved by three earlier releases (9f70bfc, 26135d7 and c7b8bf3), with the home tree and a full one,
+  a trial that was running, confirmed or reverted, and SIGKILL or SIGTERM.
+- One I/O error, full disk or kill at each write, sync and truncation, from startup through commits,
+  trials, a `confirm` and a `revert`: 123 runs. Nothing acknowledged was lost, and nothing refused was kept.
+- In scenes: the date moved by decades across a restart and during an extended trial, and a power failure
+  during a trial on a small disk.
+- Hundreds to thousands of `plan`, `diff`, `update`, `show` or refused `commit` requests sent at once on a
+  full tree. No other session waited over 0.4 s.
+- A newcomer to a full server, while one session was partway through a line and another's first request
+  waited 9 s for the disk. Neither was closed.
+- Scripts that close only their sending side, a line that took 25 s, a first line after 75 s, names that
+  are keywords, /31 and /32 subnets, `show running` fed to another server, and a data folder that held
+  other files.
