@@ -1421,6 +1421,67 @@ test "after a deadline, a request that saves nothing never touches the disk or w
   })
 }
 
+// ## A save that's in doubt
+
+// Lets that many more writes, syncs and truncations through, and fails all that follow.
+fn break_disk(after: Int = 0) {
+  scenarios.main_host().edit_disk(disk => { disk.failing_changes = [after] + List.filled(999, 0) })
+}
+
+fn mend_disk() {
+  scenarios.main_host().edit_disk(disk => { disk.failing_changes = [] })
+}
+
+// Sends a request whose sync breaks the disk, so that what it wrote can't be taken back.
+fn leave_in_doubt(session: Str, request: Str) {
+  set_disk_fault(:slow(500ms))
+  expect write_bytes(session, "{request}\n", 100ms).bytes() == ""
+  set_disk_fault(:ok)
+  break_disk()
+  expect write_bytes(session, "", 1s).bytes().starts_with("ERR unsure")
+}
+
+fn restart_on_mended_disk(stop: Stop) {
+  stop_server(stop)
+  mend_disk()
+  start([])
+  for session in ["ann", "bob"] { close(session) }
+}
+
+test "a trial whose confirmation is in doubt ends on time, but isn't called reverted" {
+  with_two_at_home(() => {
+    home = listing("bob", "show running")
+    run("ann", ["set bridge lan disabled", "trial 3"])
+    leave_in_doubt("ann", "confirm 2")
+    expect listing("bob", "status") == ["confirmed revision 1", time_left(3), "unsure revision 2"]
+    expect outcome("bob", "revert 2") == "not_saved"
+
+    wait(4s)
+    expect listing("bob", "status") == ["confirmed revision 1", "unsure revision 2"]
+    expect listing("bob", "show running") == home
+
+    restart_on_mended_disk(:kill)
+    expect listing("bob", "status") == ["confirmed revision 2"]
+  })
+}
+
+test "a commit is in doubt until a later one is saved" {
+  with_two_at_home(() => {
+    run("ann", ["set interface eth2"])
+    leave_in_doubt("ann", "commit")
+    expect outcome("ann", "commit") == "not_saved"
+    expect listing("bob", "status") == ["confirmed revision 1", "unsure revision 2"]
+
+    mend_disk()
+    expect outcome("cy", "commit") == "no_operator"
+    expect listing("bob", "status") == ["confirmed revision 1", "unsure revision 2"]
+    expect send("ann", "commit") == "OK revision 2"
+    expect listing("bob", "status") == ["confirmed revision 2"]
+    restart(each(Stop.all))
+    expect listing("bob", "status") == ["confirmed revision 2"]
+  })
+}
+
 // ## A model
 // It works as a real router might: a trial overwrites the tree, and a backup is put back later.
 // It tells a stale draft by what has happened since the draft began, and not by any number.
