@@ -1482,6 +1482,53 @@ test "a commit is in doubt until a later one is saved" {
   })
 }
 
+// Restarts the server, and checks that its status had either foretold what's confirmed, or said
+// that it was unsure. Returns whether it had said that.
+fn restart_as_foretold(stop: Stop) -> Bool {
+  before = listing("earlier reader", "status")
+  restart_on_mended_disk(stop)
+  after = listing("later reader", "status")
+  expect not after.any(line => line.starts_with("unsure"))
+
+  loaded = after[0].trim_prefix("confirmed ")
+  expect not before.has("reverted {loaded}")
+  expect before[0] == "confirmed {loaded}" or before.last() == "unsure {loaded}"
+  before.any(line => line.starts_with("unsure"))
+}
+
+test "wherever the disk breaks, status gives what a restart would load, or says that it's unsure" {
+  set_time_limit(120s)
+  with_two_at_home(() => {
+    request = each("commit", "trial 2", "confirm 2", "revert 2")
+    run("ann", ["set interface eth2"])
+    if request is "confirm 2" | "revert 2" { run("ann", ["trial 2"]) }
+    break_disk(after: each(0..6))
+    var answers: List<Text> = [outcome("ann", request)]
+    wait(3s)
+
+    // The disk may work again for a while, and break during another save.
+    if each(none, 0, 3, 6, 7, 20) is some(after) {
+      break_disk(after)
+      answers.push(outcome("bob", "commit"))
+    }
+
+    was_unsure = restart_as_foretold(each(Stop.kill, Stop.lose_power))
+    if was_unsure { expect answers.has("unsure") and answers.last() != "OK" }
+  })
+}
+
+test "whatever fails as several people save at once, status foretells a restart too" {
+  with_two_at_home(() => {
+    run("ann", ["trial 2"])
+    simulate(() => {
+      _ = tasks.all(() => send("ann", "confirm 2"), () => send("bob", "commit"))
+    })
+
+    wait(3s)
+    _ = restart_as_foretold(:lose_power)
+  })
+}
+
 // ## A model
 // It works as a real router might: a trial overwrites the tree, and a backup is put back later.
 // It tells a stale draft by what has happened since the draft began, and not by any number.
