@@ -23,6 +23,8 @@ None.
     only by a commit or a trial, under all of the rules above.
 13. Extending never shortens a trial, and every session sees the same time left.
 14. Extending changes no tree and no session's candidate, and uses up no revision number.
+15. Once every request is answered, `status` lists the confirmed revision that a restart would, or says
+    that it's unsure.
 
 ## Other rules
 **Validation**
@@ -105,4 +107,9 @@ None.
   reverted and then back. A request that saves nothing waits for no other save.
 - The whole server waits for the disk whenever the store rewrites its journal, as it does a minute after
   it starts.
+- A doubt ends at a restart, or when any later save succeeds, including the one that the server makes by
+  itself when a trial has ended. A second doubt takes the place of the first, which is then known not
+  to be saved. A `trial` that answers `ERR unsure` doesn't run, and puts nothing in doubt.
+- The number of a commit that was in doubt, and turns out not to be saved, goes to the next revision.
+- A trial whose confirmation is in doubt can still be extended, and recovered once its time is up.
 - A plan lifts a pool or a route while its interface's address changes, and then adds it again.

@@ -3,14 +3,16 @@
 // A router's configuration server. README.md lists the commands.
 import cli
 import net
+import semaphore
 import system
 import tasks
 import server/listener
 import server/saved_state
 import ./confirmations { Confirmations }
+import ./doubts { Doubts }
 import ./extensions { Extensions }
 import ./seats { Seats }
-import ./state { database }
+import ./state { Turns, database }
 import ./talk
 import ./uptime { Run }
 
@@ -39,8 +41,10 @@ fn main() {
   folder: Path = options.data?.path() else "data"
   with saved_state.Store = database.open_in(folder, saved_state.Options {}) {
     with Confirmations = confirmations.Saving(),
+        Doubts = doubts.Doubt(),
         Extensions = extensions.Granted(),
-        Seats = seats.Seating() {
+        Seats = seats.Seating(),
+        Turns = semaphore.Semaphore(1) {
       database.upkeep().run(() => serve(options.port))
     }
   }

@@ -1482,6 +1482,23 @@ test "a commit is in doubt until a later one is saved" {
   })
 }
 
+test "a doubt about a confirmation ends once the trial's end is saved, either way" {
+  with_trial_of(60, () => {
+    leave_in_doubt("ann", "confirm 2")
+    mend_disk()
+    ending = each(none, "confirm", "revert")
+    if ending is some(verb) { run("ann", ["{verb} 2"]) } else { wait(62s) }
+    expect listing("bob", "status")
+      == if ending == "confirm" {
+        ["confirmed revision 2"]
+      } else {
+        ["confirmed revision 1", "reverted revision 2"]
+      }
+
+    expect not restart_as_foretold(:lose_power)
+  })
+}
+
 // Restarts the server, and checks that its status had either foretold what's confirmed, or said
 // that it was unsure. Returns whether it had said that.
 fn restart_as_foretold(stop: Stop) -> Bool {

@@ -261,8 +261,10 @@ fn Router.check_acceptable(self, candidate: Candidate, now: Instant) {
   validation.check(candidate.tree)
 }
 
+pub fn Router.next_number(self) -> Int { @last_number + 1 }
+
 fn Router.new_revision(edit self, tree: Tree) -> Revision {
-  @last_number += 1
+  @last_number = @next_number()
   Revision { number: @last_number, tree: Frozen.of(tree) }
 }
 

@@ -1,9 +1,9 @@
 // What one connection remembers, and what each of its requests does.
-import error
 import server/saved_state
 import ./changes
 import ./confirmations { Confirmations }
 import ./differences
+import ./doubts { Doubts }
 import ./edits
 import ./extensions { Extensions }
 import ./ipv4 { Ip }
@@ -13,7 +13,7 @@ import ./protocol { Request, ok, ok_revision, refused }
 import ./refusal { Refusal }
 import ./router { Candidate, Revision, Router }
 import ./routing
-import ./state { Snapshot }
+import ./state { Snapshot, Turns }
 import ./tree { Tree }
 import ./uptime { Run, Seconds }
 import ./validation
@@ -29,9 +29,9 @@ pub fn Session.new(run: Run, seat: Int) -> Session { Session { run, seat } }
 
 // Returns the reply.
 pub fn Session.respond(edit self, request: Request) -> Text
-    uses saved_state.Store, Confirmations, Extensions, Clock, Log, Random, tasks {
+    uses saved_state.Store, Confirmations, Doubts, Extensions, Turns, Clock, Log, Random, tasks {
   // **Privacy.** Edits don't reach the store until they're handed in.
-  claim before state.change(_, _) { is_saved(request) }
+  claim before state.change(_, _, _) { is_saved(request) }
 
   // Any other request only reads what's been saved, so it needs nothing of the disk.
   claim never uses saved_state.Store except [saved_state.Database.state, state.change]
@@ -74,17 +74,9 @@ pub fn Session.respond(edit self, request: Request) -> Text
   snapshot = state.current(@run)
   @carry_out(request, snapshot) catch e {
     match e {
-      Refusal(:invalid) => {
-        refused(:invalid, validation.problems(@candidate_or(snapshot.running()).tree))
-      }
-      Refusal(:conflict) => {
-        refused(:conflict, snapshot.router.conflicts(@candidate_or(snapshot.running())))
-      }
-      Refusal(reason) => refused(reason)
-      error.Error(failure) => {
-        Log.line("can't save a change: {failure}")
-        refused(if failure.had_no_effect() { :not_saved } else { :unsure })
-      }
+      :invalid => refused(:invalid, validation.problems(@candidate_or(snapshot.running()).tree))
+      :conflict => refused(:conflict, snapshot.router.conflicts(@candidate_or(snapshot.running())))
+      else => refused(e)
     }
   }
 }
@@ -122,7 +114,7 @@ fn Session.carry_out(edit self, request: Request, snapshot: Snapshot) -> Text {
     :trial(seconds) => return ok_revision(@start_trial(seconds, running))
     :extend(number, seconds) => return ok([trial_line(number, state.extend(@run, number, seconds))])
     :confirm(number) => @confirm(number, running)
-    :revert(number) => state.change(@run, (router, now) => router.revert(number, now))
+    :revert(number) => state.change(@run, :drop_trial, (router, now) => router.revert(number, now))
   }
 
   ok()
@@ -176,7 +168,7 @@ fn Session.recover(edit self, number: Int, snapshot: Snapshot) -> List<Text> {
 
 fn Session.commit(edit self, running: Revision) -> Int {
   candidate = @candidate_or(running)
-  number = state.change(@run, (router, now) => router.commit(candidate, @operator, now))
+  number = state.change(@run, :commit, (router, now) => router.commit(candidate, @operator, now))
   @candidate = none
   number
 }
@@ -184,7 +176,7 @@ fn Session.commit(edit self, running: Revision) -> Int {
 // The session keeps any candidate, so that if the trial is reverted, it can mend it and try again.
 fn Session.start_trial(edit self, seconds: Seconds, running: Revision) -> Int {
   candidate = @candidate_or(running)
-  (number, tried) = state.change(@run, (router, now) => {
+  (number, tried) = state.change(@run, :trial, (router, now) => {
     (router.start_trial(candidate, seconds, @seat, now), router.trial_candidate())
   })
 
@@ -204,14 +196,18 @@ fn step_lines(snapshot: Snapshot, to: Tree) -> List<Text> {
 }
 
 fn status_lines(snapshot: Snapshot) -> List<Text> {
-  Snapshot { router, now, .. } = snapshot
-  confirmed = "confirmed revision {router.confirmed.number}"
-  if snapshot.reverted() is some(kept) {
-    return [confirmed, "reverted revision {kept.revision.number}"]
+  Snapshot { router, in_doubt, now, .. } = snapshot
+  var lines: List<Text> = ["confirmed revision {router.confirmed.number}"]
+  if router.pending(now) is some(trial) {
+    lines.push(trial_line(trial.revision.number, trial.countdown.micros_left(now)))
   }
 
-  trial = router.pending(now) else return [confirmed]
-  [confirmed, trial_line(trial.revision.number, trial.countdown.micros_left(now))]
+  if snapshot.reverted() is some(kept) and in_doubt != kept.revision.number {
+    lines.push("reverted revision {kept.revision.number}")
+  }
+
+  if in_doubt is some(number) { lines.push("unsure revision {number}") }
+  lines
 }
 
 fn trial_line(number: Int, micros_left: Int) -> Text {

@@ -1,9 +1,12 @@
 // Keeps the router in the store.
+import error
+import semaphore
 import tasks
 import server/rules
 import server/saved_state
 import server/store
 import ./confirmations { Confirmations }
+import ./doubts { Doubts }
 import ./extensions { Extensions }
 import ./refusal { Refusal }
 import ./router { Attempt, Revision, Router }
@@ -54,7 +57,7 @@ fn State.keep_attempt(edit self, earlier: Attempt?) {
 pub const database = saved_state.Database<State>.new()
 
 // The router as it is on disk at one moment, with any more time that its trial has been given.
-pub data Snapshot { router: Router, attempt: Attempt?, now: Instant }
+pub data Snapshot { router: Router, attempt: Attempt?, in_doubt: Int?, now: Instant }
 
 pub fn Snapshot.running(self) -> Revision { @router.running(@now) }
 
@@ -63,10 +66,12 @@ pub fn Snapshot.reverted(self) -> Attempt? {
   if @router.pending(@now) is none { @attempt } else { none }
 }
 
+fn Snapshot.has_lapsed_trial(self) -> Bool { @router.has_lapsed_trial(@now) }
+
 fn snapshot(run: Run) -> Snapshot {
   state = database.state()
   router = state.router.extended(Extensions.latest())
-  Snapshot { router, attempt: state.attempt(), now: run.now() }
+  Snapshot { router, attempt: state.attempt(), in_doubt: Doubts.revision(), now: run.now() }
 }
 
 pub fn current(run: Run) -> Snapshot {
@@ -75,7 +80,7 @@ pub fn current(run: Run) -> Snapshot {
   // the task is canceled, the snapshot can't be trusted.
   loop {
     latest = snapshot(run)
-    if not latest.router.has_lapsed_trial(latest.now) or Confirmations.is_empty() { return latest }
+    if not latest.has_lapsed_trial() or Confirmations.is_empty() { return latest }
     if not confirmations.wait_for_all() { return latest }
   }
 }
@@ -83,14 +88,14 @@ pub fn current(run: Run) -> Snapshot {
 // Records the end of a trial whose time is up, if there is one. Returns false if that couldn't be
 // saved, and the trial is over all the same.
 fn settle(run: Run) -> Bool {
-  Snapshot { router, now, .. } = current(run)
-  if not router.has_lapsed_trial(now) { return true }
-
-  // It goes by that time and not by its turn's, when a newer trial could only seem to have lapsed.
-  database.change(rules.no_caller(), (state, tx) => {
-    drop_lapsed_trial(edit state, edit tx, now)
-  }) catch e {
-    Log.line("a trial's time is up, but that can't be saved: {e}")
+  if not current(run).has_lapsed_trial() { return true }
+  in_turn(() => {
+    // An earlier change may have recorded it, and a save of nothing mustn't end a doubt.
+    if snapshot(run).has_lapsed_trial() {
+      save(run, :drop_trial, (_, _) => {})
+    }
+  }) catch _ {
+    Log.line("a trial's time is up, but that can't be saved")
     return false
   }
 
@@ -113,25 +118,38 @@ pub fn keep_settled(run: Run) {
   }
 }
 
-// A trial's deadline passed while a change was waiting for its turn.
-type Overtaken {}
+// What a change is for.
+pub type Aim = commit | trial | confirm(Int) | drop_trial
+
+pub type Change<T: Any> = pure fn(edit Router, Instant) -> T fails Refusal uses nothing
 
 // Runs `apply` after all earlier changes, and waits until its edits are on disk. It's given the
 // time at which its turn came.
-pub fn change<T: Copy + Owned>(
-  run: Run,
-  apply: pure fn(edit Router, Instant) -> T fails Refusal uses nothing,
-) -> T {
+pub fn change<T: Copy + Owned>(run: Run, aim: Aim, apply: Change<T>) -> T {
   claim if succeeds { saved_state.Database.change returned _ }
 
+  in_turn(() => save(run, aim, apply))
+}
+
+// Saves go one at a time, so that each knows beforehand what state it will change.
+pub shared port Turns = semaphore.Semaphore
+
+fn in_turn<T: Owned>(f: fn() -> T fails Refusal) -> T {
+  semaphore.with_permit(Turns, () => f()) catch tasks.CancelReason(_) { fail Refusal.not_saved }
+}
+
+// A trial's deadline passed while a change was on its way to the store.
+type Overtaken {}
+
+fn save<T: Copy + Owned>(run: Run, aim: Aim, apply: Change<T>) -> T {
   loop {
-    (extension, asked_at) = (Extensions.latest(), run.now())
-    return database.change(rules.no_caller(), (state, tx) => {
+    (extension, before) = (Extensions.latest(), snapshot(run))
+    answer = database.change(rules.no_caller(), (state, tx) => {
       now = run.now()
       state.router.extend(extension)
 
       // The trial may have been extended since, which a change can't see. So it has to ask again.
-      if state.router.has_lapsed_trial(now) and not state.router.has_lapsed_trial(asked_at) {
+      if state.router.has_lapsed_trial(now) and not state.router.has_lapsed_trial(before.now) {
         fail Overtaken {}
       }
 
@@ -143,10 +161,31 @@ pub fn change<T: Copy + Owned>(
       answer = apply(edit state.router, now)
       state.keep_attempt(earlier)
       answer
-    }) catch Overtaken(_) {
-      continue
+    }) catch e {
+      match e {
+        Overtaken(_) => continue
+        Refusal(reason) => fail reason
+        error.Error(failure) => {
+          Log.line("can't save a change: {failure}")
+          fail_to_save(aim, before, failure.had_no_effect())
+        }
+      }
     }
+
+    Doubts.set(none)
+    return answer
   }
+}
+
+fn fail_to_save(aim: Aim, before: Snapshot, had_no_effect: Bool) -> never {
+  if had_no_effect { fail Refusal.not_saved }
+  match aim {
+    :commit => Doubts.set(before.router.next_number())
+    :confirm(number) => Doubts.set(number)
+    :trial | :drop_trial => {}  // Saved or not, these leave the same revision confirmed.
+  }
+
+  fail Refusal.unsure
 }
 
 // Gives a trial more time, and returns how many microseconds it has left. This never waits, so
@@ -165,5 +204,5 @@ pub fn confirm(run: Run, number: Int) {
   // One that has no chance mustn't wait for the disk, and make everyone else wait too.
   Snapshot { router: latest, now: asked_at, .. } = snapshot(run)
   if latest.pending(asked_at)?.revision.number != number { fail Refusal.no_trial }
-  change(run, (router, now) => router.confirm(number, now))
+  change(run, :confirm(number), (router, now) => router.confirm(number, now))
 }
