@@ -1307,9 +1307,7 @@ test "whatever fails, a trial that was acknowledged can be recovered after it en
 }
 
 // Unlike with `set_disk_fault(:full)`, space that the server frees can be written again.
-fn use_up_disk() {
-  scenarios.main_host().edit_disk(disk => { disk.free_bytes = 0 })
-}
+fn use_up_disk() { set_free(0) }
 
 test "on a disk with no room left, a trial can be confirmed or reverted, but no other begins" {
   with_home(() => {
@@ -1327,22 +1325,31 @@ test "on a disk with no room left, a trial can be confirmed or reverted, but no 
   })
 }
 
+const largest = 1_024
+
+// Has Ann commit that many interfaces as revision 1, each with a pool and four routes.
+fn commit_tree_of(interfaces: Int) {
+  var script = ""
+  for i in 0..interfaces {
+    (name, network) = ("interface-{i.zero_pad(5)}", "10.{i / 256}.{i % 256}")
+    script.add("set interface {name} address {network}.1/24\n")
+    script.add("set pool {name} on {name} from {network}.100 to {network}.199\n")
+    for j in 0..4 {
+      script.add("set route 100.{4 * j + i / 256}.{i % 256}.0/24 on {name} via {network}.254\n")
+    }
+  }
+
+  expect write_bytes("ann", script, 20s).bytes() == "OK\n".repeat(6 * interfaces).bytes
+  run("ann", ["operator 10.0.0.5"])
+  expect send("ann", "commit") == "OK revision 1"
+}
+
 test "on such a disk, the largest trial can be confirmed, or reverted and then recovered" {
   set_time_limit(120s)
   with_server(() => {
-    var script = ""
-    for i in 0..1_024 {
-      (name, network) = ("interface-{i.zero_pad(5)}", "10.{i / 256}.{i % 256}")
-      script.add("set interface {name} address {network}.1/24\n")
-      script.add("set pool {name} on {name} from {network}.100 to {network}.199\n")
-      for j in 0..4 {
-        script.add("set route 20{j}.{i / 256}.{i % 256}.0/24 on {name} via {network}.2\n")
-      }
-    }
-
-    expect write_bytes("ann", script, 20s).bytes() == "OK\n".repeat(6 * 1_024).bytes
+    commit_tree_of(largest)
     change = "interface interface-00007 disabled"
-    run("ann", ["operator 10.0.0.5", "commit", "set {change}", "trial 60"])
+    run("ann", ["set {change}", "trial 60"])
     use_up_disk()
     for seconds in 61..=80 { run("ann", ["extend 2 {seconds}"]) }  // These mustn't use the reserve.
     verb = each("confirm", "revert")
@@ -1421,6 +1428,43 @@ test "after a deadline, a request that saves nothing never touches the disk or w
   })
 }
 
+// ## A small disk
+
+const mb = 1_000_000
+
+fn set_free(bytes: Int) {
+  scenarios.main_host().edit_disk(disk => { disk.free_bytes = bytes })
+}
+
+// Runs `scenario` on a new router that starts with that many bytes free.
+fn with_free(bytes: Int, scenario: fn()) {
+  scenarios.run(main, autostart: false, settings: ["--port", "8090"], () => {
+    set_free(bytes)
+    start([])
+    scenario()
+  })
+}
+
+test "the largest trial can be ended on a small disk that something else has filled" {
+  set_time_limit(120s)
+  with_free(16 * mb, () => {
+    commit_tree_of(largest)
+    run("ann", ["set interface interface-00009 disabled"])
+    expect send("ann", "trial 600") == "OK revision 2"
+    use_up_disk()
+    verb = each("confirm", "revert")
+    run("ann", ["{verb} 2"])
+
+    restart(:kill)
+    expect listing("bob", "status") == status_after(verb)
+  })
+}
+
+fn status_after(verb: Str) -> List<Text> {
+  if verb == "confirm" { return ["confirmed revision 2"] }
+  ["confirmed revision 1", "reverted revision 2"]
+}
+
 // ## A save that's in doubt
 
 // Lets that many more writes, syncs and truncations through, and fails all that follow.
@@ -1488,13 +1532,7 @@ test "a doubt about a confirmation ends once the trial's end is saved, either wa
     mend_disk()
     ending = each(none, "confirm", "revert")
     if ending is some(verb) { run("ann", ["{verb} 2"]) } else { wait(62s) }
-    expect listing("bob", "status")
-      == if ending == "confirm" {
-        ["confirmed revision 2"]
-      } else {
-        ["confirmed revision 1", "reverted revision 2"]
-      }
-
+    expect listing("bob", "status") == status_after(ending else "revert")
     expect not restart_as_foretold(:lose_power)
   })
 }
