@@ -1465,6 +1465,55 @@ fn status_after(verb: Str) -> List<Text> {
   ["confirmed revision 1", "reverted revision 2"]
 }
 
+test "whatever was free at startup, a trial is refused or else can be ended on a full disk" {
+  set_time_limit(120s)
+  with_free(mb, () => {
+    commit_tree_of(each(1, 50))
+    free = each(0, 2_000, 60_000, 100_000, 200_000, 300_000, mb, 16 * mb, 24 * mb)
+    send_sigterm()
+    set_free(free)
+    start([])
+
+    // The trial's tree may be much smaller than the one that it stands in for.
+    if each(false, true) {
+      routes = listing("bob", "show").filter(line => line.starts_with("route"))
+      script = routes.map(line => "delete route {line.words().list()[1]}\n").join("")
+      expect write_bytes("bob", script, 1s).bytes() == "OK\n".repeat(routes.size).bytes
+    }
+
+    answer = outcome("bob", "trial 600")
+    if free < mb and answer == "not_saved" {
+      expect listing("bob", "status") == ["confirmed revision 1"]
+      return
+    }
+
+    expect answer == "OK"
+    use_up_disk()
+    expect outcome("cy", "trial 600") == "trial_pending"
+    verb = each("confirm", "revert")
+    run("bob", ["{verb} 2"])
+
+    use_up_disk()
+    restart(:lose_power)
+    expect listing("bob", "status") == status_after(verb)
+  })
+}
+
+test "so it can after a confirmation that failed, whatever has filled the disk since" {
+  with_free(mb, () => {
+    commit_tree_of(50)
+    run("ann", ["trial 600"])
+    use_up_disk()
+    scenarios.main_host().edit_disk(disk => { disk.failing_syncs = 1 })
+    expect outcome("ann", "confirm 2") == "unsure"
+
+    use_up_disk()
+    verb = each("confirm", "revert")
+    run("ann", ["{verb} 2"])
+    expect listing("bob", "status") == status_after(verb)
+  })
+}
+
 // ## A save that's in doubt
 
 // Lets that many more writes, syncs and truncations through, and fails all that follow.
