@@ -25,6 +25,7 @@ None.
 14. Extending changes no tree and no session's candidate, and uses up no revision number.
 15. Once every request is answered, `status` lists the confirmed revision that a restart would, or says
     that it's unsure.
+16. A trial that was accepted can be confirmed or reverted on a full disk.
 
 ## Other rules
 **Validation**
@@ -99,8 +100,8 @@ None.
 - There's one trial at a time, and no commit during it. A trial needs no declared address.
 - A restart ends a trial at once, since pulling the plug is what a locked-out owner does.
 - A trial's countdown includes the time that it takes to save it.
-- On a full disk, `confirm` and `revert` use room that's kept in reserve, and `commit` and `trial` are
-  refused.
+- A commit or a trial that the disk has too little room for gets `not_saved`, unless another refusal
+  applies.
 - A `revert` has to be saved. If the disk refuses it, the trial goes on until its deadline.
 - A confirmation counts if its turn to be saved comes before the deadline. From the deadline on,
   requests wait for that save, with no limit even on a disk that has hung, so that nobody sees a trial

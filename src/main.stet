@@ -11,6 +11,7 @@ import server/saved_state
 import ./confirmations { Confirmations }
 import ./doubts { Doubts }
 import ./extensions { Extensions }
+import ./room { Reserve }
 import ./seats { Seats }
 import ./state { Turns, database }
 import ./talk
@@ -43,6 +44,7 @@ fn main() {
     with Confirmations = confirmations.Saving(),
         Doubts = doubts.Doubt(),
         Extensions = extensions.Granted(),
+        Reserve = room.ReserveFile(folder),
         Seats = seats.Seating(),
         Turns = semaphore.Semaphore(1) {
       database.upkeep().run(() => serve(options.port))

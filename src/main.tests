@@ -1455,7 +1455,8 @@ test "the largest trial can be ended on a small disk that something else has fil
     verb = each("confirm", "revert")
     run("ann", ["{verb} 2"])
 
-    restart(:kill)
+    kill()
+    start([])
     expect listing("bob", "status") == status_after(verb)
   })
 }
@@ -1494,8 +1495,9 @@ test "whatever was free at startup, a trial is refused or else can be ended on a
     run("bob", ["{verb} 2"])
 
     use_up_disk()
-    restart(:lose_power)
-    expect listing("bob", "status") == status_after(verb)
+    power_loss()
+    start([])
+    expect listing("dee", "status") == status_after(verb)
   })
 }
 

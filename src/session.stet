@@ -11,9 +11,10 @@ import ./merge { Side }
 import ./plan
 import ./protocol { Request, ok, ok_revision, refused }
 import ./refusal { Refusal }
+import ./room { Reserve }
 import ./router { Candidate, Revision, Router }
 import ./routing
-import ./state { Snapshot, Turns }
+import ./state { Aim, Snapshot, Turns }
 import ./tree { Tree }
 import ./uptime { Run, Seconds }
 import ./validation
@@ -29,7 +30,8 @@ pub fn Session.new(run: Run, seat: Int) -> Session { Session { run, seat } }
 
 // Returns the reply.
 pub fn Session.respond(edit self, request: Request) -> Text
-    uses saved_state.Store, Confirmations, Doubts, Extensions, Turns, Clock, Log, Random, tasks {
+    uses saved_state.Store, Confirmations, Doubts, Extensions, Reserve, Turns, Clock, Log, Random,
+      tasks {
   // **Privacy.** Edits don't reach the store until they're handed in.
   claim before state.change(_, _, _) { is_saved(request) }
 
@@ -168,7 +170,8 @@ fn Session.recover(edit self, number: Int, snapshot: Snapshot) -> List<Text> {
 
 fn Session.commit(edit self, running: Revision) -> Int {
   candidate = @candidate_or(running)
-  number = state.change(@run, :commit, (router, now) => router.commit(candidate, @operator, now))
+  aim = Aim.commit(room.bytes_for(candidate.tree))
+  number = state.change(@run, aim, (router, now) => router.commit(candidate, @operator, now))
   @candidate = none
   number
 }
@@ -176,7 +179,8 @@ fn Session.commit(edit self, running: Revision) -> Int {
 // The session keeps any candidate, so that if the trial is reverted, it can mend it and try again.
 fn Session.start_trial(edit self, seconds: Seconds, running: Revision) -> Int {
   candidate = @candidate_or(running)
-  (number, tried) = state.change(@run, :trial, (router, now) => {
+  aim = Aim.trial(room.bytes_for(candidate.tree))
+  (number, tried) = state.change(@run, aim, (router, now) => {
     (router.start_trial(candidate, seconds, @seat, now), router.trial_candidate())
   })
 

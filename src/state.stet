@@ -9,6 +9,7 @@ import ./confirmations { Confirmations }
 import ./doubts { Doubts }
 import ./extensions { Extensions }
 import ./refusal { Refusal }
+import ./room { Needs }
 import ./router { Attempt, Revision, Router }
 import ./uptime { Instant, Run, Seconds }
 
@@ -52,6 +53,18 @@ spec fn State.keeps_attempt_of(self, earlier: State) -> Bool {
 fn State.keep_attempt(edit self, earlier: Attempt?) {
   latest = @router.attempt() else earlier else return
   @kept = if latest.revision.number == @router.confirmed.number { none } else { latest }
+}
+
+// Returns how much of the disk this state needs.
+fn State.needs(self) -> Needs {
+  confirmed = room.bytes_for(@router.confirmed.tree)
+  attempt = @router.attempt() else return Needs.settled(confirmed, @kept_bytes())
+  Needs.on_trial(confirmed, room.bytes_for(attempt.revision.tree))
+}
+
+fn State.kept_bytes(self) -> Int {
+  attempt = @attempt() else return 0
+  room.bytes_for(attempt.revision.tree) + room.bytes_for(attempt.start.tree)
 }
 
 pub const database = saved_state.Database<State>.new()
@@ -119,7 +132,7 @@ pub fn keep_settled(run: Run) {
 }
 
 // What a change is for.
-pub type Aim = commit | trial | confirm(Int) | drop_trial
+pub type Aim = commit(tree_bytes: Int) | trial(tree_bytes: Int) | confirm(Int) | drop_trial
 
 pub type Change<T: Any> = pure fn(edit Router, Instant) -> T fails Refusal uses nothing
 
@@ -131,11 +144,35 @@ pub fn change<T: Copy + Owned>(run: Run, aim: Aim, apply: Change<T>) -> T {
   in_turn(() => save(run, aim, apply))
 }
 
-// Saves go one at a time, so that each knows beforehand what state it will change.
+// Saves go one at a time, so that each knows beforehand what it will change, and with what room.
 pub shared port Turns = semaphore.Semaphore
 
 fn in_turn<T: Owned>(f: fn() -> T fails Refusal) -> T {
-  semaphore.with_permit(Turns, () => f()) catch tasks.CancelReason(_) { fail Refusal.not_saved }
+  semaphore.with_permit(Turns, () => {
+    _refill = Refill {}
+    f()
+  }) catch tasks.CancelReason(_) {
+    fail Refusal.not_saved
+  }
+}
+
+// However a turn ends, the reserve is left to suit what's saved.
+unique type Refill {} cleanup room.keep(database.state().needs())
+
+// Returns false if the disk has too little room for a change.
+fn make_room(aim: Aim, before: Snapshot) -> Bool {
+  needs = match aim {
+    :commit(tree_bytes) => Needs.settled(tree_bytes, database.state().kept_bytes())
+    :trial(tree_bytes) => Needs.on_trial(room.bytes_for(before.router.confirmed.tree), tree_bytes)
+    :confirm(_) | :drop_trial => {
+      room.prepare_to_end()
+      return true
+    }
+  }
+
+  // This change will be refused anyway, and the reserve is the trial's.
+  if before.router.pending(before.now) is not none { return false }
+  room.prepare_to_save(needs)
 }
 
 // A trial's deadline passed while a change was on its way to the store.
@@ -144,6 +181,7 @@ type Overtaken {}
 fn save<T: Copy + Owned>(run: Run, aim: Aim, apply: Change<T>) -> T {
   loop {
     (extension, before) = (Extensions.latest(), snapshot(run))
+    has_room = make_room(aim, before)
     answer = database.change(rules.no_caller(), (state, tx) => {
       now = run.now()
       state.router.extend(extension)
@@ -159,6 +197,7 @@ fn save<T: Copy + Owned>(run: Run, aim: Aim, apply: Change<T>) -> T {
       if state.router.pending(now) is not none { tx.allow_when_full() }
       earlier = state.router.attempt()
       answer = apply(edit state.router, now)
+      if not has_room { fail Refusal.not_saved }  // Any other refusal comes first.
       state.keep_attempt(earlier)
       answer
     }) catch e {
@@ -180,9 +219,9 @@ fn save<T: Copy + Owned>(run: Run, aim: Aim, apply: Change<T>) -> T {
 fn fail_to_save(aim: Aim, before: Snapshot, had_no_effect: Bool) -> never {
   if had_no_effect { fail Refusal.not_saved }
   match aim {
-    :commit => Doubts.set(before.router.next_number())
+    :commit(_) => Doubts.set(before.router.next_number())
     :confirm(number) => Doubts.set(number)
-    :trial | :drop_trial => {}  // Saved or not, these leave the same revision confirmed.
+    :trial(_) | :drop_trial => {}  // Saved or not, these leave the same revision confirmed.
   }
 
   fail Refusal.unsure
