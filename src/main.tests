@@ -503,17 +503,21 @@ test "each session has to declare its own address before it can commit" {
   })
 }
 
+fn commit_unrouted_home() {
+  run("ann", [
+    "operator 192.168.1.120",
+    "set bridge lan address 192.168.1.1/24",
+    "set interface eth1 bridge lan",
+    "set interface wan address 203.0.113.2/24",
+    "set pool home on lan from 192.168.1.100 to 192.168.1.199",
+  ])
+  expect send("ann", "commit") == "OK revision 1"
+}
+
 // Runs `scenario` on a home router with no default route, which Ann has just set up from its LAN.
 fn with_unrouted_home(scenario: fn()) {
   with_server(() => {
-    run("ann", [
-      "operator 192.168.1.120",
-      "set bridge lan address 192.168.1.1/24",
-      "set interface eth1 bridge lan",
-      "set interface wan address 203.0.113.2/24",
-      "set pool home on lan from 192.168.1.100 to 192.168.1.199",
-    ])
-    expect send("ann", "commit") == "OK revision 1"
+    commit_unrouted_home()
     scenario()
   })
 }
@@ -1513,6 +1517,32 @@ test "so it can after a confirmation that failed, whatever has filled the disk s
     verb = each("confirm", "revert")
     run("ann", ["{verb} 2"])
     expect listing("bob", "status") == status_after(verb)
+  })
+}
+
+test "4 MB is enough for the largest tree, however many trials came before" {
+  set_time_limit(120s)
+  with_free(4 * mb, () => {
+    commit_tree_of(largest)
+    wait(70s)
+    for number in 2..=31 { run("ann", ["trial 600", "confirm {number}"]) }
+
+    kill()
+    start([])
+    expect listing("bob", "status") == ["confirmed revision 31"]
+  })
+}
+
+test "1 MB is enough for the home tree, though the trials come with no pause" {
+  set_time_limit(120s)
+  with_free(mb, () => {
+    commit_unrouted_home()
+    for batch in 0..20 {
+      numbers = List.filled_by(100, i => 2 + 100 * batch + i)
+      script = numbers.map(number => "trial 600\nconfirm {number}\n").join("")
+      replies = numbers.map(number => "OK revision {number}\nOK\n").join("")
+      expect write_bytes("ann", script, 10s).bytes().utf8_lossy() == replies
+    }
   })
 }
 
