@@ -1546,6 +1546,93 @@ test "1 MB is enough for the home tree, though the trials come with no pause" {
   })
 }
 
+// Each of these leaves outdated data behind.
+type Round = commit | confirm | revert | lapse | lose_power | break_disk
+
+type Rounds = List<Round> where 1 <= it.size <= 4
+type Interfaces = Int where 20 <= it <= 50
+type Kilobytes = Int where 100 <= it <= 500
+
+// Plays a round whose changes all have to be accepted.
+fn play(round: Round) {
+  if round is :commit { return run("ann", ["operator 10.0.0.5", "commit"]) }
+  reply = send("ann", "trial 2")
+  expect reply.starts_with("OK revision ")
+  number = reply.trim_prefix("OK revision ")
+  match round {
+    :commit | :confirm | :revert => run("ann", ["{round.name} {number}"])
+    :lapse => wait(3s)
+    :lose_power | :break_disk => {
+      if round is :break_disk { leave_in_doubt("ann", "confirm {number}") }
+      power_loss()
+      mend_disk()
+      start([])
+      close("ann")
+    }
+  }
+}
+
+test "a disk that had room for one trial has room for any number of changes of that size" (
+  interfaces: Interfaces,
+  free: Kilobytes,
+  rounds: Rounds,
+) {
+  set_time_limit(120s)
+  with_free(1_000 * free, () => {
+    commit_tree_of(interfaces)
+    if outcome("ann", "trial 60") != "OK" {
+      expect free < 300
+      return
+    }
+
+    run("ann", ["revert 2"])
+    for turn in 0..12 { play(rounds[turn % rounds.size]) }
+  })
+}
+
+test "if something else fills the disk, old revisions still make way for a change" {
+  with_free(2 * mb, () => {
+    commit_tree_of(50)
+    for _ in 0..10 { play(:confirm) }
+    match each(0..3) {
+      0 => use_up_disk()
+      1 => {
+        run("ann", ["trial 60"])
+        use_up_disk()
+        run("ann", ["confirm 12"])
+      }
+      else => {
+        run("ann", ["trial 60"])
+        leave_in_doubt("ann", "confirm 12")
+        kill()
+        mend_disk()
+        use_up_disk()
+        start([])
+        close("ann")
+      }
+    }
+
+    for round in [Round.commit, :confirm, :revert] { play(round) }
+  })
+}
+
+test "making room never holds up an extension" {
+  with_free(1_000 * each(250, 300, 350, 400, 450), () => {
+    commit_tree_of(50)
+    rounds = each(0..3)
+    for _ in 0..rounds { play(:confirm) }
+    run("ann", ["trial 600"])
+    wait(70s)  // The store rewrites its journal in this time, as it always has.
+
+    set_disk_fault(:slow(5m), optional: true)
+    for _ in 0..5 {
+      for request in ["commit", "trial 60"] { expect outcome("bob", request) == "trial_pending" }
+      expect outcome("cy", "extend {2 + rounds} 600") == "OK"
+      wait(30s)
+    }
+  })
+}
+
 // ## A save that's in doubt
 
 // Lets that many more writes, syncs and truncations through, and fails all that follow.
