@@ -26,6 +26,7 @@ None.
 15. Once every request is answered, `status` lists the confirmed revision that a restart would, or says
     that it's unsure.
 16. A trial that was accepted can be confirmed or reverted on a full disk.
+17. The server's own outdated data never stops me from making a change.
 
 ## Other rules
 **Validation**
@@ -101,13 +102,14 @@ None.
 - A restart ends a trial at once, since pulling the plug is what a locked-out owner does.
 - A trial's countdown includes the time that it takes to save it.
 - A commit or a trial that the disk has too little room for gets `not_saved`, unless another refusal
-  applies.
+  applies. That counts the room to make the same change again, so a disk that took one takes any number.
 - A `revert` has to be saved. If the disk refuses it, the trial goes on until its deadline.
 - A confirmation counts if its turn to be saved comes before the deadline. From the deadline on,
   requests wait for that save, with no limit even on a disk that has hung, so that nobody sees a trial
   reverted and then back. A request that saves nothing waits for no other save.
-- The whole server waits for the disk whenever the store rewrites its journal, as it does a minute after
-  it starts.
+- The whole server waits for the disk whenever the store rewrites its journal. It does that a minute after
+  it starts, every few megabytes, and for a commit or a trial that finds too little room, though never
+  for one that's sent during a trial.
 - A doubt ends at a restart, or when any later save succeeds, including the one that the server makes by
   itself when a trial has ended. A second doubt takes the place of the first, which is then known not
   to be saved. A `trial` that answers `ERR unsure` doesn't run, and puts nothing in doubt.

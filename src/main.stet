@@ -40,6 +40,7 @@ fn main() {
   system.private_file_modes()  // so that this machine's other users can't read what it saves
   options = cli.read<Options>("routerd")
   folder: Path = options.data?.path() else "data"
+  room.release_leftover(folder)
   with saved_state.Store = database.open_in(folder, saved_state.Options {}) {
     with Confirmations = confirmations.Saving(),
         Doubts = doubts.Doubt(),

@@ -1,4 +1,5 @@
 // These tests run the real main on a simulated network, disk and clock.
+import io
 import sim
 import tasks
 import server/scenarios {
@@ -1613,6 +1614,23 @@ test "if something else fills the disk, old revisions still make way for a chang
     }
 
     for round in [Round.commit, :confirm, :revert] { play(round) }
+  })
+}
+
+test "a disk that's full of old revisions, with no reserve, loads and needs room for one rewrite" {
+  set_time_limit(120s)
+  with_free(16 * mb, () => {
+    commit_tree_of(largest)
+    run("ann", ["trial 600", "confirm 2", "trial 600", "confirm 3", "trial 600"])
+    send_sigterm()
+    io.remove("data/reserve")  // An earlier release kept none.
+    use_up_disk()
+    start([])
+    expect listing("bob", "status") == ["confirmed revision 3", "reverted revision 4"]
+    expect outcome("bob", "trial 60") == "not_saved"
+
+    set_free(1_300_000)
+    expect send("bob", "trial 60") == "OK revision 5"
   })
 }
 

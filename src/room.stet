@@ -1,6 +1,7 @@
 // Works out how much of the disk a save needs, and keeps some back for what has to follow it.
 //
-// The store has a reserve too, but only if 21 MB is free.
+// The store has a reserve too, but only if 21 MB is free. And it rewrites its journal only every
+// few megabytes, by when a small disk has no room left for the copy.
 import io
 import ./tree { Tree }
 
@@ -14,7 +15,7 @@ const margin = 16 << 10
 
 // What a state needs, in bytes.
 pub data Needs {
-  whole: Int,   // to write all of it, as a save may
+  whole: Int,   // to write all of it, as a save may and a rewrite of the journal does
   ending: Int,  // to save the end of its trial
 }
 
@@ -28,16 +29,24 @@ pub fn Needs.on_trial(confirmed: Int, tried: Int) -> Needs {
   Needs { whole: 2 * (confirmed + tried) + margin, ending: max(confirmed, tried) + margin }
 }
 
-// Makes room to save a state. Returns false unless there's also room to end its trial.
-pub fn prepare_to_save(needs: Needs) -> Bool {
-  has(needs.whole + needs.ending) and leave_free(needs.whole, at_most: needs.ending)
+// Makes room to save a state in place of `saved`. Returns false unless there's also room to end its
+// trial and rewrite the journal, and then to do it all again.
+pub fn prepare_to_save(needs: Needs, saved: Needs) -> Bool {
+  growth = max(needs.whole - saved.whole, 0)
+  has(2 * needs.whole + needs.ending + growth)
+    and leave_free(needs.whole, at_most: needs.ending + max(needs.whole, saved.whole))
 }
 
 // Frees the room that was kept for a trial's end.
-pub fn prepare_to_end() { _ = Reserve.hold(0) }
+pub fn prepare_to_end(saved: Needs) { _ = leave_free(saved.ending, at_most: saved.whole) }
 
 // Holds what a saved state needs, as far as there's room.
-pub fn keep(saved: Needs) { _ = leave_free(0, at_most: saved.ending) }
+pub fn keep(saved: Needs) {
+  // The store also rewrites its journal unasked, and if it finds no room, it holds up the server
+  // every minute to try again. So a rewrite's room is only held if as much again is left.
+  rewrite = if has(saved.ending + 2 * saved.whole) { saved.whole } else { 0 }
+  _ = leave_free(0, at_most: saved.ending + rewrite)
+}
 
 fn has(bytes: Int) -> Bool {
   Reserve.available() is some(available) and available >= bytes
@@ -60,10 +69,25 @@ pub port Reserve {
 
 const file_name = "reserve"
 
-pub type ReserveFile { folder: io.Folder }
+// The lock shows a second server that the reserve is in use.
+pub type ReserveFile { folder: io.Folder, _lock: io.Lock? }
 
 pub fn ReserveFile.new(path: Path) -> ReserveFile {
-  ReserveFile { folder: io.Folder.open_to_edit(path) }
+  folder = io.Folder.open_to_edit(path)
+  lock = some(folder.lock(wait: 1s)) catch _ { none }
+  ReserveFile { folder, _lock: lock }
+}
+
+// Call this before the store opens. After a crash it needs room for a rewrite just then, or else
+// it saves nothing until it has room to copy its whole journal.
+pub fn release_leftover(path: Path) {
+  {
+    folder = io.Folder.open_to_edit(path)
+    _lock = folder.lock(wait: 0s)
+    folder.open_to_write(file_name, create: false).resize(0)
+  } catch e {
+    if e.reason is not :missing | :busy { Log.line("can't release the last run's reserve: {e}") }
+  }
 }
 
 fn ReserveFile.open(self) -> io.File { @folder.open_to_write(file_name, durable: false) }
@@ -94,7 +118,7 @@ fn available_to(file: io.File) -> Int {
   }
 }
 
-// It's never synced, since a restart ends the trial that it's for.
+// It's never synced, since each run makes its own.
 fn resize(file: io.File, bytes: Int) {
   size = file.size()
   if bytes < size { file.resize(bytes) }

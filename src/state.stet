@@ -9,7 +9,7 @@ import ./confirmations { Confirmations }
 import ./doubts { Doubts }
 import ./extensions { Extensions }
 import ./refusal { Refusal }
-import ./room { Needs }
+import ./room { Needs, Reserve }
 import ./router { Attempt, Revision, Router }
 import ./uptime { Instant, Run, Seconds }
 
@@ -159,20 +159,26 @@ fn in_turn<T: Owned>(f: fn() -> T fails Refusal) -> T {
 // However a turn ends, the reserve is left to suit what's saved.
 unique type Refill {} cleanup room.keep(database.state().needs())
 
-// Returns false if the disk has too little room for a change.
+// Returns false if the disk has too little room for a change, even without its old revisions.
 fn make_room(aim: Aim, before: Snapshot) -> Bool {
+  saved = database.state().needs()
   needs = match aim {
     :commit(tree_bytes) => Needs.settled(tree_bytes, database.state().kept_bytes())
     :trial(tree_bytes) => Needs.on_trial(room.bytes_for(before.router.confirmed.tree), tree_bytes)
     :confirm(_) | :drop_trial => {
-      room.prepare_to_end()
+      room.prepare_to_end(saved)
       return true
     }
   }
 
-  // This change will be refused anyway, and the reserve is the trial's.
+  // This change will be refused anyway. The reserve is the trial's, and a rewrite of the journal
+  // would hold up `extend`.
   if before.router.pending(before.now) is not none { return false }
-  room.prepare_to_save(needs)
+  if room.prepare_to_save(needs, saved) { return true }
+
+  _ = Reserve.hold(0)
+  database.erase_removed_data() catch e { Log.line("can't drop old revisions to make room: {e}") }
+  room.prepare_to_save(needs, saved)
 }
 
 // A trial's deadline passed while a change was on its way to the store.

@@ -46,6 +46,14 @@ expect 'delete interface lan' OK
 expect 'trial 3600' 'OK revision 3'
 expect 'extend 3 7200' '  trial revision 3 reverts in 7200 s;OK'
 expect 'show running' OK
+
+# Meanwhile a second server on the same data exits, and leaves the trial its room.
+reserved=$(wc -c < data/reserve)
+code=0
+"$PROGRAM" --port "$PORT" --data data || code=$?
+[ "$code" = 3 ] || { echo "a second server exited with $code"; exit 1; }
+[ "$reserved" -gt 0 ] && [ "$(wc -c < data/reserve)" = "$reserved" ] || { echo 'no reserve'; exit 1; }
+
 kill -9 "$pid"
 wait "$pid" 2> /dev/null || true
 start_server
