@@ -1770,6 +1770,30 @@ test "whatever fails as several people save at once, status foretells a restart 
   })
 }
 
+// ## Reverting on a poor disk
+
+test "a trial can be reverted though every sync fails" {
+  with_two_at_home(() => {
+    home = listing("bob", "show running")
+    run("ann", ["set bridge lan disabled", "trial 86400"])
+    set_disk_fault(:error)
+    run("ann", ["revert 2"])
+    expect listing("bob", "status") == ["confirmed revision 1", "reverted revision 2"]
+    expect listing("bob", "show running") == home
+    for request in ["confirm 2", "extend 2 60", "revert 2"] {
+      expect outcome("ann", request) == "no_trial"
+    }
+
+    expect listing("bob", "recover 2") == ["+ bridge lan disabled"]
+
+    wait(2s)
+    kill()
+    set_disk_fault(:ok)
+    start([])
+    expect listing("cy", "status") == ["confirmed revision 1", "reverted revision 2"]
+  })
+}
+
 // ## A model
 // It works as a real router might: a trial overwrites the tree, and a backup is put back later.
 // It tells a stale draft by what has happened since the draft began, and not by any number.
