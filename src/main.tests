@@ -1794,6 +1794,53 @@ test "a trial can be reverted though every sync fails" {
   })
 }
 
+type Trouble = refuses_writes | fails_syncs | hangs | broken | no_room
+
+fn cause(trouble: Trouble) {
+  match trouble {
+    :refuses_writes => set_disk_fault(:full, optional: true)
+    :fails_syncs => set_disk_fault(:error, optional: true)
+    :hangs => set_disk_fault(:slow(5m), optional: true)
+    :broken => break_disk()
+    :no_room => use_up_disk()
+  }
+}
+
+test "whatever is wrong with the disk, a revert takes effect at once, and for good" {
+  with_later_trial(() => {
+    if each(false, true) { run("bob", ["extend 2 86400"]) }
+    cause(each(Trouble.all))
+    expect outcome("bob", "revert 1") == "no_trial"
+    expect write_bytes("bob", "revert 2\n", 100ms).bytes() == "OK\n"
+    for pause in [0s, 2s] {
+      wait(pause)
+      expect is_home()
+      expect listing("cy", "status") == status_after("revert")
+      for request in ["confirm 2", "extend 2 600"] { expect outcome("ann", request) == "no_trial" }
+    }
+
+    set_disk_fault(:ok)
+    expect not restart_as_foretold(:lose_power)
+    expect listing("dee", "recover 2")
+      == ["- pool guests on lan from 192.168.1.100 to 192.168.1.199"]
+  })
+}
+
+test "whatever fails as a revert races a confirmation, one that's acknowledged holds" {
+  with_two_at_home(() => {
+    run("ann", ["trial 60"])
+    (confirmed, reverted) = simulate(() => {
+      tasks.all(() => outcome("ann", "confirm 2"), () => outcome("bob", "revert 2"))
+    })
+
+    if reverted is "not_saved" | "unsure" { expect confirmed is "unsure" | "no reply" }
+    power_loss()
+    start([])
+    if confirmed == "OK" { expect listing("cy", "status") == status_after("confirm") }
+    if reverted == "OK" { expect listing("cy", "status") == status_after("revert") }
+  })
+}
+
 // ## A model
 // It works as a real router might: a trial overwrites the tree, and a backup is put back later.
 // It tells a stale draft by what has happened since the draft began, and not by any number.
