@@ -74,8 +74,8 @@ None.
 **Extending**
 - An extension moves the trial's deadline, and every rule about that deadline then means the new one.
 - A trial whose time is up can't be extended, and a restart ends an extended trial like any other.
-- `extend` saves nothing, so it works on a disk that's full or has hung, and leaves the reserve to
-  `confirm` and `revert`.
+- `extend` saves nothing, so it works on a disk that's full or has hung, and leaves the reserve to the
+  trial's end.
 - It gets the first of these refusals that applies: `syntax`, `bad_seconds`, `no_trial`. A whole number
   of any length counts as a number here, though other commands answer `syntax` past 64 bits.
 
@@ -103,7 +103,9 @@ None.
 - A trial's countdown includes the time that it takes to save it.
 - A commit or a trial that the disk has too little room for gets `not_saved`, unless another refusal
   applies. That counts the room to make the same change again, so a disk that took one takes any number.
-- A `revert` has to be saved. If the disk refuses it, the trial goes on until its deadline.
+- A `revert` ends the trial as if its time were up, so the log says that it wasn't confirmed. It waits only
+  for a confirmation that's being saved. If that trial's confirmation is in doubt, the revert has to be
+  saved, and if the disk refuses it, the trial goes on until its deadline.
 - A confirmation counts if its turn to be saved comes before the deadline. From the deadline on,
   requests wait for that save, with no limit even on a disk that has hung, so that nobody sees a trial
   reverted and then back. A request that saves nothing waits for no other save.

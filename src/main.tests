@@ -1032,7 +1032,7 @@ test "a restart ends an extended trial at once, and it can be recovered" {
 test "a trial is extended at once, and ends on time, though the disk is full or has hung" {
   with_later_trial(() => {
     set_disk_fault(each(:slow(5m), :full))
-    send_and_leave("early", each(none, "revert 2"))
+    send_and_leave("early", each(none, "trial 60"))
     wait(58s)
     expect listing("bob", "extend 2 30") == [time_left(30)]
     wait(29s)
@@ -1130,7 +1130,7 @@ test "a line can have 1,024 bytes, and no part of a longer one runs" {
 test "a trial's reply doesn't wait for the requests behind it" {
   with_home(() => {
     set_disk_fault(:slow(4s))
-    requests = "delete pool guests\ntrial 60\n{each("confirm", "revert")} 2\n"
+    requests = "delete pool guests\ntrial 60\n{each("confirm 2", "revert 2\ntrial 60")}\n"
     expect write_bytes("ann", requests, 6s).bytes() == "OK\nOK revision 2\n"
   })
 }
@@ -1281,7 +1281,13 @@ test "whatever fails, an acknowledged confirmation is kept, and a refused one is
 test "whatever fails, an acknowledged revert holds, and the trial is gone by its deadline" {
   with_home(() => {
     try_without_pool("ann")
-    reverted = simulate(() => outcome("ann", "revert 2"))
+    reverted = simulate(() => {
+      answer = outcome("ann", "revert 2")
+      wait(1s)  // The server saves it in this time.
+      answer
+    })
+
+    expect reverted is "OK" | "no_trial" | "no reply"
     if reverted is "OK" | "no_trial" {
       expect is_home()
       expect outcome("bob", "confirm 2") == "no_trial"
@@ -1369,36 +1375,6 @@ test "on such a disk, the largest trial can be confirmed, or reverted and then r
 
     expect listing("bob", "recover 2") == ["+ {change}"]
     expect listing("bob", "update") == ["+ {change}"]
-  })
-}
-
-test "a revert that a full disk refuses leaves the trial as it was, to lapse or be ended later" {
-  with_home(() => {
-    try_without_pool("ann")
-    set_disk_fault(:full)
-    expect outcome("ann", "revert 2") == "not_saved"
-    expect is_without_pool()
-    expect listing("bob", "status") == ["confirmed revision 1", "trial revision 2 reverts in 60 s"]
-
-    if each(false, true) {
-      set_disk_fault(:ok)
-      wait(10s)
-      run("ann", ["revert 2"])
-    } else {
-      wait(1m)
-    }
-
-    expect is_home()
-  })
-}
-
-test "a revert whose sync fails isn't acknowledged, and the previous tree returns all the same" {
-  with_home(() => {
-    try_without_pool("ann")
-    set_disk_fault(:error)
-    expect outcome("ann", "revert 2") == "unsure"
-    wait(1m)
-    expect is_home()
   })
 }
 
@@ -1823,6 +1799,21 @@ test "whatever is wrong with the disk, a revert takes effect at once, and for go
     expect not restart_as_foretold(:lose_power)
     expect listing("dee", "recover 2")
       == ["- pool guests on lan from 192.168.1.100 to 192.168.1.199"]
+  })
+}
+
+test "a revert waits for a confirmation that's being saved, and goes by how that ends" {
+  with_later_trial(() => {
+    set_disk_fault(:slow(2s))
+    send_and_leave("ann", "confirm 2")
+    expect write_bytes("bob", "revert 2\n", 100ms).bytes() == ""
+    set_disk_fault(:ok)
+    is_broken = each(false, true)
+    if is_broken { break_disk() }
+
+    reply = write_bytes("bob", "", 2s).bytes()
+    expect reply.starts_with(if is_broken { "ERR not_saved" } else { "ERR no_trial" })
+    expect is_without_pool()
   })
 }
 

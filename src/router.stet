@@ -370,6 +370,28 @@ pub fn Router.confirm(edit self, number: Int, now: Instant) {
   @trial = none
 }
 
+// Returns what leaves the trial with no time at all, which ends it with no change to what's saved.
+pub fn Router.cancellation(self, number: Int, now: Instant) -> Extension {
+  claim succeeds == @is_on_trial(number, now)
+
+  _ = @on_trial(number, now)
+  Extension { number, countdown: Countdown.spent(now.run) }
+}
+
+// The previous tree is back at once and for good, however long the trial had been given.
+pub proof fn cancellation_ends_the_trial(
+  saved: Router,
+  earlier: Extension?,
+  number: Int,
+  now: Instant,
+  later: Instant,
+) {
+  claim if saved.extended(earlier).cancellation(number, now) returns granted {
+    saved.extended(granted).pending(later) is none
+      and identical(saved.extended(granted).running(later), saved.confirmed)
+  }
+}
+
 pub fn Router.revert(edit self, number: Int, now: Instant) {
   claim succeeds == old @is_on_trial(number, now)
   claim if succeeds {

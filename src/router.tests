@@ -40,6 +40,7 @@ test "a trial can't be ended or extended late, or under another number" {
   (number, now) = each((2, at(minute)), (2, at(0, run: 2)), (1, at(0)), (3, at(0)))
   expect router.confirm(number, now) fails :no_trial
   expect router.revert(number, now) fails :no_trial
+  expect router.cancellation(number, now) fails :no_trial
   expect router.extension(number, 600, now) fails :no_trial
 }
 

@@ -33,7 +33,7 @@ pub fn Session.respond(edit self, request: Request) -> Text
     uses saved_state.Store, Confirmations, Doubts, Extensions, Reserve, Turns, Clock, Log, Random,
       tasks {
   // **Privacy.** Edits don't reach the store until they're handed in.
-  claim before state.change(_, _, _) { is_saved(request) }
+  claim before state.change(_, _, _) { is_saved(request) or request is :revert(_) }
 
   // Any other request only reads what's been saved, so it needs nothing of the disk.
   claim never uses saved_state.Store except [saved_state.Database.state, state.change]
@@ -47,6 +47,7 @@ pub fn Session.respond(edit self, request: Request) -> Text
 
   claim before Router.extension(_, number, seconds, _) { request == :extend(number, seconds) }
   claim before Router.confirm(_, number, _) { request == :confirm(number) }
+  claim before Router.cancellation(_, number, _) { request == :revert(number) }
   claim before Router.revert(_, number, _) { request == :revert(number) }
   claim before Router.updated(_, candidate, winner, _) {
     request == :update(winner) and old @may_hand_in(candidate)
@@ -62,9 +63,9 @@ pub fn Session.respond(edit self, request: Request) -> Text
     state.change returned _ or identical(@candidate, old @candidate)
   }
 
-  // Only `extend` moves a deadline, and it leaves the session as it was.
-  claim before Extensions.grant(_) { request is :extend(_, _) }
-  claim if request is :extend(_, _) { identical(self, old self) }
+  // Only `extend` and `revert` move a deadline, and they leave the session as it was.
+  claim before Extensions.grant(_) { request is :extend(_, _) | :revert(_) }
+  claim if request is :extend(_, _) | :revert(_) { identical(self, old self) }
 
   // Nothing freshens a stale candidate, short of dropping it, an update or an accepted trial.
   claim if old @candidate is some(own) and @candidate is some(kept) {
@@ -83,9 +84,7 @@ pub fn Session.respond(edit self, request: Request) -> Text
   }
 }
 
-spec fn is_saved(request: Request) -> Bool {
-  request is :commit | :trial(_) | :confirm(_) | :revert(_)
-}
+spec fn is_saved(request: Request) -> Bool { request is :commit | :trial(_) | :confirm(_) }
 
 // A session with no candidate hands in a fresh copy of the running tree.
 spec fn Session.may_hand_in(self, candidate: Candidate) -> Bool {
@@ -94,6 +93,7 @@ spec fn Session.may_hand_in(self, candidate: Candidate) -> Bool {
 
 fn Session.carry_out(edit self, request: Request, snapshot: Snapshot) -> Text {
   claim if succeeds and is_saved(request) { state.change returned _ }
+  claim if succeeds and request is :revert(_) { state.change returned _ or Extensions.grant called }
 
   running = snapshot.running()
   match request {
@@ -116,7 +116,7 @@ fn Session.carry_out(edit self, request: Request, snapshot: Snapshot) -> Text {
     :trial(seconds) => return ok_revision(@start_trial(seconds, running))
     :extend(number, seconds) => return ok([trial_line(number, state.extend(@run, number, seconds))])
     :confirm(number) => @confirm(number, running)
-    :revert(number) => state.change(@run, :drop_trial, (router, now) => router.revert(number, now))
+    :revert(number) => state.revert(@run, number)
   }
 
   ok()

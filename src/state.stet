@@ -17,7 +17,7 @@ import ./uptime { Instant, Run, Seconds }
 pub type State {
   router: Router = Router(),
   // The latest trial, unless it was confirmed. It's saved apart from the router, and as the trial
-  // begins, since a full disk's reserve has room for a revert to write just one large tree.
+  // begins, since a full disk's reserve has room for its end to write just one large tree.
   kept: Attempt? = none,
 }
 
@@ -250,4 +250,17 @@ pub fn confirm(run: Run, number: Int) {
   Snapshot { router: latest, now: asked_at, .. } = snapshot(run)
   if latest.pending(asked_at)?.revision.number != number { fail Refusal.no_trial }
   change(run, :confirm(number), (router, now) => router.confirm(number, now))
+}
+
+// Ends a trial early, as if its time were up. That needs no save, since a restart ends it too.
+pub fn revert(run: Run, number: Int) {
+  // But a restart would bring back a confirmation that's on the disk, so wait for any that's on its
+  // way there. If one may have arrived, only a later save can undo it.
+  if not confirmations.wait_for_all() { fail Refusal.not_saved }
+  Snapshot { router, in_doubt, now, .. } = snapshot(run)
+  if in_doubt == number {
+    return change(run, :drop_trial, (saved, turn) => saved.revert(number, turn))
+  }
+
+  Extensions.grant(router.cancellation(number, now))
 }

@@ -14,7 +14,12 @@ pub fn Run.now(self) -> Instant { Instant { run: self, micros: Clock.monotonic_m
 // A trial may last up to a day.
 pub type Seconds = Int where 1 <= it <= 86_400
 
-pub data Countdown { start: Instant, seconds: Seconds }
+pub data Countdown { start: Instant, seconds: Int where 0 <= it <= 86_400 }
+
+// Returns one that's over at any time.
+pub fn Countdown.spent(run: Run) -> Countdown {
+  Countdown { start: Instant { run, micros: 0 }, seconds: 0 }
+}
 
 // Returns 0 or less once the time is up, or if the server has restarted.
 pub fn Countdown.micros_left(self, now: Instant) -> Int {
