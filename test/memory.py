@@ -1,0 +1,89 @@
+#!/usr/bin/env python3
+"""Hands the largest tree to the built server while it's short of memory."""
+import contextlib
+import os
+import shutil
+import socket
+import subprocess
+
+PORT = int(os.environ["PORT"])
+
+
+@contextlib.contextmanager
+def server_with(megabytes):
+    shutil.rmtree("data", ignore_errors=True)
+    server = subprocess.Popen(
+        [os.environ["PROGRAM"], "--port", str(PORT)],
+        stdout=subprocess.PIPE,
+        env={**os.environ, "STET_MEMORY": f"{megabytes}M"},
+    )
+    try:
+        assert server.stdout.readline().startswith(b"listening")
+        yield
+    finally:
+        server.kill()
+        server.wait()
+
+
+class Session:
+    def __init__(self):
+        self.stream = socket.create_connection(("127.0.0.1", PORT), timeout=60).makefile("rw")
+        self.run("operator 10.0.0.5")
+
+    def send(self, request):
+        self.stream.write(request + "\n")
+        self.stream.flush()
+
+    def ask(self, request):
+        """Returns the reply's indented lines, and its last line, which has to be there."""
+        self.send(request)
+        lines = []
+        while (line := self.stream.readline()).startswith("  "):
+            lines.append(line.strip())
+        assert line, f"no reply to {request}"
+        return lines, line.strip()
+
+    def run(self, *requests):
+        for request in requests:
+            _, last = self.ask(request)
+            assert last.startswith("OK"), (request, last)
+
+
+def name(i):
+    return f"interface-{i:05}"
+
+
+def set_tree(session, interfaces=1024, shift=0):
+    """Gives each interface a pool, four routes and the subnet `shift` places along."""
+    for i in range(interfaces):
+        network = "10.%d.%d" % divmod((i + shift) % 1024, 256)
+        session.run(
+            f"set interface {name(i)} address {network}.1/24",
+            f"set pool {name(i)} on {name(i)} from {network}.100 to {network}.199",
+        )
+        for j in range(4):
+            destination = "100.%d.%d.0/24" % divmod(1024 * j + i, 256)
+            session.run(f"set route {destination} on {name(i)} via {network}.254")
+
+
+def second_trial_gets_a_reply():
+    with server_with(16):
+        ann = Session()
+        set_tree(ann)
+        ann.run("commit", f"set interface {name(9)} disabled", "trial 600", "revert 2")
+        ann.run(f"set interface {name(10)} disabled")
+        _, last = ann.ask("trial 600")
+        if last != "OK revision 3":
+            assert last.startswith("ERR not_saved"), last
+            assert ann.ask("diff") == ([f"+ interface {name(i)} disabled" for i in (9, 10)], "OK")
+
+
+def small_tree_is_saved():
+    with server_with(16):
+        ann = Session()
+        set_tree(ann, interfaces=3)
+        ann.run("commit", "trial 600", "confirm 2")
+
+
+second_trial_gets_a_reply()
+small_tree_is_saved()
