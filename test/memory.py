@@ -85,5 +85,48 @@ def small_tree_is_saved():
         ann.run("commit", "trial 600", "confirm 2")
 
 
+def hand_in(session, request, interface):
+    """Hands in one more edit, which has to be accepted, or else refused and kept."""
+    edit = f"interface {name(interface)} disabled"
+    session.run(f"set {edit}", "update")
+    before = session.ask("status"), session.ask("diff")
+    _, last = session.ask(request)
+    if last.startswith("OK"):
+        return last.split()[-1]
+
+    assert last.startswith("ERR not_saved"), last
+    assert f"+ {edit}" in before[1][0]
+    assert (session.ask("status"), session.ask("diff")) == before
+
+
+def every_save_gets_a_reply(megabytes, others):
+    with server_with(megabytes):
+        ann = Session()
+        set_tree(ann)
+        ann.run("commit")
+
+        # The other sessions each hold a candidate, and leave long replies unread.
+        crowd = [Session() for _ in range(others)]
+        for session in crowd:
+            session.run(f"set interface {name(1)} disabled")
+            session.send("show\n" * 40)
+
+        for i, ending in enumerate(["revert", "revert", None, "confirm", "confirm", None, "revert"]):
+            number = hand_in(ann, "trial 600" if ending else "commit", 10 + i)
+            if number and ending:
+                ann.run(f"{ending} {number}")
+
+        # Nearly every entry now has a problem.
+        ann.run("discard", *(f"set interface {name(i)} address 10.0.0.1/24" for i in range(1024)))
+        for request in ["commit", "trial 600"]:
+            _, last = ann.ask(request)
+            assert last.startswith(("ERR invalid", "ERR not_saved")), last
+        ann.run(f"delete interface {name(1023)} address")
+
+
 second_trial_gets_a_reply()
 small_tree_is_saved()
+for megabytes in [16, 17, 18, 20, 24, 32, 40]:
+    for others in {0, megabytes // 8 - 1}:  # The server lets in one session for each 8 MB.
+        print(f"{megabytes} MB, with {others} other sessions", flush=True)
+        every_save_gets_a_reply(megabytes, others)
