@@ -51,6 +51,8 @@ None.
 - A connection is closed, and its candidate lost, after 30 idle minutes, a line of over 1,024 bytes, a
   line that takes over 30 seconds to arrive, a minute in which it reads none of a long reply, or an
   unknown command before its first good one.
+- If memory runs out, a change gets `not_saved`, or an `invalid` that lists no problems. Any other
+  request that runs out of it, such as a `plan` or a session's first edit, closes the connection.
 - A line that's cut short by a lost connection doesn't run.
 - A request that's still waiting for the disk when a shutdown runs out of time gets no reply.
 - When the server is full, a new connection gets `ERR busy`, unless it can take the place of one that

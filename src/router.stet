@@ -101,12 +101,22 @@ pub fn Router.attempt(self) -> Attempt? {
   Attempt { revision: (try @trial).revision, start: @confirmed }
 }
 
-// Returns a copy of the latest trial's tree, which can be accepted whichever way the trial ends.
-pub fn Router.trial_candidate(self) -> Candidate? {
-  claim if result is some(candidate) { identical(@start_of(candidate), @confirmed) }
-
+// The latest trial's tree, as a candidate that can be accepted whichever way the trial ends.
+spec fn Router.trial_candidate(self) -> Candidate? {
   trial = try @trial
   Candidate { tree: trial.revision.tree.value, base: @confirmed, tried: trial }
+}
+
+// Makes a candidate an edit of that one. It keeps its own tree, so this needs no memory.
+pub fn Router.mark_tried(self, edit candidate: Candidate) {
+  claim if @trial_candidate() is some(tried) {
+    identical(candidate, Candidate { ..tried, tree: old candidate.tree })
+      and identical(@start_of(candidate), @confirmed)
+  }
+
+  trial = @trial else return
+  candidate.base = @confirmed
+  candidate.tried = trial
 }
 
 // Returns the revision that a candidate's changes are measured from.

@@ -91,7 +91,8 @@ test "a tree with problems can't even be tried" {
 
 test "a candidate's start is its trial only if that was confirmed, whatever has happened since" {
   var router = on_trial()
-  tried = router.trial_candidate() else panic("it's on trial")
+  var tried = without_pool(1)
+  router.mark_tried(edit tried)
   expect router.start_of(tried).number == 1
 
   is_confirmed = each(false, true)

@@ -1,4 +1,5 @@
 // What one connection remembers, and what each of its requests does.
+import tasks
 import server/saved_state
 import ./changes
 import ./confirmations { Confirmations }
@@ -58,8 +59,8 @@ pub fn Session.respond(edit self, request: Request) -> Text
   // Only an edit or a recovery stops a session from following the running tree.
   claim if old @candidate is none and request is not :change(_) | :recover(_) { @candidate is none }
 
-  // A commit that's refused costs the session none of its edits.
-  claim if request is :commit {
+  // A commit or a trial that's refused costs the session none of its edits.
+  claim if request is :commit | :trial(_) {
     state.change returned _ or identical(@candidate, old @candidate)
   }
 
@@ -77,7 +78,7 @@ pub fn Session.respond(edit self, request: Request) -> Text
   snapshot = state.current(@run)
   @carry_out(request, snapshot) catch e {
     match e {
-      :invalid => refused(:invalid, validation.problems(@candidate_or(snapshot.running()).tree))
+      :invalid => invalid_reply(@tree_or(snapshot.running()))
       :conflict => refused(:conflict, snapshot.router.conflicts(@candidate_or(snapshot.running())))
       else => refused(e)
     }
@@ -102,12 +103,12 @@ fn Session.carry_out(edit self, request: Request, snapshot: Snapshot) -> Text {
       return ok([routing.way_to(running.tree, address)?.line() else "not reached by any route"])
     }
     :change(change) => @change(change, running)
-    :show_candidate => return ok(@candidate_or(running).tree.lines())
+    :show_candidate => return ok(@tree_or(running).lines())
     :show_running => return ok(running.tree.lines())
     :status => return ok(status_lines(snapshot))
-    :validate => validation.check(@candidate_or(running).tree)
-    :diff => return ok(differences.between(running.tree, @candidate_or(running).tree))
-    :plan => return ok(step_lines(snapshot, @candidate_or(running).tree))
+    :validate => validation.check(@tree_or(running))
+    :diff => return ok(differences.between(running.tree, @tree_or(running)))
+    :plan => return ok(step_lines(snapshot, @tree_or(running)))
     :plan_revert => return ok(step_lines(snapshot, snapshot.router.confirmed.tree))
     :discard | :quit => @candidate = none
     :update(winner) => return ok(@update(winner, snapshot))
@@ -124,6 +125,11 @@ fn Session.carry_out(edit self, request: Request, snapshot: Snapshot) -> Text {
 
 fn Session.candidate_or(self, running: Revision) -> Candidate {
   @candidate else running.to_candidate()
+}
+
+// This makes no copy, which memory may be too short for.
+fn Session.tree_or(self, running: Revision) -> read Tree {
+  if @candidate is some(own) { own.tree } else { running.tree.value }
 }
 
 fn Session.change(edit self, change: edits.Edit, running: Revision) {
@@ -168,29 +174,36 @@ fn Session.recover(edit self, number: Int, snapshot: Snapshot) -> List<Text> {
   differences.between(kept.start.tree, kept.revision.tree)
 }
 
+// This and `start_trial` copy a tree only inside the change, where running out of memory is safe.
 fn Session.commit(edit self, running: Revision) -> Int {
-  candidate = @candidate_or(running)
-  aim = Aim.commit(room.bytes_for(candidate.tree))
-  number = state.change(@run, aim, (router, now) => router.commit(candidate, @operator, now))
+  aim = Aim.commit(room.bytes_for(@tree_or(running)))
+  number = state.change(@run, aim, (router, now) => {
+    router.commit(@candidate else running.to_candidate(), @operator, now)
+  })
+
   @candidate = none
   number
 }
 
 // The session keeps any candidate, so that if the trial is reverted, it can mend it and try again.
 fn Session.start_trial(edit self, seconds: Seconds, running: Revision) -> Int {
-  candidate = @candidate_or(running)
-  aim = Aim.trial(room.bytes_for(candidate.tree))
-  (number, tried) = state.change(@run, aim, (router, now) => {
-    (router.start_trial(candidate, seconds, @seat, now), router.trial_candidate())
+  aim = Aim.trial(room.bytes_for(@tree_or(running)))
+  (number, saved) = state.change(@run, aim, (router, now) => {
+    (router.start_trial(@candidate else running.to_candidate(), seconds, @seat, now), router)
   })
 
-  if @candidate is not none { @candidate = tried }
+  if edit @candidate is some(candidate) { saved.mark_tried(edit candidate) }
   number
 }
 
 fn Session.confirm(edit self, number: Int, running: Revision) {
   state.confirm(@run, number)
   if @candidate is some(candidate) and candidate.tree == running.tree.value { @candidate = none }
+}
+
+// Leaves out the problems if there's no memory to list them, so that the session can go on.
+fn invalid_reply(tree: Tree) -> Text {
+  tasks.isolated(() => refused(:invalid, validation.problems(tree))) catch _ { refused(:invalid) }
 }
 
 // Returns the steps from the running tree to `to`.

@@ -177,7 +177,10 @@ fn make_room(aim: Aim, before: Snapshot) -> Bool {
   if room.prepare_to_save(needs, saved) { return true }
 
   _ = Reserve.hold(0)
-  database.erase_removed_data() catch e { Log.line("can't drop old revisions to make room: {e}") }
+  tasks.isolated(() => database.erase_removed_data()) catch e {
+    Log.line("can't drop old revisions to make room: {e}")
+  }
+
   room.prepare_to_save(needs, saved)
 }
 
@@ -188,7 +191,9 @@ fn save<T: Copy + Owned>(run: Run, aim: Aim, apply: Change<T>) -> T {
   loop {
     (extension, before) = (Extensions.latest(), snapshot(run))
     has_room = make_room(aim, before)
-    answer = database.change(rules.no_caller(), (state, tx) => {
+
+    // If memory runs out, that stops just the isolated work, and not the session with its edits.
+    answer = tasks.isolated(() => database.change(rules.no_caller(), (state, tx) => {
       now = run.now()
       state.router.extend(extension)
 
@@ -206,13 +211,17 @@ fn save<T: Copy + Owned>(run: Run, aim: Aim, apply: Change<T>) -> T {
       if not has_room { fail Refusal.not_saved }  // Any other refusal comes first.
       state.keep_attempt(earlier)
       answer
-    }) catch e {
+    })) catch e {
       match e {
         Overtaken(_) => continue
         Refusal(reason) => fail reason
         error.Error(failure) => {
           Log.line("can't save a change: {failure}")
           fail_to_save(aim, before, failure.had_no_effect())
+        }
+        tasks.StopReport(report) => {
+          Log.line("can't save a change: {report}")
+          fail_to_save(aim, before, not report.had_side_effect)
         }
       }
     }

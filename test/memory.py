@@ -10,8 +10,9 @@ PORT = int(os.environ["PORT"])
 
 
 @contextlib.contextmanager
-def server_with(megabytes):
-    shutil.rmtree("data", ignore_errors=True)
+def server_with(megabytes, is_new=True):
+    if is_new:
+        shutil.rmtree("data", ignore_errors=True)
     server = subprocess.Popen(
         [os.environ["PROGRAM"], "--port", str(PORT)],
         stdout=subprocess.PIPE,
@@ -124,8 +125,32 @@ def every_save_gets_a_reply(megabytes, others):
         ann.run(f"delete interface {name(1023)} address")
 
 
+def readme_gives_enough(others):
+    """Has the router and each session hold as many different trees as they can."""
+    megabytes = 24 + 8 * others
+    with server_with(megabytes):
+        ann = Session()
+        set_tree(ann)
+        ann.run("commit")
+        crowd = [Session() for _ in range(others)]
+        for shift, session in enumerate(crowd + [ann], start=1):
+            session.run("update theirs")
+            set_tree(session, shift=2 * shift)
+            session.run("trial 600", f"confirm {2 * shift}")
+            set_tree(session, shift=2 * shift + 1)
+            session.run("plan", "trial 600", "plan revert", f"revert {2 * shift + 1}", "diff")
+        ann.run("trial 600")
+
+    with server_with(megabytes, is_new=False):
+        ann, last = Session(), 2 * others + 4
+        ann.run(f"recover {last}", "discard", "operator 10.0.0.5", "commit", f"recover {last}")
+        ann.run("update", "show", "plan", "trial 600", f"confirm {last + 2}")
+
+
 second_trial_gets_a_reply()
 small_tree_is_saved()
+readme_gives_enough(others=0)
+readme_gives_enough(others=3)
 for megabytes in [16, 17, 18, 20, 24, 32, 40]:
     for others in {0, megabytes // 8 - 1}:  # The server lets in one session for each 8 MB.
         print(f"{megabytes} MB, with {others} other sessions", flush=True)
