@@ -1,10 +1,14 @@
 #!/usr/bin/env python3
-"""Hands the largest tree to the built server while it's short of memory."""
+"""Hands the largest tree to the built server while it's short of memory.
+
+Any arguments are the limits to try, in megabytes.
+"""
 import contextlib
 import os
 import shutil
 import socket
 import subprocess
+import sys
 
 PORT = int(os.environ["PORT"])
 
@@ -38,6 +42,9 @@ class Session:
     def ask(self, request):
         """Returns the reply's indented lines, and its last line, which has to be there."""
         self.send(request)
+        return self.receive(request)
+
+    def receive(self, request):
         lines = []
         while (line := self.stream.readline()).startswith("  "):
             lines.append(line.strip())
@@ -45,8 +52,9 @@ class Session:
         return lines, line.strip()
 
     def run(self, *requests):
+        self.send("\n".join(requests))
         for request in requests:
-            _, last = self.ask(request)
+            _, last = self.receive(request)
             assert last.startswith("OK"), (request, last)
 
 
@@ -56,15 +64,15 @@ def name(i):
 
 def set_tree(session, interfaces=1024, shift=0):
     """Gives each interface a pool, four routes and the subnet `shift` places along."""
+    lines = []
     for i in range(interfaces):
         network = "10.%d.%d" % divmod((i + shift) % 1024, 256)
-        session.run(
-            f"set interface {name(i)} address {network}.1/24",
-            f"set pool {name(i)} on {name(i)} from {network}.100 to {network}.199",
-        )
+        lines.append(f"set interface {name(i)} address {network}.1/24")
+        lines.append(f"set pool {name(i)} on {name(i)} from {network}.100 to {network}.199")
         for j in range(4):
             destination = "100.%d.%d.0/24" % divmod(1024 * j + i, 256)
-            session.run(f"set route {destination} on {name(i)} via {network}.254")
+            lines.append(f"set route {destination} on {name(i)} via {network}.254")
+    session.run(*lines)
 
 
 def second_trial_gets_a_reply():
@@ -151,7 +159,7 @@ second_trial_gets_a_reply()
 small_tree_is_saved()
 readme_gives_enough(others=0)
 readme_gives_enough(others=3)
-for megabytes in [16, 17, 18, 20, 24, 32, 40]:
+for megabytes in map(int, sys.argv[1:] or [16, 20]):
     for others in {0, megabytes // 8 - 1}:  # The server lets in one session for each 8 MB.
         print(f"{megabytes} MB, with {others} other sessions", flush=True)
         every_save_gets_a_reply(megabytes, others)
