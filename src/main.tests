@@ -422,6 +422,7 @@ test "whatever fails as a confirmation meets the deadline, nobody sees the trial
   with_later_trial(() => {
     wait(59s)
     set_disk_fault(:slow(2s))
+    since = checkpoint()
     seen = simulate(() => {
       send_and_leave("ann", "confirm 2")
       send("bob", "status")
@@ -429,7 +430,10 @@ test "whatever fails as a confirmation meets the deadline, nobody sees the trial
 
     set_disk_fault(:ok)
     wait(10s)
-    if seen == "  confirmed revision 1\n  reverted revision 2\nOK" { expect is_home() }
+    was_reverted = seen == "  confirmed revision 1\n  reverted revision 2\nOK"
+    was_in_doubt = seen == "  confirmed revision 1\n  unsure revision 2\nOK"
+    has_restarted = since.output().contains("listening")
+    if was_reverted or (was_in_doubt and not has_restarted) { expect is_home() }
   })
 }
 
@@ -1824,7 +1828,7 @@ test "whatever fails as a revert races a confirmation, one that's acknowledged h
       tasks.all(() => outcome("ann", "confirm 2"), () => outcome("bob", "revert 2"))
     })
 
-    if reverted is "not_saved" | "unsure" { expect confirmed is "unsure" | "no reply" }
+    expect reverted is "OK" | "no_trial" | "no reply" or confirmed is "unsure" | "no reply"
     power_loss()
     start([])
     if confirmed == "OK" { expect listing("cy", "status") == status_after("confirm") }
