@@ -1,7 +1,9 @@
 # Notes
 
 ## Open questions about the spec
-None.
+- Does rule 17 have to hold where there's no room at all to rewrite the journal? That's a disk that an
+  earlier release filled, or a small one on which something else has taken the room. For now it loads,
+  and takes changes again once it has up to 1.3 MB free.
 
 ## Rules that must always hold
 1. If nobody confirms my trial in time, I get exactly the previous tree back, even if my session has
