@@ -423,17 +423,21 @@ test "whatever fails as a confirmation meets the deadline, nobody sees the trial
     wait(59s)
     set_disk_fault(:slow(2s))
     since = checkpoint()
-    seen = simulate(() => {
+    (seen, seen_again, has_restarted) = simulate(() => {
       send_and_leave("ann", "confirm 2")
-      send("bob", "status")
+      first = send("bob", "status")
+      wait(3s)
+      (first, send("bob", "status"), since.output().contains("listening"))
     })
+
+    // One that's in doubt may come back, but only by a restart.
+    if seen == "  confirmed revision 1\n  unsure revision 2\nOK" and not has_restarted {
+      expect not seen_again.contains("confirmed revision 2")
+    }
 
     set_disk_fault(:ok)
     wait(10s)
-    was_reverted = seen == "  confirmed revision 1\n  reverted revision 2\nOK"
-    was_in_doubt = seen == "  confirmed revision 1\n  unsure revision 2\nOK"
-    has_restarted = since.output().contains("listening")
-    if was_reverted or (was_in_doubt and not has_restarted) { expect is_home() }
+    expect seen != "  confirmed revision 1\n  reverted revision 2\nOK" or is_home()
   })
 }
 
@@ -1700,6 +1704,15 @@ test "a doubt about a confirmation ends once the trial's end is saved, either wa
     if ending is some(verb) { run("ann", ["{verb} 2"]) } else { wait(62s) }
     expect listing("bob", "status") == status_after(ending else "revert")
     expect not restart_as_foretold(:lose_power)
+  })
+}
+
+test "a doubt also ends if the store finishes a save whose task was stopped" {
+  with_trial_of(60, () => {
+    answer =
+      simulate(replay: "task_panic(Disk.sync_yielding, 1)", () => outcome("ann", "confirm 2"))
+    wait(2s)
+    expect answer == "unsure" and listing("bob", "status") == ["confirmed revision 2"]
   })
 }
 

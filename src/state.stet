@@ -84,7 +84,10 @@ fn Snapshot.has_lapsed_trial(self) -> Bool { @router.has_lapsed_trial(@now) }
 fn snapshot(run: Run) -> Snapshot {
   state = database.state()
   router = state.router.extended(Extensions.latest())
-  Snapshot { router, attempt: state.attempt(), in_doubt: Doubts.revision(), now: run.now() }
+
+  // The store may yet finish a save whose task was stopped, and that leaves no doubt.
+  in_doubt = if Doubts.revision() == router.confirmed.number { none } else { Doubts.revision() }
+  Snapshot { router, attempt: state.attempt(), in_doubt, now: run.now() }
 }
 
 pub fn current(run: Run) -> Snapshot {
