@@ -3,8 +3,8 @@ import io
 import sim
 import tasks
 import server/scenarios {
-  checkpoint, close, kill, move_clock, power_loss, send_sigterm, set_disk_fault, start, wait,
-  write_bytes,
+  checkpoint, close, kill, move_clock, power_loss, remove_file, send_sigterm, set_disk_fault, start,
+  wait, write_bytes, write_file,
 }
 import ./samples { home_commands }
 
@@ -1632,6 +1632,51 @@ test "making room never holds up an extension" {
       expect outcome("cy", "extend {2 + rounds} 600") == "OK"
       wait(30s)
     }
+  })
+}
+
+// ## An upgrade
+
+// The data folder that each release left at a SIGTERM, less the journal's padding. It had committed
+// the unrouted home tree, confirmed trial 2, and added eth2 in trial 3.
+const released_folders = embed "../test/releases/"
+
+fn released_file(release: Str, name: Str) -> List<u8> {
+  found = released_folders.first_where(file => file.0 == "{release}/{name}")
+  copy (found else panic("each release has those files")).1
+}
+
+// Runs `scenario` with the server stopped, on the data that a release left.
+fn with_data_of(release: Str, scenario: fn()) {
+  scenarios.run(main, autostart: false, settings: ["--port", "8090"], () => {
+    for name in ["state.0", "state.1", "state.end", "state.repeats"] {
+      write_file("data/{name}", released_file(release, name))
+    }
+
+    scenario()
+  })
+}
+
+const unrouted_home: List<Text> = [
+  "interface eth1",
+  "interface eth1 bridge lan",
+  "bridge lan",
+  "bridge lan address 192.168.1.1/24",
+  "interface wan",
+  "interface wan address 203.0.113.2/24",
+  "pool home on lan from 192.168.1.100 to 192.168.1.199",
+]
+
+test "the server starts on a disk that release 7755d53 filled, and takes changes once there's room" {
+  with_data_of("7755d53", () => {
+    if each(false, true) { remove_file("data/state.end") }  // as after a SIGKILL
+    use_up_disk()
+    start([])
+    expect listing("ann", "show running") == unrouted_home
+    expect listing("ann", "status") == ["confirmed revision 2", "reverted revision 3"]
+
+    set_free(1_300_000)
+    expect send("ann", "trial 600") == "OK revision 4"
   })
 }
 

@@ -1,0 +1,1 @@
+_©C <ëE+wìBGWt{ÂLQÍÄêþ#°tq›c~T

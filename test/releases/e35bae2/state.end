@@ -1,0 +1,2 @@
+
+1915416304 3505 8 2 1856

@@ -1,0 +1,1 @@
+Xёюj╘▐╔ё ┴-есив-ьnB2А┴У4С▐]-{╦⌡
