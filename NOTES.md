@@ -1,9 +1,7 @@
 # Notes
 
 ## Open questions about the spec
-- Does rule 17 have to hold where there's no room at all to rewrite the journal? That's a disk that an
-  earlier release filled, or a small one on which something else has taken the room. For now it loads,
-  and takes changes again once it has up to 1.3 MB free.
+None.
 
 ## Rules that must always hold
 1. If nobody confirms my trial in time, I get exactly the previous tree back, even if my session has
@@ -28,7 +26,11 @@
 15. Once every request is answered, `status` lists the confirmed revision that a restart would, or says
     that it's unsure.
 16. A trial that was accepted can be confirmed or reverted on a full disk.
-17. The server's own outdated data never stops me from making a change.
+17. The server's own outdated data never stops me from making a change, unless there's no room at all
+    to rewrite the journal. Such a disk loads, may answer `ERR not_saved` to a `commit` or a `trial`,
+    and takes changes again once it has 1.3 MB free.
+18. If release 7755d53 or a later one would start on my disk, this one starts on it too, with my
+    confirmed tree and any trial that I could recover.
 
 ## Other rules
 **Validation**
@@ -116,6 +118,8 @@
 - The whole server waits for the disk whenever the store rewrites its journal. It does that a minute after
   it starts, every few megabytes, and for a commit or a trial that finds too little room, though never
   for one that's sent during a trial.
+- If the disk refuses what the store has to write as it opens, the server starts all the same, and
+  rewrites the journal before it saves anything. A new router needs room for its store, or it exits.
 - A doubt ends at a restart, or when any later save succeeds, including the one that the server makes by
   itself when a trial has ended. A second doubt takes the place of the first, which is then known not
   to be saved. A `trial` that answers `ERR unsure` doesn't run, and puts nothing in doubt.

@@ -4,16 +4,18 @@
 import cli
 import net
 import semaphore
-import system
+import system { Disk }
 import tasks
 import server/listener
 import server/saved_state
 import ./confirmations { Confirmations }
 import ./doubts { Doubts }
 import ./extensions { Extensions }
+import ./overlay { Overlay, OverlaidDisk }
 import ./room { Reserve }
 import ./seats { Seats }
-import ./state { Turns, database }
+import ./stand_in { StandIn }
+import ./state { State, Turns, database }
 import ./talk
 import ./uptime { Run }
 
@@ -36,19 +38,35 @@ fn serve(port: net.Port) {
   if not has_listened { tasks.quit(1) }
 }
 
+fn serve_from(take store: saved_state.OpenStore<State>, folder: Path, port: net.Port) {
+  with saved_state.Store = take store,
+      Confirmations = confirmations.Saving(),
+      Doubts = doubts.Doubt(),
+      Extensions = extensions.Granted(),
+      Reserve = room.ReserveFile(folder),
+      Seats = seats.Seating(),
+      Turns = semaphore.Semaphore(1) {
+    database.upkeep().run(() => serve(port))
+  }
+}
+
 fn main() {
   system.private_file_modes()  // so that this machine's other users can't read what it saves
   options = cli.read<Options>("routerd")
   folder: Path = options.data?.path() else "data"
   room.release_leftover(folder)
-  with saved_state.Store = database.open_in(folder, saved_state.Options {}) {
-    with Confirmations = confirmations.Saving(),
-        Doubts = doubts.Doubt(),
-        Extensions = extensions.Granted(),
-        Reserve = room.ReserveFile(folder),
-        Seats = seats.Seating(),
-        Turns = semaphore.Semaphore(1) {
-      database.upkeep().run(() => serve(options.port))
+  store = database.open_in(folder) catch e {
+    if system.fs_error_of(e) is none | some(:busy) { fail e }
+
+    // The disk may just have refused a write, which the store can do without for now.
+    stand_in = StandIn(folder) catch _ { fail e }
+    Log.line("starting all the same, and saving nothing until the journal can be rewritten")
+
+    // allow(bypassed-provider): the store never removes the journal's files
+    with Overlay = stand_in, Disk = OverlaidDisk {} {
+      return serve_from(database.open_in(folder), folder, options.port)
     }
   }
+
+  serve_from(store, folder, options.port)
 }
