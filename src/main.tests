@@ -1618,6 +1618,22 @@ test "a disk that's full of old revisions, with no reserve, loads and needs room
   })
 }
 
+test "so does one that's full when the power comes back, with no further restart" {
+  set_time_limit(120s)
+  with_free(16 * mb, () => {
+    commit_tree_of(largest)
+    run("ann", ["trial 600", "confirm 2", "trial 600", "confirm 3"])
+    power_loss()
+    io.remove("data/reserve")
+    use_up_disk()
+    start([])
+    expect outcome("bob", "trial 60") == "not_saved"
+
+    set_free(1_300_000)
+    expect send("bob", "trial 60") == "OK revision 4"
+  })
+}
+
 test "making room never holds up an extension" {
   with_free(1_000 * each(250, 300, 350, 400, 450), () => {
     commit_tree_of(50)
