@@ -1735,7 +1735,7 @@ fn expect_released_data(session: Str, status: [Text]) {
   }
 }
 
-test "whatever a release left, it loads with any room or none" {
+test "whatever a release left, it loads with any room or none, and 1.3 MB is enough for a change" {
   set_time_limit(120s)
   release = each(releases)
   with_data_of(release, () => {
@@ -1752,10 +1752,13 @@ test "whatever a release left, it loads with any room or none" {
       start([])
       expect_released_data("bob", status)
     }
+
+    set_free(1_300_000)
+    expect_change_saved(if status.has("reverted revision 3") { 4 } else { 3 })
   })
 }
 
-test "so it does on a disk that refuses every write" {
+test "it also loads on a disk that refuses every write" {
   release = each(releases)
   with_data_of(release, () => {
     status = leave_journal(release, each(Ending.all))
