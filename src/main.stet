@@ -55,7 +55,7 @@ fn main() {
   options = cli.read<Options>("routerd")
   folder: Path = options.data?.path() else "data"
   room.release_leftover(folder)
-  store = database.open_in(folder) catch e {
+  store = state.open(folder) catch e {
     if system.fs_error_of(e) is none | some(:busy) { fail e }
 
     // The disk may just have refused a write, which the store can do without for now.
