@@ -1769,7 +1769,21 @@ test "it also loads on a disk that refuses every write" {
   })
 }
 
-test "but a new router doesn't start on a disk with no room for a store" {
+test "whatever fails as it starts on a full disk, nothing that a release saved is lost" {
+  set_time_limit(120s)
+  with_data_of("7755d53", () => {
+    status = leave_journal("7755d53", each(Ending.killed, Ending.unsealed))
+    use_up_disk()
+    simulate(() => start([]))
+    power_loss()
+    start([])
+    expect_released_data("ann", status)
+    set_free(1_300_000)
+    expect_change_saved(4)
+  })
+}
+
+test "a new router doesn't start on a disk with no room for a store" {
   scenarios.run(main, autostart: false, settings: ["--port", "8090"], () => {
     use_up_disk()
     since = checkpoint()

@@ -1,11 +1,10 @@
 // A disk on which some files aren't what they seem, for src/stand_in.stet to show to the store.
 import system { Disk, FsError, OpenFile, Stat }
 
-// Each of the first four returns none or false to leave the call to the disk.
+// Each of the first four returns none or false to leave the call to the disk. Otherwise it acts as
+// an Image's method does.
 pub port Overlay {
   size(file: Stat) readonly -> Int? fails FsError
-
-  // as an Image does
   read_over(file: Stat, at: Int, edit into: [u8]) readonly -> Int? fails FsError
   write(file: Stat, at: Int, bytes: [u8]) -> Bool fails FsError
   resize(file: Stat, size: Int) -> Bool fails FsError
