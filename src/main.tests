@@ -248,7 +248,7 @@ test "the log says when a trial has lapsed, though nobody asks" {
   })
 }
 
-test "the log says so once, even if a commit comes right after the deadline" {
+test "the log reports a lapse just once, even if a commit comes right after the deadline" {
   with_home(() => {
     try_without_pool("ann")
     run("bob", [declare])
@@ -359,7 +359,7 @@ test "a confirmation that's still being saved at the deadline never looks revert
   })
 }
 
-test "nor does it look reverted if its session has vanished, or a second one has been refused" {
+test "a slow confirmation never looks reverted, if its session has gone or a second is refused" {
   with_later_trial(() => {
     wait(57s)
     set_disk_fault(:slow(8s))
@@ -371,7 +371,7 @@ test "nor does it look reverted if its session has vanished, or a second one has
   })
 }
 
-test "nor can it be recovered meanwhile" {
+test "a trial can't be recovered while its confirmation is still being saved" {
   with_later_trial(() => {
     wait(57s)
     set_disk_fault(:slow(8s))
@@ -941,7 +941,7 @@ test "any session can extend a trial, and confirm it after its first deadline" {
   })
 }
 
-test "a trial that has longer keeps it, whether it began with that or was extended" {
+test "an extension never shortens a trial, whether it began with longer or was extended" {
   is_extended = each(false, true)
   with_trial_of(if is_extended { 1 } else { 600 }, () => {
     if is_extended { run("bob", ["extend 2 600"]) }
@@ -1363,7 +1363,7 @@ fn commit_tree_of(interfaces: Int) {
   expect send("ann", "commit") == "OK revision 1"
 }
 
-test "on such a disk, the largest trial can be confirmed, or reverted and then recovered" {
+test "on a disk with no room left, the largest trial can be confirmed, or reverted and recovered" {
   set_time_limit(120s)
   with_server(() => {
     commit_tree_of(largest)
@@ -1490,7 +1490,7 @@ test "whatever was free at startup, a trial is refused or else can be ended on a
   })
 }
 
-test "so it can after a confirmation that failed, whatever has filled the disk since" {
+test "a trial can be ended on a full disk after a confirmation that failed" {
   with_free(mb, () => {
     commit_tree_of(50)
     run("ann", ["trial 600"])
@@ -1618,7 +1618,7 @@ test "a disk that's full of old revisions, with no reserve, loads and needs room
   })
 }
 
-test "so does one that's full when the power comes back, with no further restart" {
+test "a disk that's full when the power comes back needs room for one rewrite, and no restart" {
   set_time_limit(120s)
   with_free(16 * mb, () => {
     commit_tree_of(largest)
@@ -1758,7 +1758,7 @@ test "whatever a release left, it loads with any room or none, and 1.3 MB is eno
   })
 }
 
-test "it also loads on a disk that refuses every write" {
+test "whatever a release left, it loads on a disk that refuses every write" {
   release = each(releases)
   with_data_of(release, () => {
     status = leave_journal(release, each(Ending.all))
@@ -1769,7 +1769,7 @@ test "it also loads on a disk that refuses every write" {
   })
 }
 
-test "whatever fails as it starts on a full disk, nothing that a release saved is lost" {
+test "whatever fails as the server starts on a full disk, nothing that a release saved is lost" {
   set_time_limit(120s)
   with_data_of("7755d53", () => {
     status = leave_journal("7755d53", each(Ending.killed, Ending.unsealed))
@@ -1877,7 +1877,7 @@ fn expect_commit_as_answered(answer: Str, earlier: [Text]) {
   expect_released_data("bob", if is_saved { ["confirmed revision 4", earlier[1]] } else { earlier })
 }
 
-test "nor is it whatever fails, as several people commit at once" {
+test "whatever fails as several people commit after an upgrade, nothing that was saved is lost" {
   set_time_limit(120s)
   with_data_of("7755d53", () => {
     status = leave_journal("7755d53", :unsealed)
@@ -1968,7 +1968,7 @@ test "a doubt about a confirmation ends once the trial's end is saved, either wa
   })
 }
 
-test "a doubt also ends if the store finishes a save whose task was stopped" {
+test "a doubt ends if the store finishes a save whose task was stopped" {
   with_trial_of(60, () => {
     answer =
       simulate(replay: "task_panic(Disk.sync_yielding, 1)", () => outcome("ann", "confirm 2"))
@@ -2012,7 +2012,7 @@ test "wherever the disk breaks, status gives what a restart would load, or says 
   })
 }
 
-test "whatever fails as several people save at once, status foretells a restart too" {
+test "whatever fails as several people save at once, status foretells a restart or is unsure" {
   with_two_at_home(() => {
     run("ann", ["trial 2"])
     simulate(() => {
@@ -2353,7 +2353,7 @@ test "the server agrees with a router that keeps a backup" (actions: Actions) {
 }
 
 // Drawn actions seldom line up like this.
-test "it agrees whenever a draft began, and however another's trial ended" {
+test "the model agrees whenever a draft began, and however another's trial ended" {
   var actions: List<Action> = [:add_bridge(:bob), :trial(:bob)]
   actions.push(
     each(Action.confirm(:ann), Action.confirm(:bob), Action.revert(:bob), Action.wait_out)
@@ -2367,14 +2367,14 @@ test "it agrees whenever a draft began, and however another's trial ended" {
   expect_agreement(actions + [each(Action.commit(:ann), Action.trial(:ann)), :commit(:bob)])
 }
 
-test "it agrees whenever a session's first edit came, and however its own trial ended" {
+test "the model agrees whenever a session's first edit came, and however its own trial ended" {
   ending = each(Action.confirm(:ann), Action.confirm(:bob), Action.revert(:ann), Action.wait_out)
   var actions: List<Action> = [:trial(:ann), ending, :add_bridge(:bob), :commit(:bob)]
   actions.insert(each(0..=4), :add_bridge(:ann))
   expect_agreement(actions + [Action.commit(:ann)])
 }
 
-test "it agrees on what an update keeps, however two trials in a row ended" {
+test "the model agrees on what an update keeps, however two trials in a row ended" {
   var actions: List<Action> = [:toggle_spare(:ann), :trial(:ann)]
   actions.push(each(Action.confirm(:bob), Action.wait_out))
   second = each(Person.all)
@@ -2384,7 +2384,7 @@ test "it agrees on what an update keeps, however two trials in a row ended" {
   expect_agreement(actions + [Action.update(:ann), :commit(:ann), :update(:bob), :commit(:bob)])
 }
 
-test "it agrees on what's recovered, whenever a commit or a power failure came" {
+test "the model agrees on what's recovered, whenever a commit or a power failure came" {
   var actions: List<Action> = [:toggle_spare(:ann), :trial(:ann), :add_bridge(:ann)]
   actions.append([each(Action.revert(:bob), Action.wait_out, Action.lose_power), :recover(:bob)])
   at = each(4, 5)
@@ -2393,7 +2393,7 @@ test "it agrees on what's recovered, whenever a commit or a power failure came" 
   expect_agreement(actions + [Action.trial(:bob), :update(:bob), :trial(:bob), :recover(:ann)])
 }
 
-test "it agrees on how long an extended trial lasts, and on the trial after it" {
+test "the model agrees on how long an extended trial lasts, and on the trial after it" {
   var actions: List<Action> = [:add_bridge(:bob), :trial(:bob), :extend(:ann, 2)]
   if each(false, true) { actions.push(:wait_out) }
   actions.append([:add_bridge(:bob), :extend(:bob, each(1, 2)), :wait_out])
@@ -2401,7 +2401,7 @@ test "it agrees on how long an extended trial lasts, and on the trial after it" 
   expect_agreement(actions + [Action.recover(:ann), :trial(:bob), :wait_out, :commit(:ann)])
 }
 
-test "it agrees on which commits are lockouts, whatever an earlier trial took away" {
+test "the model agrees on which commits are lockouts, whatever an earlier trial took away" {
   losses = [Action.cut_lan(:bob), Action.drop_route(:bob), Action.drop_pool(:bob)]
   var actions = losses.filter(_ => each(false, true))
   actions.append([:trial(:bob), each(Action.confirm(:bob), Action.wait_out)])
