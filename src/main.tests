@@ -10,7 +10,10 @@ import ./samples { home_commands }
 
 with scenarios
 
-fn with_server(scenario: fn()) { scenarios.run(main, settings: ["--port", "8090"], scenario) }
+// Runs `scenario` on a new router. Without `autostart`, it has to call `start` itself.
+fn with_server(autostart: Bool = true, scenario: fn()) {
+  scenarios.run(main, autostart, settings: ["--port", "8090"], scenario)
+}
 
 // Sends a request on the named connection, which stays open, and returns the whole reply.
 fn send(session: Str, request: Str) -> Text {
@@ -156,8 +159,7 @@ test "a commit survives a power failure, and a candidate doesn't" {
     expect send("ann", "commit") == "OK revision 1"
     run("ann", ["set interface b"])
 
-    power_loss()
-    start([])
+    restart(:lose_power)
     expect listing("bob", "show") == ["interface a"]
     run("bob", [declare])
     expect send("bob", "commit") == "OK revision 2"
@@ -266,8 +268,7 @@ test "any session can confirm a trial, and then it stays" {
     try_without_pool("ann")
     run("bob", ["confirm 2"])
     wait(2m)
-    power_loss()
-    start([])
+    restart(:lose_power)
     expect listing("cy", "show running") == samples.home(["delete pool guests"]).lines()
   })
 }
@@ -282,11 +283,19 @@ fn stop_server(stop: Stop) {
   }
 }
 
+// Stops the server, undoes any `break_disk`, and starts it again. An open session can only be used
+// afterward if it's named in `reconnect`, and it's then a new one, with no declared address.
+fn restart(stop: Stop, reconnect: [Str] = []) {
+  stop_server(stop)
+  mend_disk()
+  start([])
+  for session in reconnect { close(session) }
+}
+
 test "a restart ends a trial at once" {
   with_home(() => {
     try_without_pool("ann")
-    stop_server(each(Stop.all))
-    start([])
+    restart(each(Stop.all))
     expect is_home()
     expect outcome("bob", "confirm 2") == "no_trial"
     expect send("bob", "trial 60") == "OK revision 3"
@@ -651,16 +660,6 @@ fn with_two_at_home(scenario: fn()) {
   })
 }
 
-// Restarts the server, and connects Ann and Bob again.
-fn restart(stop: Stop) {
-  stop_server(stop)
-  start([])
-  for session in ["ann", "bob"] {
-    close(session)
-    run(session, [declare_at_home])
-  }
-}
-
 test "a trial that cut its owner off can be recovered, without the edits made since it began" {
   with_two_at_home(() => {
     run("ann", [
@@ -694,11 +693,12 @@ test "a trial that a restart ended is kept through commits and restarts, and can
   with_two_at_home(() => {
     stop = each(Stop.all)
     run("ann", ["set interface wan disabled", "trial 600"])
-    restart(stop)
-    run("ann", ["set interface eth2"])
+    restart(stop, reconnect: ["ann"])
+    run("ann", [declare_at_home, "set interface eth2"])
     expect send("ann", "commit") == "OK revision 3"
-    restart(stop)
+    restart(stop, reconnect: ["ann", "bob"])
 
+    run("ann", [declare_at_home])
     expect listing("ann", "status") == ["confirmed revision 3", "reverted revision 2"]
     expect listing("ann", "recover 2") == ["+ interface wan disabled"]
     expect outcome("ann", "commit") == "stale"
@@ -1030,7 +1030,7 @@ test "a trial can be extended again and again, for more than a day in all" {
 test "a restart ends an extended trial at once, and it can be recovered" {
   with_trial_of(60, () => {
     run("bob", ["extend 2 600"])
-    restart(each(Stop.all))
+    restart(each(Stop.all), reconnect: ["bob"])
     expect outcome("bob", "extend 2 600") == "no_trial"
     expect listing("bob", "status") == ["confirmed revision 1", "reverted revision 2"]
     expect listing("bob", "recover 2") == ["+ interface wan disabled"]
@@ -1171,10 +1171,7 @@ fn cut_short(session: Str, text: Str, cut: Cut) {
       wait(30s)
       expect is_closed(session)
     }
-    :shut_down => {
-      send_sigterm()
-      start([])
-    }
+    :shut_down => restart(:shut_down)
   }
 
   wait(1s)
@@ -1317,8 +1314,7 @@ test "whatever fails, a trial that was acknowledged can be recovered after it en
       _ = add_bridge("bob", "dmz", none)
     })
 
-    power_loss()
-    start([])
+    restart(:lose_power)
     expect listing("cy", "recover 2")
       == ["- pool guests on lan from 192.168.1.100 to 192.168.1.199"]
     expect listing("cy", "show") == samples.home(["delete pool guests"]).lines()
@@ -1338,8 +1334,7 @@ test "on a disk with no room left, a trial can be confirmed or reverted, but no 
     run("bob", [declare, "set bridge dmz"])
     expect outcome("bob", each("commit", "trial 60")) == "not_saved"
 
-    power_loss()
-    start([])
+    restart(:lose_power)
     expect if verb == "confirm" { is_without_pool() } else { is_home() }
   })
 }
@@ -1374,8 +1369,7 @@ test "on a disk with no room left, the largest trial can be confirmed, or revert
     verb = each("confirm", "revert")
     run("ann", ["{verb} 2"])
 
-    power_loss()
-    start([])
+    restart(:lose_power)
     if verb == "confirm" {
       expect listing("bob", "status") == ["confirmed revision 2"]
       return
@@ -1427,7 +1421,7 @@ fn set_free(bytes: Int) {
 
 // Runs `scenario` on a new router that starts with that many bytes free.
 fn with_free(bytes: Int, scenario: fn()) {
-  scenarios.run(main, autostart: false, settings: ["--port", "8090"], () => {
+  with_server(autostart: false, () => {
     set_free(bytes)
     start([])
     scenario()
@@ -1444,8 +1438,7 @@ test "the largest trial can be ended on a small disk that something else has fil
     verb = each("confirm", "revert")
     run("ann", ["{verb} 2"])
 
-    kill()
-    start([])
+    restart(:kill)
     expect listing("bob", "status") == status_after(verb)
   })
 }
@@ -1484,8 +1477,7 @@ test "whatever was free at startup, a trial is refused or else can be ended on a
     run("bob", ["{verb} 2"])
 
     use_up_disk()
-    power_loss()
-    start([])
+    restart(:lose_power)
     expect listing("dee", "status") == status_after(verb)
   })
 }
@@ -1512,8 +1504,7 @@ test "4 MB is enough for the largest tree, however many trials came before" {
     wait(70s)
     for number in 2..=31 { run("ann", ["trial 600", "confirm {number}"]) }
 
-    kill()
-    start([])
+    restart(:kill)
     expect listing("bob", "status") == ["confirmed revision 31"]
   })
 }
@@ -1549,10 +1540,7 @@ fn play(round: Round) {
     :lapse => wait(3s)
     :lose_power | :break_disk => {
       if round is :break_disk { leave_in_doubt("ann", "confirm {number}") }
-      power_loss()
-      mend_disk()
-      start([])
-      close("ann")
+      restart(:lose_power, reconnect: ["ann"])
     }
   }
 }
@@ -1664,7 +1652,7 @@ fn released_file(release: Str, name: Str) -> List<u8> {
 
 // Runs `scenario` with the server stopped, on the data that a release left.
 fn with_data_of(release: Str, scenario: fn()) {
-  scenarios.run(main, autostart: false, settings: ["--port", "8090"], () => {
+  with_server(autostart: false, () => {
     for name in ["state.0", "state.1", "state.end", "state.repeats"] {
       write_file("data/{name}", released_file(release, name))
     }
@@ -1775,8 +1763,7 @@ test "whatever fails as the server starts on a full disk, nothing that a release
     status = leave_journal("7755d53", each(Ending.killed, Ending.unsealed))
     use_up_disk()
     simulate(() => start([]))
-    power_loss()
-    start([])
+    restart(:lose_power)
     expect_released_data("ann", status)
     set_free(1_300_000)
     expect_change_saved(4)
@@ -1784,7 +1771,7 @@ test "whatever fails as the server starts on a full disk, nothing that a release
 }
 
 test "a new router doesn't start on a disk with no room for a store" {
-  scenarios.run(main, autostart: false, settings: ["--port", "8090"], () => {
+  with_server(autostart: false, () => {
     use_up_disk()
     since = checkpoint()
     start([])
@@ -1797,8 +1784,7 @@ fn expect_change_saved(number: Int) {
   run("cy", ["set interface eth3"])
   expect send("cy", "trial 600") == "OK revision {number}"
   run("cy", ["confirm {number}"])
-  power_loss()
-  start([])
+  restart(:lose_power)
   expect listing("dee", "status") == ["confirmed revision {number}"]
   expect listing("dee", "show running").has("interface eth3")
 }
@@ -1824,8 +1810,7 @@ test "a trial that a kill ended can be recovered, though something else had fill
     commit_unrouted_home()
     run("ann", ["set interface eth2", "trial 600"])
     if each(false, true) { use_up_disk() }
-    kill()
-    start([])
+    restart(:kill)
     expect listing("bob", "status") == ["confirmed revision 1", "reverted revision 2"]
     expect listing("bob", "recover 2") == ["+ interface eth2"]
   })
@@ -1847,8 +1832,7 @@ test "with a block free or none, a change after an upgrade is saved just if a re
     expect send("ann", "commit")
       .starts_with(if can_save { "OK revision 4" } else { "ERR not_saved" })
 
-    stop_server(each(Stop.lose_power, Stop.shut_down))
-    start([])
+    restart(each(Stop.lose_power, Stop.shut_down))
     if not can_save { return expect_released_data("bob", status) }
     expect listing("bob", "status") == ["confirmed revision 4", "reverted revision 3"]
   })
@@ -1866,7 +1850,7 @@ test "wherever the disk breaks as room appears, nothing that a release saved is 
     answer = outcome("ann", "commit")
 
     use_up_disk()
-    restart_on_mended_disk(each(Stop.kill, Stop.lose_power))
+    restart(each(Stop.kill, Stop.lose_power), reconnect: ["bob"])
     expect_commit_as_answered(answer, status)
   })
 }
@@ -1887,8 +1871,7 @@ test "whatever fails as several people commit after an upgrade, nothing that was
     for session in ["ann", "cy"] { run(session, [declare_at_home, "set interface wan"]) }
     answers = simulate(() => tasks.map(["ann", "cy"], session => outcome(session, "commit")))
 
-    power_loss()
-    start([])
+    restart(:lose_power)
     expect answers.count(answer => answer == "OK") <= 1
     is_unsure = answers.any(answer => answer is "unsure" | "no reply")
     answer = if answers.has("OK") { "OK" } else if is_unsure { "unsure" } else { "not_saved" }
@@ -1916,13 +1899,6 @@ fn leave_in_doubt(session: Str, request: Str) {
   expect write_bytes(session, "", 1s).bytes().starts_with("ERR unsure")
 }
 
-fn restart_on_mended_disk(stop: Stop) {
-  stop_server(stop)
-  mend_disk()
-  start([])
-  for session in ["ann", "bob"] { close(session) }
-}
-
 test "a trial whose confirmation is in doubt ends on time, but isn't called reverted" {
   with_two_at_home(() => {
     home = listing("bob", "show running")
@@ -1935,7 +1911,7 @@ test "a trial whose confirmation is in doubt ends on time, but isn't called reve
     expect listing("bob", "status") == ["confirmed revision 1", "unsure revision 2"]
     expect listing("bob", "show running") == home
 
-    restart_on_mended_disk(:kill)
+    restart(:kill, reconnect: ["bob"])
     expect listing("bob", "status") == ["confirmed revision 2"]
   })
 }
@@ -1952,7 +1928,7 @@ test "a commit is in doubt until a later one is saved" {
     expect listing("bob", "status") == ["confirmed revision 1", "unsure revision 2"]
     expect send("ann", "commit") == "OK revision 2"
     expect listing("bob", "status") == ["confirmed revision 2"]
-    restart(each(Stop.all))
+    restart(each(Stop.all), reconnect: ["bob"])
     expect listing("bob", "status") == ["confirmed revision 2"]
   })
 }
@@ -1981,7 +1957,7 @@ test "a doubt ends if the store finishes a save whose task was stopped" {
 // that it was unsure. Returns whether it had said that.
 fn restart_as_foretold(stop: Stop) -> Bool {
   before = listing("earlier reader", "status")
-  restart_on_mended_disk(stop)
+  restart(stop)
   after = listing("later reader", "status")
   expect not after.any(line => line.starts_with("unsure"))
 
@@ -2103,8 +2079,7 @@ test "whatever fails as a revert races a confirmation, one that's acknowledged h
     })
 
     expect reverted is "OK" | "no_trial" | "no reply" or confirmed is "unsure" | "no reply"
-    power_loss()
-    start([])
+    restart(:lose_power)
     if confirmed == "OK" { expect listing("cy", "status") == status_after("confirm") }
     if reverted == "OK" { expect listing("cy", "status") == status_after("revert") }
   })
@@ -2159,7 +2134,7 @@ type Model {
   drafts: Map<Person, Draft> = Map(),
 }
 
-const sessions: List<Text> = ["ann", "bob", "reader"]
+const sessions: [Str] = ["ann", "bob", "reader"]
 const spare = "set bridge spare"
 const cut_lan = "set bridge lan disabled"
 const drop_route = "delete route 0.0.0.0/0"
@@ -2323,9 +2298,7 @@ fn Model.act(edit self, action: Action, turn: Int) {
       if @waits_left == 0 { @restore() }
     }
     :lose_power => {
-      power_loss()
-      start([])
-      for session in sessions { close(session) }
+      restart(:lose_power, reconnect: sessions)
       @drafts.clear()
       @restore()
     }
