@@ -43,14 +43,14 @@ fn listing(session: Str, request: Str) -> List<Text> {
   reply.lines().filter_map(line => Text(try line.strip_prefix("  ")))
 }
 
-// A session has to say this before it can commit. The address is on the home router's LAN.
+// A session has to say this before it can commit. The address is on either home's LAN.
 const declare = "operator 192.168.1.50"
 
-// This one is beyond the default route, so its owner needs none of the pools.
+// This one is beyond the routed home's default route, so its owner needs none of the pools.
 const declare_remote = "operator 8.8.8.8"
 
-// Runs `scenario` on a server whose confirmed tree is the home router.
-fn with_home(scenario: fn()) {
+// Runs `scenario` with the routed home as revision 1. No session that it uses has been opened.
+fn with_routed_home(scenario: fn()) {
   with_server(() => {
     for command in home_commands { run("installer", [command]) }
     run("installer", [declare, "commit"])
@@ -75,7 +75,7 @@ test "edits are private until they're committed" {
 // Returns all that Bob is told while Ann holds these edits, and does all but get them accepted.
 fn told_to_bob(anns_edits: [Text]) -> List<Text> {
   var replies = List<Text>()
-  with_home(() => {
+  with_routed_home(() => {
     run("ann", ["operator 8.8.8.8", "delete route 0.0.0.0/0"])  // So her commits are refused.
     for edit_command in anns_edits { run("ann", [edit_command]) }
     for request in bobs_requests {
@@ -167,7 +167,7 @@ test "a commit survives a power failure, and a candidate doesn't" {
 }
 
 test "an invalid candidate is refused with its problems, and can be mended" {
-  with_home(() => {
+  with_routed_home(() => {
     run("ann", ["delete interface wan"])
     expect send("ann", each("validate", "plan", "commit"))
       == "  route 0.0.0.0/0: there's no interface wan\nERR invalid the candidate has problems"
@@ -186,7 +186,7 @@ test "an invalid candidate is refused with its problems, and can be mended" {
 
 // ## Trials
 
-fn is_home() -> Bool { listing("reader", "show running") == samples.home().lines() }
+fn is_routed_home() -> Bool { listing("reader", "show running") == samples.home().lines() }
 
 // Sends a request, if there is one, and leaves it to wait for the disk.
 fn send_and_leave(session: Str, request: Str?) {
@@ -199,35 +199,29 @@ fn try_without_pool(session: Str) {
   expect send(session, "trial 60") == "OK revision 2"
 }
 
-// Runs `scenario` as that trial begins, on a server that's past its first minute. The store
-// rewrites its journal then, and on a slow disk that would hold up the whole server.
-fn with_later_trial(scenario: fn()) {
-  with_home(() => {
-    wait(70s)
-    try_without_pool("ann")
-    scenario()
-  })
-}
+// The store rewrites its journal a minute after the server starts. On a slow disk that would hold
+// up the whole server.
+fn wait_for_first_rewrite() { wait(70s) }
 
 test "an unconfirmed trial is undone after its session has vanished" {
-  with_home(() => {
+  with_routed_home(() => {
     try_without_pool("ann")
     close("ann")
     wait(58s)
     expect listing("bob", "status") == ["confirmed revision 1", "trial revision 2 reverts in 2 s"]
-    expect not is_home()
+    expect not is_routed_home()
     expect listing("bob", "plan revert")
       == ["add pool guests on lan from 192.168.1.100 to 192.168.1.199"]
 
     wait(2s)
-    expect is_home()
+    expect is_routed_home()
     expect listing("bob", "status") == ["confirmed revision 1", "reverted revision 2"]
     expect outcome("bob", "confirm 2") == "no_trial"
   })
 }
 
 test "during a trial, a session compares with the trial's tree, and is reached through it" {
-  with_home(() => {
+  with_routed_home(() => {
     run("ann", ["set bridge lan disabled", "trial 60", "delete route 0.0.0.0/0"])
     expect listing("ann", "diff") == ["- route 0.0.0.0/0 on wan via 203.0.113.1"]
     expect listing("ann", declare) == ["reached on wan via 203.0.113.1 by route 0.0.0.0/0"]
@@ -240,7 +234,7 @@ test "during a trial, a session compares with the trial's tree, and is reached t
 }
 
 test "the log says when a trial has lapsed, though nobody asks" {
-  with_home(() => {
+  with_routed_home(() => {
     try_without_pool("ann")
     since = checkpoint()
     wait(59s)
@@ -251,7 +245,7 @@ test "the log says when a trial has lapsed, though nobody asks" {
 }
 
 test "the log reports a lapse just once, even if a commit comes right after the deadline" {
-  with_home(() => {
+  with_routed_home(() => {
     try_without_pool("ann")
     run("bob", [declare])
     since = checkpoint()
@@ -264,7 +258,7 @@ test "the log reports a lapse just once, even if a commit comes right after the 
 }
 
 test "any session can confirm a trial, and then it stays" {
-  with_home(() => {
+  with_routed_home(() => {
     try_without_pool("ann")
     run("bob", ["confirm 2"])
     wait(2m)
@@ -293,37 +287,39 @@ fn restart(stop: Stop, reconnect: [Str] = []) {
 }
 
 test "a restart ends a trial at once" {
-  with_home(() => {
+  with_routed_home(() => {
     try_without_pool("ann")
     restart(each(Stop.all))
-    expect is_home()
+    expect is_routed_home()
     expect outcome("bob", "confirm 2") == "no_trial"
     expect send("bob", "trial 60") == "OK revision 3"
   })
 }
 
 test "a trial ends on time though the disk is full, or the date is changed" {
-  with_home(() => {
+  with_routed_home(() => {
     try_without_pool("ann")
     set_disk_fault(:full)
     expect outcome("ann", "confirm 2") == "not_saved"
     move_clock(each(-24h, 24h))
-    expect not is_home()
+    expect not is_routed_home()
     wait(1m)
-    expect is_home()
+    expect is_routed_home()
   })
 }
 
 test "a trial ends on time though the disk has stopped answering" {
-  with_later_trial(() => {
+  with_routed_home(() => {
+    wait_for_first_rewrite()
+    try_without_pool("ann")
     set_disk_fault(:slow(5m))
     wait(62s)
-    expect is_home()
+    expect is_routed_home()
   })
 }
 
 test "a session can go on from its own trial, however that ended" {
-  with_home(() => {
+  with_routed_home(() => {
     try_without_pool("ann")
     run("bob", ["{each("confirm", "revert")} 2"])
     run("ann", ["set bridge dmz", "trial 60", "revert 3", declare_remote, "commit"])
@@ -332,7 +328,7 @@ test "a session can go on from its own trial, however that ended" {
 }
 
 test "a session that tries the running tree without editing it goes on following" {
-  with_home(() => {
+  with_routed_home(() => {
     run("ann", ["trial 60", "revert 2"])
     run("bob", [declare, "set bridge spare", "commit"])
     expect listing("ann", "diff") == []
@@ -341,7 +337,7 @@ test "a session that tries the running tree without editing it goes on following
 }
 
 test "confirming keeps the edits made since, and otherwise goes back to following" {
-  with_home(() => {
+  with_routed_home(() => {
     try_without_pool("ann")
     run("ann", ["set bridge dmz", "confirm 2"])
     expect listing("ann", "diff") == ["+ bridge dmz"]
@@ -353,7 +349,7 @@ test "confirming keeps the edits made since, and otherwise goes back to followin
 }
 
 test "a confirmation that's still being saved at the deadline never looks reverted" {
-  with_home(() => {
+  with_routed_home(() => {
     try_without_pool("ann")
     wait(59s)
     set_disk_fault(:slow(2s))
@@ -361,7 +357,7 @@ test "a confirmation that's still being saved at the deadline never looks revert
       () => outcome("ann", "confirm 2"),
       () => {
         wait(1500ms)
-        is_home()
+        is_routed_home()
       },
     )
     expect confirmed == "OK" and not looked_reverted
@@ -369,7 +365,9 @@ test "a confirmation that's still being saved at the deadline never looks revert
 }
 
 test "a slow confirmation never looks reverted, if its session has gone or a second is refused" {
-  with_later_trial(() => {
+  with_routed_home(() => {
+    wait_for_first_rewrite()
+    try_without_pool("ann")
     wait(57s)
     set_disk_fault(:slow(8s))
     send_and_leave("ann", "confirm 2")
@@ -381,7 +379,9 @@ test "a slow confirmation never looks reverted, if its session has gone or a sec
 }
 
 test "a trial can't be recovered while its confirmation is still being saved" {
-  with_later_trial(() => {
+  with_routed_home(() => {
+    wait_for_first_rewrite()
+    try_without_pool("ann")
     wait(57s)
     set_disk_fault(:slow(8s))
     send_and_leave("ann", "confirm 2")
@@ -391,7 +391,9 @@ test "a trial can't be recovered while its confirmation is still being saved" {
 }
 
 test "a shutdown that overtakes a confirmation doesn't make it look reverted" {
-  with_later_trial(() => {
+  with_routed_home(() => {
+    wait_for_first_rewrite()
+    try_without_pool("ann")
     wait(58s)
     set_disk_fault(:slow(10s))
     send_and_leave("ann", "confirm 2")
@@ -407,7 +409,9 @@ test "a shutdown that overtakes a confirmation doesn't make it look reverted" {
 }
 
 test "however the server stops during a confirmation, what it told others holds after a restart" {
-  with_later_trial(() => {
+  with_routed_home(() => {
+    wait_for_first_rewrite()
+    try_without_pool("ann")
     requests = "{each("status", "show running", "show", "revert 2")}\nstatus\n"
     sync_time = each(5s, 20s)
     wait(58s)
@@ -428,7 +432,9 @@ test "however the server stops during a confirmation, what it told others holds 
 }
 
 test "whatever fails as a confirmation meets the deadline, nobody sees the trial come back" {
-  with_later_trial(() => {
+  with_routed_home(() => {
+    wait_for_first_rewrite()
+    try_without_pool("ann")
     wait(59s)
     set_disk_fault(:slow(2s))
     since = checkpoint()
@@ -446,12 +452,12 @@ test "whatever fails as a confirmation meets the deadline, nobody sees the trial
 
     set_disk_fault(:ok)
     wait(10s)
-    expect seen != "  confirmed revision 1\n  reverted revision 2\nOK" or is_home()
+    expect seen != "  confirmed revision 1\n  reverted revision 2\nOK" or is_routed_home()
   })
 }
 
 test "when a confirm, a revert and the deadline race, the router does what it replied" {
-  with_home(() => {
+  with_routed_home(() => {
     try_without_pool("ann")
     is_at_deadline = each(false, true)
     wait(if is_at_deadline { 59_899ms } else { 50s })  // The trial's reply took 100 ms.
@@ -463,7 +469,7 @@ test "when a confirm, a revert and the deadline race, the router does what it re
     expect outcomes.sorted() == ["OK", "no_trial"] or both_were_late
 
     wait(1m)
-    expect is_home() == (outcomes[0] != "OK")
+    expect is_routed_home() == (outcomes[0] != "OK")
   })
 }
 
@@ -483,12 +489,12 @@ test "a countdown has to be from a second to a day" {
 // ## Lockouts
 
 test "a change that removes the route to the operator is accepted only as a trial" {
-  with_home(() => {
+  with_routed_home(() => {
     expect listing("ann", declare) == ["reached on lan directly"]
     run("ann", ["set bridge lan address 10.0.0.1/24"])
     run("ann", ["set pool guests on lan from 10.0.0.100 to 10.0.0.199"])
     expect outcome("ann", "commit") == "needs_trial"
-    expect is_home()
+    expect is_routed_home()
 
     expect send("ann", "trial 60") == "OK revision 2"
     run("ann-at-her-new-address", ["confirm 2"])
@@ -497,17 +503,17 @@ test "a change that removes the route to the operator is accepted only as a tria
 }
 
 test "a reverted trial doesn't clear the way for a plain commit" {
-  with_home(() => {
+  with_routed_home(() => {
     run("ann", [declare, "set bridge lan disabled", "trial 1"])
     expect outcome("ann", "commit") == "trial_pending"
     wait(1s)
     expect outcome("ann", "commit") == "needs_trial"
-    expect is_home()
+    expect is_routed_home()
   })
 }
 
 test "each session has to declare its own address before it can commit" {
-  with_home(() => {
+  with_routed_home(() => {
     run("ann", ["delete route 0.0.0.0/0"])
     expect outcome("ann", "operator 127.0.0.1") == "reserved"
     expect outcome("ann", "commit") == "no_operator"
@@ -532,7 +538,7 @@ fn commit_unrouted_home() {
   expect send("ann", "commit") == "OK revision 1"
 }
 
-// Runs `scenario` on a home router with no default route, which Ann has just set up from its LAN.
+// Runs `scenario` with the unrouted home as revision 1, and Ann still connected from its LAN.
 fn with_unrouted_home(scenario: fn()) {
   with_server(() => {
     commit_unrouted_home()
@@ -650,18 +656,9 @@ test "no pool is protected for an address that's reached through a gateway" {
 
 // ## Recovering a trial
 
-const declare_at_home = "operator 192.168.1.120"
-
-// Runs `scenario` on the unrouted home router, with Bob on its LAN too.
-fn with_two_at_home(scenario: fn()) {
-  with_unrouted_home(() => {
-    run("bob", [declare_at_home])
-    scenario()
-  })
-}
-
 test "a trial that cut its owner off can be recovered, without the edits made since it began" {
-  with_two_at_home(() => {
+  with_unrouted_home(() => {
+    run("bob", [declare])
     run("ann", [
       "set bridge lan address 10.0.0.1/24",
       "set pool home on lan from 10.0.0.100 to 10.0.0.199",
@@ -690,15 +687,15 @@ test "a trial that cut its owner off can be recovered, without the edits made si
 }
 
 test "a trial that a restart ended is kept through commits and restarts, and can be updated" {
-  with_two_at_home(() => {
+  with_unrouted_home(() => {
     stop = each(Stop.all)
     run("ann", ["set interface wan disabled", "trial 600"])
     restart(stop, reconnect: ["ann"])
-    run("ann", [declare_at_home, "set interface eth2"])
+    run("ann", [declare, "set interface eth2"])
     expect send("ann", "commit") == "OK revision 3"
-    restart(stop, reconnect: ["ann", "bob"])
+    restart(stop, reconnect: ["ann"])
 
-    run("ann", [declare_at_home])
+    run("ann", [declare])
     expect listing("ann", "status") == ["confirmed revision 3", "reverted revision 2"]
     expect listing("ann", "recover 2") == ["+ interface wan disabled"]
     expect outcome("ann", "commit") == "stale"
@@ -712,7 +709,7 @@ test "a trial that a restart ended is kept through commits and restarts, and can
 }
 
 test "a trial is kept through any number of commits, and only until the next trial" {
-  with_home(() => {
+  with_routed_home(() => {
     try_without_pool("ann")
     match each(0..3) {
       0 => run("ann", ["revert 2"])
@@ -737,7 +734,7 @@ test "a trial is kept through any number of commits, and only until the next tri
 }
 
 test "any number of sessions can recover a trial, and nobody else sees it" {
-  with_home(() => {
+  with_routed_home(() => {
     try_without_pool("ann")
     expect outcome("bob", "recover 2") == "not_kept"
     run("ann", ["revert 2"])
@@ -753,7 +750,7 @@ test "any number of sessions can recover a trial, and nobody else sees it" {
 }
 
 test "a refused recovery leaves my edits, and a refused trial leaves the one that's kept" {
-  with_home(() => {
+  with_routed_home(() => {
     expect outcome("bob", "recover {each(0, 1)}") == "not_kept"
     try_without_pool("ann")
     run("bob", ["revert 2", "delete bridge lan"])
@@ -774,7 +771,8 @@ const narrow_pool = "pool home on lan from 192.168.1.100 to 192.168.1.150"
 const default_route = "route 0.0.0.0/0 on wan via 203.0.113.1"
 
 test "an update keeps my edits when someone else has committed first" {
-  with_two_at_home(() => {
+  with_unrouted_home(() => {
+    run("bob", [declare])
     run("ann", ["set {default_route}"])
     run("bob", ["set {narrow_pool}"])
     expect send("bob", "commit") == "OK revision 2"
@@ -790,7 +788,8 @@ test "an update keeps my edits when someone else has committed first" {
 }
 
 test "an update combines the settings of an interface or a bridge that both sides hold" {
-  with_two_at_home(() => {
+  with_unrouted_home(() => {
+    run("bob", [declare])
     run("ann", ["set interface wan disabled", "set bridge guest"])
     addresses = ["interface wan address 203.0.113.6/24", "bridge guest address 10.9.0.1/24"]
     run("bob", ["set {addresses[0]}", "set {addresses[1]}", "commit"])
@@ -800,7 +799,8 @@ test "an update combines the settings of an interface or a bridge that both side
 }
 
 test "an update lists its conflicts and changes nothing, until I choose a side" {
-  with_two_at_home(() => {
+  with_unrouted_home(() => {
+    run("bob", [declare])
     run("ann", ["set {narrow_pool}", "delete interface wan", "set interface eth2"])
     run("bob", ["set pool home on lan from 192.168.1.100 to 192.168.1.120"])
     run("bob", ["set interface wan disabled", "set interface eth3", "commit"])
@@ -827,7 +827,8 @@ test "an update lists its conflicts and changes nothing, until I choose a side" 
 }
 
 test "what an update gives me can be invalid, or need a trial" {
-  with_two_at_home(() => {
+  with_unrouted_home(() => {
+    run("bob", [declare])
     run("ann", ["set pool spare on lan from 192.168.1.20 to 192.168.1.29"])
     expect send("ann", "commit") == "OK revision 2"
     run("ann", ["delete pool home", "set {default_route}"])
@@ -843,8 +844,8 @@ test "what an update gives me can be invalid, or need a trial" {
 }
 
 test "an update waits for a trial to end, and leaves out one that was reverted" {
-  with_two_at_home(() => {
-    run("bob", ["set interface wan disabled"])
+  with_unrouted_home(() => {
+    run("bob", [declare, "set interface wan disabled"])
     expect send("bob", "trial 60") == "OK revision 2"
     run("ann", ["set interface eth2"])
     for session in ["ann", "bob", "cy"] {
@@ -861,7 +862,8 @@ test "an update waits for a trial to end, and leaves out one that was reverted" 
 }
 
 test "my own trial is my start only if it was confirmed, however many have come since" {
-  with_two_at_home(() => {
+  with_unrouted_home(() => {
+    run("bob", [declare])
     run("ann", ["set interface eth2", "trial 60", "set interface eth3"])
     is_confirmed = each(false, true)
     if is_confirmed {
@@ -884,7 +886,8 @@ test "my own trial is my start only if it was confirmed, however many have come 
 }
 
 test "a session follows the running tree after an update that leaves no differences" {
-  with_two_at_home(() => {
+  with_unrouted_home(() => {
+    run("bob", [declare])
     if each(false, true) { run("ann", ["set interface eth2"]) }
     run("bob", ["set interface eth2", "commit"])
     expect send("ann", "update") == "OK"
@@ -912,17 +915,15 @@ test "sessions that update and commit at once all get their edits in" {
 
 fn time_left(seconds: Int) -> Text { "trial revision 2 reverts in {seconds} s" }
 
-// Runs `scenario` as Ann's trial of revision 2, with no uplink, begins.
-fn with_trial_of(seconds: Int, scenario: fn()) {
-  with_unrouted_home(() => {
-    run("ann", ["set interface wan disabled"])
-    expect send("ann", "trial {seconds}") == "OK revision 2"
-    scenario()
-  })
+// Puts revision 2, in which wan is disabled, on trial.
+fn try_without_uplink(session: Str, seconds: Int) {
+  run(session, ["set interface wan disabled"])
+  expect send(session, "trial {seconds}") == "OK revision 2"
 }
 
 test "an extension counts from now, and every session sees it" {
-  with_trial_of(60, () => {
+  with_unrouted_home(() => {
+    try_without_uplink("ann", 60)
     expect send("ann", "extend 2 600") == "  trial revision 2 reverts in 600 s\nOK"
     expect listing("bob", "status") == ["confirmed revision 1", time_left(600)]
     expect listing("ann", "extend 2 600") == [time_left(600)]
@@ -931,7 +932,8 @@ test "an extension counts from now, and every session sees it" {
 }
 
 test "any session can extend a trial, and confirm it after its first deadline" {
-  with_trial_of(3, () => {
+  with_unrouted_home(() => {
+    try_without_uplink("ann", 3)
     close("ann")
     run("bob", ["extend 2 60"])
     wait(4s)
@@ -943,7 +945,8 @@ test "any session can extend a trial, and confirm it after its first deadline" {
 
 test "an extension never shortens a trial, whether it began with longer or was extended" {
   is_extended = each(false, true)
-  with_trial_of(if is_extended { 1 } else { 600 }, () => {
+  with_unrouted_home(() => {
+    try_without_uplink("ann", if is_extended { 1 } else { 600 })
     if is_extended { run("bob", ["extend 2 600"]) }
     expect listing("ann", "extend 2 1") == [time_left(600)]
     wait(2s)
@@ -986,7 +989,8 @@ test "extending changes no tree or candidate, and uses no revision number" {
 }
 
 test "an extended trial can be reverted and recovered, before its first deadline or after" {
-  with_trial_of(60, () => {
+  with_unrouted_home(() => {
+    try_without_uplink("ann", 60)
     run("ann", ["extend 2 600"])
     if each(false, true) { wait(2m) }
     run("ann", ["revert 2"])
@@ -997,7 +1001,8 @@ test "an extended trial can be reverted and recovered, before its first deadline
 }
 
 test "an extended trial keeps other changes out until its new deadline, and lapses then" {
-  with_trial_of(3, () => {
+  with_unrouted_home(() => {
+    try_without_uplink("ann", 3)
     since = checkpoint()
     run("bob", ["extend 2 10"])
     wait(9s)
@@ -1017,7 +1022,8 @@ test "an extended trial keeps other changes out until its new deadline, and laps
 }
 
 test "a trial can be extended again and again, for more than a day in all" {
-  with_trial_of(60, () => {
+  with_unrouted_home(() => {
+    try_without_uplink("ann", 60)
     for day in 0..3 {
       expect listing("visitor{day}", "extend 2 86400") == [time_left(86_400)]
       wait(23h, jumps: 10)
@@ -1028,7 +1034,8 @@ test "a trial can be extended again and again, for more than a day in all" {
 }
 
 test "a restart ends an extended trial at once, and it can be recovered" {
-  with_trial_of(60, () => {
+  with_unrouted_home(() => {
+    try_without_uplink("ann", 60)
     run("bob", ["extend 2 600"])
     restart(each(Stop.all), reconnect: ["bob"])
     expect outcome("bob", "extend 2 600") == "no_trial"
@@ -1038,7 +1045,9 @@ test "a restart ends an extended trial at once, and it can be recovered" {
 }
 
 test "a trial is extended at once, and ends on time, though the disk is full or has hung" {
-  with_later_trial(() => {
+  with_routed_home(() => {
+    wait_for_first_rewrite()
+    try_without_pool("ann")
     set_disk_fault(each(:slow(5m), :full))
     send_and_leave("early", each(none, "trial 60"))
     wait(58s)
@@ -1046,12 +1055,14 @@ test "a trial is extended at once, and ends on time, though the disk is full or 
     wait(29s)
     expect listing("cy", "status") == ["confirmed revision 1", time_left(1)]
     wait(2s)
-    expect is_home()
+    expect is_routed_home()
   })
 }
 
 test "a confirmation that's still being saved at the new deadline never looks reverted" {
-  with_later_trial(() => {
+  with_routed_home(() => {
+    wait_for_first_rewrite()
+    try_without_pool("ann")
     run("bob", ["extend 2 90"])
     wait(87s)
     set_disk_fault(:slow(8s))
@@ -1062,7 +1073,8 @@ test "a confirmation that's still being saved at the new deadline never looks re
 }
 
 test "of the sessions that extend at once, the longest wins" {
-  with_trial_of(60, () => {
+  with_unrouted_home(() => {
+    try_without_uplink("ann", 60)
     asked = [300, 900, 5]
     replies = simulate(only: [], () => {
       sim.set_max_delay(1ms)
@@ -1077,7 +1089,7 @@ test "of the sessions that extend at once, the longest wins" {
 }
 
 test "when an extension, a commit and the deadline race, the router does what it replied" {
-  with_home(() => {
+  with_routed_home(() => {
     run("bob", [declare, "set bridge dmz"])
     try_without_pool("ann")
     wait(59_900ms - each(5ms, 10ms, 20ms, 30ms))  // The trial's reply took 100 ms.
@@ -1136,7 +1148,7 @@ test "a line can have 1,024 bytes, and no part of a longer one runs" {
 }
 
 test "a trial's reply doesn't wait for the requests behind it" {
-  with_home(() => {
+  with_routed_home(() => {
     set_disk_fault(:slow(4s))
     requests = "delete pool guests\ntrial 60\n{each("confirm 2", "revert 2\ntrial 60")}\n"
     expect write_bytes("ann", requests, 6s).bytes() == "OK\nOK revision 2\n"
@@ -1152,7 +1164,7 @@ fn send_part(session: Str, text: Str) {
 fn is_closed(session: Str) -> Bool { write_bytes(session, "", 100ms).is_closed() }
 
 test "a request doesn't run until its line has ended" {
-  with_home(() => {
+  with_routed_home(() => {
     send_part("ann", "delete interface wan")
     wait(25s)
     run("ann", [" address"])
@@ -1178,7 +1190,7 @@ fn cut_short(session: Str, text: Str, cut: Cut) {
 }
 
 test "a commit or a trial that's cut short doesn't run" {
-  with_home(() => {
+  with_routed_home(() => {
     run("ann", [declare_remote, "delete pool guests"])
     cut_short("ann", each("commit", "commit\r", "trial 600"), each(Cut.all))
     expect listing("bob", "status") == ["confirmed revision 1"]
@@ -1187,7 +1199,7 @@ test "a commit or a trial that's cut short doesn't run" {
 }
 
 test "a confirm or a revert that's cut short doesn't run" {
-  with_home(() => {
+  with_routed_home(() => {
     try_without_pool("ann")
     cut_short("ann", each("confirm 2", "revert 2"), each(Cut.hang_up, Cut.stall))
     expect listing("bob", "status")[0] == "confirmed revision 1"
@@ -1211,15 +1223,15 @@ test "a candidate lasts through 30 idle minutes, counted from the latest request
 }
 
 test "a trial outlasts its idle session, and can still be confirmed or lapse" {
-  with_home(() => {
+  with_routed_home(() => {
     run("ann", ["delete pool guests", "trial 3600"])
     wait(59m, jumps: 10)
-    expect is_closed("ann") and not is_home()
+    expect is_closed("ann") and not is_routed_home()
 
     is_confirmed = each(false, true)
     if is_confirmed { run("bob", ["confirm 2"]) }
     wait(1m)
-    expect is_home() != is_confirmed
+    expect is_routed_home() != is_confirmed
   })
 }
 
@@ -1232,59 +1244,59 @@ fn is_without_pool() -> Bool {
 }
 
 test "whatever fails, a commit happens whole or not at all, and an acknowledged one is kept" {
-  with_home(() => {
+  with_routed_home(() => {
     run("ann", [declare_remote, "delete pool guests"])
     committed = simulate(() => outcome("ann", "commit"))
     match committed {
       "OK" => expect is_without_pool()
-      "not_saved" => expect is_home()
+      "not_saved" => expect is_routed_home()
       else => {
         expect committed is "unsure" | "no reply"
-        expect is_without_pool() or is_home()
+        expect is_without_pool() or is_routed_home()
       }
     }
   })
 }
 
 test "whatever fails, an unconfirmed trial is gone by its deadline" {
-  with_home(() => {
+  with_routed_home(() => {
     run("ann", ["delete pool guests"])
     simulate(() => {
       _ = send("ann", "trial 2")
       wait(3s)
     })
 
-    expect is_home()
+    expect is_routed_home()
   })
 }
 
 test "whatever fails, an extended trial is gone by its new deadline" {
-  with_home(() => {
+  with_routed_home(() => {
     run("ann", ["delete pool guests", "trial 2"])
     simulate(() => {
       _ = send("ann", "extend 2 4")
       wait(5s)
     })
 
-    expect is_home()
+    expect is_routed_home()
   })
 }
 
 test "whatever fails, an acknowledged confirmation is kept, and a refused one isn't" {
-  with_home(() => {
+  with_routed_home(() => {
     try_without_pool("ann")
     confirmed = simulate(() => outcome("ann", "confirm 2"))
     wait(1m)
     match confirmed {
       "OK" => expect is_without_pool()
-      "not_saved" | "no_trial" => expect is_home()
-      else => expect is_without_pool() or is_home()
+      "not_saved" | "no_trial" => expect is_routed_home()
+      else => expect is_without_pool() or is_routed_home()
     }
   })
 }
 
 test "whatever fails, an acknowledged revert holds, and the trial is gone by its deadline" {
-  with_home(() => {
+  with_routed_home(() => {
     try_without_pool("ann")
     reverted = simulate(() => {
       answer = outcome("ann", "revert 2")
@@ -1294,19 +1306,19 @@ test "whatever fails, an acknowledged revert holds, and the trial is gone by its
 
     expect reverted is "OK" | "no_trial" | "no reply"
     if reverted is "OK" | "no_trial" {
-      expect is_home()
+      expect is_routed_home()
       expect outcome("bob", "confirm 2") == "no_trial"
     }
 
     wait(1m)
-    expect is_home()
+    expect is_routed_home()
     expect send("cy", "trial 60") == "OK revision 3"
   })
 }
 
 test "whatever fails, a trial that was acknowledged can be recovered after it ends" {
   set_time_limit(120s)
-  with_home(() => {
+  with_routed_home(() => {
     try_without_pool("ann")
     is_reverted = each(false, true)
     simulate(() => {
@@ -1325,7 +1337,7 @@ test "whatever fails, a trial that was acknowledged can be recovered after it en
 fn use_up_disk() { set_free(0) }
 
 test "on a disk with no room left, a trial can be confirmed or reverted, but no other begins" {
-  with_home(() => {
+  with_routed_home(() => {
     try_without_pool("ann")
     use_up_disk()
     verb = each("confirm", "revert")
@@ -1335,7 +1347,7 @@ test "on a disk with no room left, a trial can be confirmed or reverted, but no 
     expect outcome("bob", each("commit", "trial 60")) == "not_saved"
 
     restart(:lose_power)
-    expect if verb == "confirm" { is_without_pool() } else { is_home() }
+    expect if verb == "confirm" { is_without_pool() } else { is_routed_home() }
   })
 }
 
@@ -1381,7 +1393,7 @@ test "on a disk with no room left, the largest trial can be confirmed, or revert
 }
 
 test "a trial that lapsed on a full disk doesn't come back when there's room" {
-  with_home(() => {
+  with_routed_home(() => {
     try_without_pool("ann")
     set_disk_fault(:full)
     wait(1m)
@@ -1389,21 +1401,23 @@ test "a trial that lapsed on a full disk doesn't come back when there's room" {
 
     set_disk_fault(:ok)
     wait(10s)
-    expect is_home()
+    expect is_routed_home()
     expect outcome("ann", "confirm 2") == "no_trial"
     expect send("ann", "trial 60") == "OK revision 3"
   })
 }
 
 test "after a deadline, a request that saves nothing never touches the disk or waits for it" {
-  with_later_trial(() => {
+  with_routed_home(() => {
+    wait_for_first_rewrite()
+    try_without_pool("ann")
     set_disk_fault(each(:slow(5m), :full, :error))
     send_and_leave("early", each(none, "revert 2", "confirm 1"))
     wait(62s)
     send_and_leave("late", each(none, "confirm 2", "revert 2", "trial 60"))
 
     since = checkpoint()
-    expect is_home()
+    expect is_routed_home()
     expect listing("ann", "status") == ["confirmed revision 1", "reverted revision 2"]
     run("ann", [declare, "set bridge dmz", "show", "validate", "diff", "plan", "plan revert"])
     run("ann", ["update", "discard", "recover 2", "quit"])
@@ -1501,7 +1515,7 @@ test "4 MB is enough for the largest tree, however many trials came before" {
   set_time_limit(120s)
   with_free(4 * mb, () => {
     commit_tree_of(largest)
-    wait(70s)
+    wait_for_first_rewrite()
     for number in 2..=31 { run("ann", ["trial 600", "confirm {number}"]) }
 
     restart(:kill)
@@ -1628,7 +1642,7 @@ test "making room never holds up an extension" {
     rounds = each(0..3)
     for _ in 0..rounds { play(:confirm) }
     run("ann", ["trial 600"])
-    wait(70s)  // The store rewrites its journal in this time, as it always has.
+    wait_for_first_rewrite()
 
     set_disk_fault(:slow(5m), optional: true)
     for _ in 0..5 {
@@ -1827,7 +1841,7 @@ test "with a block free or none, a change after an upgrade is saved just if a re
     start([])
     wait(each(0s, 130s))  // The store rewrites its journal in this time, if it can.
 
-    run("ann", [declare_at_home, "set interface eth3"])
+    run("ann", [declare, "set interface eth3"])
     can_save = free > 0 and ending is :unsealed_and_long
     expect send("ann", "commit")
       .starts_with(if can_save { "OK revision 4" } else { "ERR not_saved" })
@@ -1845,7 +1859,7 @@ test "wherever the disk breaks as room appears, nothing that a release saved is 
     use_up_disk()
     start([])
     set_free(mb)
-    for session in ["ann", "bob"] { run(session, [declare_at_home]) }
+    for session in ["ann", "bob"] { run(session, [declare]) }
     break_disk(after: each(0..30))
     answer = outcome("ann", "commit")
 
@@ -1868,7 +1882,7 @@ test "whatever fails as several people commit after an upgrade, nothing that was
     use_up_disk()
     start([])
     set_free(mb)
-    for session in ["ann", "cy"] { run(session, [declare_at_home, "set interface wan"]) }
+    for session in ["ann", "cy"] { run(session, [declare, "set interface wan"]) }
     answers = simulate(() => tasks.map(["ann", "cy"], session => outcome(session, "commit")))
 
     restart(:lose_power)
@@ -1900,7 +1914,8 @@ fn leave_in_doubt(session: Str, request: Str) {
 }
 
 test "a trial whose confirmation is in doubt ends on time, but isn't called reverted" {
-  with_two_at_home(() => {
+  with_unrouted_home(() => {
+    run("bob", [declare])
     home = listing("bob", "show running")
     run("ann", ["set bridge lan disabled", "trial 3"])
     leave_in_doubt("ann", "confirm 2")
@@ -1917,7 +1932,8 @@ test "a trial whose confirmation is in doubt ends on time, but isn't called reve
 }
 
 test "a commit is in doubt until a later one is saved" {
-  with_two_at_home(() => {
+  with_unrouted_home(() => {
+    run("bob", [declare])
     run("ann", ["set interface eth2"])
     leave_in_doubt("ann", "commit")
     expect outcome("ann", "commit") == "not_saved"
@@ -1934,7 +1950,8 @@ test "a commit is in doubt until a later one is saved" {
 }
 
 test "a doubt about a confirmation ends once the trial's end is saved, either way" {
-  with_trial_of(60, () => {
+  with_unrouted_home(() => {
+    try_without_uplink("ann", 60)
     leave_in_doubt("ann", "confirm 2")
     mend_disk()
     ending = each(none, "confirm", "revert")
@@ -1945,7 +1962,8 @@ test "a doubt about a confirmation ends once the trial's end is saved, either wa
 }
 
 test "a doubt ends if the store finishes a save whose task was stopped" {
-  with_trial_of(60, () => {
+  with_unrouted_home(() => {
+    try_without_uplink("ann", 60)
     answer =
       simulate(replay: "task_panic(Disk.sync_yielding, 1)", () => outcome("ann", "confirm 2"))
     wait(2s)
@@ -1969,7 +1987,8 @@ fn restart_as_foretold(stop: Stop) -> Bool {
 
 test "wherever the disk breaks, status gives what a restart would load, or says that it's unsure" {
   set_time_limit(120s)
-  with_two_at_home(() => {
+  with_unrouted_home(() => {
+    run("bob", [declare])
     request = each("commit", "trial 2", "confirm 2", "revert 2")
     run("ann", ["set interface eth2"])
     if request is "confirm 2" | "revert 2" { run("ann", ["trial 2"]) }
@@ -1989,7 +2008,8 @@ test "wherever the disk breaks, status gives what a restart would load, or says 
 }
 
 test "whatever fails as several people save at once, status foretells a restart or is unsure" {
-  with_two_at_home(() => {
+  with_unrouted_home(() => {
+    run("bob", [declare])
     run("ann", ["trial 2"])
     simulate(() => {
       _ = tasks.all(() => send("ann", "confirm 2"), () => send("bob", "commit"))
@@ -2003,7 +2023,8 @@ test "whatever fails as several people save at once, status foretells a restart 
 // ## Reverting on a poor disk
 
 test "a trial can be reverted though every sync fails" {
-  with_two_at_home(() => {
+  with_unrouted_home(() => {
+    run("bob", [declare])
     home = listing("bob", "show running")
     run("ann", ["set bridge lan disabled", "trial 86400"])
     set_disk_fault(:error)
@@ -2037,14 +2058,16 @@ fn cause(trouble: Trouble) {
 }
 
 test "whatever is wrong with the disk, a revert takes effect at once, and for good" {
-  with_later_trial(() => {
+  with_routed_home(() => {
+    wait_for_first_rewrite()
+    try_without_pool("ann")
     if each(false, true) { run("bob", ["extend 2 86400"]) }
     cause(each(Trouble.all))
     expect outcome("bob", "revert 1") == "no_trial"
     expect write_bytes("bob", "revert 2\n", 100ms).bytes() == "OK\n"
     for pause in [0s, 2s] {
       wait(pause)
-      expect is_home()
+      expect is_routed_home()
       expect listing("cy", "status") == status_after("revert")
       for request in ["confirm 2", "extend 2 600"] { expect outcome("ann", request) == "no_trial" }
     }
@@ -2057,7 +2080,9 @@ test "whatever is wrong with the disk, a revert takes effect at once, and for go
 }
 
 test "a revert waits for a confirmation that's being saved, and goes by how that ends" {
-  with_later_trial(() => {
+  with_routed_home(() => {
+    wait_for_first_rewrite()
+    try_without_pool("ann")
     set_disk_fault(:slow(2s))
     send_and_leave("ann", "confirm 2")
     expect write_bytes("bob", "revert 2\n", 100ms).bytes() == ""
@@ -2072,7 +2097,8 @@ test "a revert waits for a confirmation that's being saved, and goes by how that
 }
 
 test "whatever fails as a revert races a confirmation, one that's acknowledged holds" {
-  with_two_at_home(() => {
+  with_unrouted_home(() => {
+    run("bob", [declare])
     run("ann", ["trial 60"])
     (confirmed, reverted) = simulate(() => {
       tasks.all(() => outcome("ann", "confirm 2"), () => outcome("bob", "revert 2"))
@@ -2114,7 +2140,7 @@ type Action =
 
 type Actions = List<Action> where it.size <= 14
 
-// A tree is the commands that make it out of the home router.
+// A tree is the commands that make it out of the routed home.
 data Version { number: Int, commands: List<Text> }
 
 // What the trial that's running means to a draft.
@@ -2306,7 +2332,7 @@ fn Model.act(edit self, action: Action, turn: Int) {
 }
 
 fn expect_agreement(actions: [Action]) {
-  with_home(() => {
+  with_routed_home(() => {
     for session in sessions { run(session, ["status"]) }  // This opens its connection.
     var model = Model {}
     for turn, action in actions {
