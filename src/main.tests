@@ -6,56 +6,27 @@ import server/scenarios {
   checkpoint, close, kill, move_clock, power_loss, remove_file, send_sigterm, set_disk_fault, start,
   wait, write_bytes, write_file,
 }
-import ./samples { home_commands }
+import ./samples
+import ./scenes/helpers/bridges { Receipt, add_bridge }
+import ./scenes/helpers/client {
+  listing, outcome, run, send, send_and_leave, status_after, time_left,
+}
+import ./scenes/helpers/disk {
+  Trouble, break_disk, cause, leave_in_doubt, mb, mend_disk, set_free, use_up_disk,
+  wait_for_first_rewrite, with_free,
+}
+import ./scenes/helpers/restarts { Stop, restart, restart_as_foretold, stop_server }
+import ./scenes/helpers/routers {
+  commit_tree_of, commit_unrouted_home, declare, declare_remote, is_routed_home, is_without_pool,
+  largest, try_without_pool, try_without_uplink, unrouted_home, with_routed_home,
+  with_unrouted_home,
+}
 
 with scenarios
 
 // Runs `scenario` on a new router. Without `autostart`, it has to call `start` itself.
-fn with_server(autostart: Bool = true, scenario: fn()) {
+pub fn with_server(autostart: Bool = true, scenario: fn()) {
   scenarios.run(main, autostart, settings: ["--port", "8090"], scenario)
-}
-
-// Sends a request on the named connection, which stays open, and returns the whole reply.
-fn send(session: Str, request: Str) -> Text {
-  write_bytes(session, "{request}\n", 10s).bytes().utf8_lossy().trim_end()
-}
-
-// Returns "OK", or the name of the refusal.
-fn outcome(session: Str, request: Str) -> Text {
-  match (send(session, request).lines().last() else "").words().list() {
-    ["OK", ..] => "OK"
-    ["ERR", reason, ..] => reason
-    else => "no reply"
-  }
-}
-
-// Sends requests that all have to succeed.
-fn run(session: Str, requests: [Str]) {
-  for request in requests {
-    expect (request, outcome(session, request)) == (request, "OK")
-  }
-}
-
-// Returns the indented lines of a reply that has to end in OK.
-fn listing(session: Str, request: Str) -> List<Text> {
-  reply = send(session, request)
-  expect reply.ends_with("OK")
-  reply.lines().filter_map(line => Text(try line.strip_prefix("  ")))
-}
-
-// A session has to say this before it can commit. The address is on either home's LAN.
-const declare = "operator 192.168.1.50"
-
-// This one is beyond the routed home's default route, so its owner needs none of the pools.
-const declare_remote = "operator 8.8.8.8"
-
-// Runs `scenario` with the routed home as revision 1. No session that it uses has been opened.
-fn with_routed_home(scenario: fn()) {
-  with_server(() => {
-    for command in home_commands { run("installer", [command]) }
-    run("installer", [declare, "commit"])
-    scenario()
-  })
 }
 
 // ## Candidates
@@ -186,23 +157,6 @@ test "an invalid candidate is refused with its problems, and can be mended" {
 
 // ## Trials
 
-fn is_routed_home() -> Bool { listing("reader", "show running") == samples.home().lines() }
-
-// Sends a request, if there is one, and leaves it to wait for the disk.
-fn send_and_leave(session: Str, request: Str?) {
-  if request is some(line) { _ = write_bytes(session, "{line}\n", 1s) }
-}
-
-// Puts revision 2, which has no pool, on trial for a minute.
-fn try_without_pool(session: Str) {
-  run(session, ["delete pool guests"])
-  expect send(session, "trial 60") == "OK revision 2"
-}
-
-// The store rewrites its journal a minute after the server starts. On a slow disk that would hold
-// up the whole server.
-fn wait_for_first_rewrite() { wait(70s) }
-
 test "an unconfirmed trial is undone after its session has vanished" {
   with_routed_home(() => {
     try_without_pool("ann")
@@ -265,25 +219,6 @@ test "any session can confirm a trial, and then it stays" {
     restart(:lose_power)
     expect listing("cy", "show running") == samples.home(["delete pool guests"]).lines()
   })
-}
-
-type Stop = kill | lose_power | shut_down
-
-fn stop_server(stop: Stop) {
-  match stop {
-    :kill => kill()
-    :lose_power => power_loss()
-    :shut_down => send_sigterm()
-  }
-}
-
-// Stops the server, undoes any `break_disk`, and starts it again. An open session can only be used
-// afterward if it's named in `reconnect`, and it's then a new one, with no declared address.
-fn restart(stop: Stop, reconnect: [Str] = []) {
-  stop_server(stop)
-  mend_disk()
-  start([])
-  for session in reconnect { close(session) }
 }
 
 test "a restart ends a trial at once" {
@@ -524,25 +459,6 @@ test "each session has to declare its own address before it can commit" {
 
     run("bob", ["delete route 0.0.0.0/0", "commit"])
     expect listing("bob", "operator 8.8.8.8") == ["not reached by any route"]
-  })
-}
-
-fn commit_unrouted_home() {
-  run("ann", [
-    "operator 192.168.1.120",
-    "set bridge lan address 192.168.1.1/24",
-    "set interface eth1 bridge lan",
-    "set interface wan address 203.0.113.2/24",
-    "set pool home on lan from 192.168.1.100 to 192.168.1.199",
-  ])
-  expect send("ann", "commit") == "OK revision 1"
-}
-
-// Runs `scenario` with the unrouted home as revision 1, and Ann still connected from its LAN.
-fn with_unrouted_home(scenario: fn()) {
-  with_server(() => {
-    commit_unrouted_home()
-    scenario()
   })
 }
 
@@ -913,14 +829,6 @@ test "sessions that update and commit at once all get their edits in" {
 
 // ## Extending a trial
 
-fn time_left(seconds: Int) -> Text { "trial revision 2 reverts in {seconds} s" }
-
-// Puts revision 2, in which wan is disabled, on trial.
-fn try_without_uplink(session: Str, seconds: Int) {
-  run(session, ["set interface wan disabled"])
-  expect send(session, "trial {seconds}") == "OK revision 2"
-}
-
 test "an extension counts from now, and every session sees it" {
   with_unrouted_home(() => {
     try_without_uplink("ann", 60)
@@ -1239,10 +1147,6 @@ test "a trial outlasts its idle session, and can still be confirmed or lapse" {
 // Each of these runs many times, with a crash, a power loss, a full disk or a failed sync at each
 // write in turn.
 
-fn is_without_pool() -> Bool {
-  listing("reader", "show running") == samples.home(["delete pool guests"]).lines()
-}
-
 test "whatever fails, a commit happens whole or not at all, and an acknowledged one is kept" {
   with_routed_home(() => {
     run("ann", [declare_remote, "delete pool guests"])
@@ -1333,9 +1237,6 @@ test "whatever fails, a trial that was acknowledged can be recovered after it en
   })
 }
 
-// Unlike with `set_disk_fault(:full)`, space that the server frees can be written again.
-fn use_up_disk() { set_free(0) }
-
 test "on a disk with no room left, a trial can be confirmed or reverted, but no other begins" {
   with_routed_home(() => {
     try_without_pool("ann")
@@ -1349,25 +1250,6 @@ test "on a disk with no room left, a trial can be confirmed or reverted, but no 
     restart(:lose_power)
     expect if verb == "confirm" { is_without_pool() } else { is_routed_home() }
   })
-}
-
-const largest = 1_024
-
-// Has Ann commit that many interfaces as revision 1, each with a pool and four routes.
-fn commit_tree_of(interfaces: Int) {
-  var script = ""
-  for i in 0..interfaces {
-    (name, network) = ("interface-{i.zero_pad(5)}", "10.{i / 256}.{i % 256}")
-    script.add("set interface {name} address {network}.1/24\n")
-    script.add("set pool {name} on {name} from {network}.100 to {network}.199\n")
-    for j in 0..4 {
-      script.add("set route 100.{4 * j + i / 256}.{i % 256}.0/24 on {name} via {network}.254\n")
-    }
-  }
-
-  expect write_bytes("ann", script, 20s).bytes() == "OK\n".repeat(6 * interfaces).bytes
-  run("ann", ["operator 10.0.0.5"])
-  expect send("ann", "commit") == "OK revision 1"
 }
 
 test "on a disk with no room left, the largest trial can be confirmed, or reverted and recovered" {
@@ -1427,21 +1309,6 @@ test "after a deadline, a request that saves nothing never touches the disk or w
 
 // ## A small disk
 
-const mb = 1_000_000
-
-fn set_free(bytes: Int) {
-  scenarios.main_host().edit_disk(disk => { disk.free_bytes = bytes })
-}
-
-// Runs `scenario` on a new router that starts with that many bytes free.
-fn with_free(bytes: Int, scenario: fn()) {
-  with_server(autostart: false, () => {
-    set_free(bytes)
-    start([])
-    scenario()
-  })
-}
-
 test "the largest trial can be ended on a small disk that something else has filled" {
   set_time_limit(120s)
   with_free(16 * mb, () => {
@@ -1455,11 +1322,6 @@ test "the largest trial can be ended on a small disk that something else has fil
     restart(:kill)
     expect listing("bob", "status") == status_after(verb)
   })
-}
-
-fn status_after(verb: Str) -> List<Text> {
-  if verb == "confirm" { return ["confirmed revision 2"] }
-  ["confirmed revision 1", "reverted revision 2"]
 }
 
 test "whatever was free at startup, a trial is refused or else can be ended on a full disk" {
@@ -1675,16 +1537,6 @@ fn with_data_of(release: Str, scenario: fn()) {
   })
 }
 
-const unrouted_home: List<Text> = [
-  "interface eth1",
-  "interface eth1 bridge lan",
-  "bridge lan",
-  "bridge lan address 192.168.1.1/24",
-  "interface wan",
-  "interface wan address 203.0.113.2/24",
-  "pool home on lan from 192.168.1.100 to 192.168.1.199",
-]
-
 test "the server starts on a disk that release 7755d53 filled, and takes changes once there's room" {
   with_data_of("7755d53", () => {
     if each(false, true) { remove_file("data/state.end") }  // as after a SIGKILL
@@ -1895,24 +1747,6 @@ test "whatever fails as several people commit after an upgrade, nothing that was
 
 // ## A save that's in doubt
 
-// Lets that many more writes, syncs and truncations through, and fails all that follow.
-fn break_disk(after: Int = 0) {
-  scenarios.main_host().edit_disk(disk => { disk.failing_changes = [after] + List.filled(999, 0) })
-}
-
-fn mend_disk() {
-  scenarios.main_host().edit_disk(disk => { disk.failing_changes = [] })
-}
-
-// Sends a request whose sync breaks the disk, so that what it wrote can't be taken back.
-fn leave_in_doubt(session: Str, request: Str) {
-  set_disk_fault(:slow(500ms))
-  expect write_bytes(session, "{request}\n", 100ms).bytes() == ""
-  set_disk_fault(:ok)
-  break_disk()
-  expect write_bytes(session, "", 1s).bytes().starts_with("ERR unsure")
-}
-
 test "a trial whose confirmation is in doubt ends on time, but isn't called reverted" {
   with_unrouted_home(() => {
     run("bob", [declare])
@@ -1969,20 +1803,6 @@ test "a doubt ends if the store finishes a save whose task was stopped" {
     wait(2s)
     expect answer == "unsure" and listing("bob", "status") == ["confirmed revision 2"]
   })
-}
-
-// Restarts the server, and checks that its status had either foretold what's confirmed, or said
-// that it was unsure. Returns whether it had said that.
-fn restart_as_foretold(stop: Stop) -> Bool {
-  before = listing("earlier reader", "status")
-  restart(stop)
-  after = listing("later reader", "status")
-  expect not after.any(line => line.starts_with("unsure"))
-
-  loaded = after[0].trim_prefix("confirmed ")
-  expect not before.has("reverted {loaded}")
-  expect before[0] == "confirmed {loaded}" or before.last() == "unsure {loaded}"
-  before.any(line => line.starts_with("unsure"))
 }
 
 test "wherever the disk breaks, status gives what a restart would load, or says that it's unsure" {
@@ -2043,18 +1863,6 @@ test "a trial can be reverted though every sync fails" {
     start([])
     expect listing("cy", "status") == ["confirmed revision 1", "reverted revision 2"]
   })
-}
-
-type Trouble = refuses_writes | fails_syncs | hangs | broken | no_room
-
-fn cause(trouble: Trouble) {
-  match trouble {
-    :refuses_writes => set_disk_fault(:full, optional: true)
-    :fails_syncs => set_disk_fault(:error, optional: true)
-    :hangs => set_disk_fault(:slow(5m), optional: true)
-    :broken => break_disk()
-    :no_room => use_up_disk()
-  }
 }
 
 test "whatever is wrong with the disk, a revert takes effect at once, and for good" {
@@ -2417,35 +2225,6 @@ test "the model agrees on which commits are lockouts, whatever an earlier trial 
 
 // ## Several people at once
 // Nobody here deletes anything, so a bridge that goes missing was undone by someone else.
-
-data Receipt { revision: Int, bridge: Text, is_kept: Bool }
-
-// Adds a bridge and hands it in, starting again whenever someone else got there first.
-fn hand_in(session: Str, bridge: Str, request: Str) -> Text {
-  for _ in 0..30 {
-    for step in ["discard", declare, "set bridge {bridge}"] {
-      // After a lost connection, the next write would open a new session, without the bridge.
-      answer = write_bytes(session, "{step}\n", 10s)
-      if answer.is_closed() or not answer.bytes().ends_with("OK\n") { return "no reply" }
-    }
-
-    reply = send(session, request)
-    if not reply.starts_with("ERR stale") and not reply.starts_with("ERR trial_pending") {
-      return reply
-    }
-  }
-
-  "no turn"
-}
-
-// Adds a bridge by a commit, or by a trial that `ending` ends. Returns none if that fails.
-fn add_bridge(session: Str, bridge: Str, ending: Str?) -> Receipt? {
-  reply = hand_in(session, bridge, if ending is none { "commit" } else { "trial 5" })
-  revision = try (try reply.strip_prefix("OK revision ")).to_int()
-  verb = ending else return Receipt { revision, bridge, is_kept: true }
-  is_ended = outcome(session, "{verb} {revision}") == "OK"
-  Receipt { revision, bridge, is_kept: is_ended and verb == "confirm" }
-}
 
 // Three sessions take turns at a commit, a confirmed trial and a reverted one, each starting with
 // a different one.
