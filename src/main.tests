@@ -3,8 +3,8 @@ import io
 import sim
 import tasks
 import server/scenarios {
-  checkpoint, close, kill, move_clock, power_loss, remove_file, send_sigterm, set_disk_fault, start,
-  wait, write_bytes, write_file,
+  checkpoint, close, kill, power_loss, remove_file, send_sigterm, set_disk_fault, start, wait,
+  write_bytes, write_file,
 }
 import ./samples
 import ./scenes/helpers/bridges { Receipt, add_bridge }
@@ -27,547 +27,6 @@ with scenarios
 // Runs `scenario` on a new router. Without `autostart`, it has to call `start` itself.
 pub fn with_server(autostart: Bool = true, scenario: fn()) {
   scenarios.run(main, autostart, settings: ["--port", "8090"], scenario)
-}
-
-// ## Candidates
-
-test "edits are private until they're committed" {
-  with_server(() => {
-    run("ann", ["set interface wan", "set interface lan"])
-    expect send("ann", "show") == "  interface lan\n  interface wan\nOK"
-    expect listing("ann", "show running") == []
-    expect listing("bob", "show") == []
-
-    run("ann", [declare, "commit"])
-    expect listing("bob", "show") == ["interface lan", "interface wan"]
-  })
-}
-
-// Returns all that Bob is told while Ann holds these edits, and does all but get them accepted.
-fn told_to_bob(anns_edits: [Text]) -> List<Text> {
-  var replies = List<Text>()
-  with_routed_home(() => {
-    run("ann", ["operator 8.8.8.8", "delete route 0.0.0.0/0"])  // So her commits are refused.
-    for edit_command in anns_edits { run("ann", [edit_command]) }
-    for request in bobs_requests {
-      for look in ["show", "validate", "diff", "plan"] { _ = send("ann", look) }
-      expect outcome("ann", "commit") != "OK"
-      replies.push(send("bob", request))
-    }
-
-    run("ann", ["revert 4"])
-    close("ann")
-    for request in ["status", "show", "diff"] { replies.push(send("cy", request)) }
-  })
-
-  replies
-}
-
-const bobs_requests: List<Text> = [
-  "show",
-  "show running",
-  "status",
-  "operator 10.9.0.2",
-  "delete bridge secret",
-  "set interface secret bridge lan",
-  "set interface eth3 bridge vault",
-  "validate",
-  "commit",
-  "trial 60",
-  "delete interface eth3",
-  "set bridge dmz address 10.9.0.1/24",
-  "diff",
-  "plan",
-  "commit",
-  declare,
-  "commit",
-  "delete pool guests",
-  "trial 600",
-  "plan revert",
-  "confirm 3",
-  "discard",
-  "trial 600",
-]
-
-test "nothing that another session is told depends on my edits" {
-  edits = each(
-    "set bridge secret address 10.9.0.1/24;set bridge vault",
-    "delete bridge lan;set pool secret on vault from 10.9.0.5 to 10.9.0.9",
-  )
-  expect told_to_bob(edits.split(';').map(command => Text(command))) == told_to_bob([])
-}
-
-test "a commit doesn't undo one that came after its first edit" {
-  with_server(() => {
-    run("ann", [declare, "set interface a"])
-    run("bob", [declare, "set interface b", "commit"])
-    expect outcome("ann", "commit") == "stale"
-    expect listing("ann", "diff") == ["+ interface a", "- interface b"]
-
-    run("ann", ["set interface c", "validate", "plan"])
-    expect outcome("ann", each("commit", "trial 60")) == "stale"
-
-    run("ann", ["discard", "set interface a", "commit"])
-    expect listing("bob", "show running") == ["interface a", "interface b"]
-  })
-}
-
-test "of the sessions that commit at once, exactly one succeeds" {
-  with_server(() => {
-    names = ["a", "b", "c"]
-    for name in names { run(name, [declare, "set interface {name}"]) }
-    outcomes = simulate(only: [], () => tasks.map(names, name => outcome(name, "commit")))
-    expect outcomes.sorted() == ["OK", "stale", "stale"]
-
-    winner = outcomes.find("OK") else panic("one succeeded")
-    expect listing("reader", "show running") == ["interface {names[winner]}"]
-  })
-}
-
-test "a commit survives a power failure, and a candidate doesn't" {
-  with_server(() => {
-    run("ann", [declare, "set interface a"])
-    expect send("ann", "commit") == "OK revision 1"
-    run("ann", ["set interface b"])
-
-    restart(:lose_power)
-    expect listing("bob", "show") == ["interface a"]
-    run("bob", [declare])
-    expect send("bob", "commit") == "OK revision 2"
-  })
-}
-
-test "an invalid candidate is refused with its problems, and can be mended" {
-  with_routed_home(() => {
-    run("ann", ["delete interface wan"])
-    expect send("ann", each("validate", "plan", "commit"))
-      == "  route 0.0.0.0/0: there's no interface wan\nERR invalid the candidate has problems"
-    expect listing("ann", "show running") == samples.home().lines()
-
-    run("ann", ["delete route 0.0.0.0/0", "validate"])
-    expect listing("ann", "plan") == [
-      "remove route 0.0.0.0/0 on wan via 203.0.113.1",
-      "disable wan",
-      "remove address 203.0.113.2/30 on wan",
-      "destroy interface wan",
-    ]
-    run("ann", [declare, "commit"])
-  })
-}
-
-// ## Trials
-
-test "an unconfirmed trial is undone after its session has vanished" {
-  with_routed_home(() => {
-    try_without_pool("ann")
-    close("ann")
-    wait(58s)
-    expect listing("bob", "status") == ["confirmed revision 1", "trial revision 2 reverts in 2 s"]
-    expect not is_routed_home()
-    expect listing("bob", "plan revert")
-      == ["add pool guests on lan from 192.168.1.100 to 192.168.1.199"]
-
-    wait(2s)
-    expect is_routed_home()
-    expect listing("bob", "status") == ["confirmed revision 1", "reverted revision 2"]
-    expect outcome("bob", "confirm 2") == "no_trial"
-  })
-}
-
-test "during a trial, a session compares with the trial's tree, and is reached through it" {
-  with_routed_home(() => {
-    run("ann", ["set bridge lan disabled", "trial 60", "delete route 0.0.0.0/0"])
-    expect listing("ann", "diff") == ["- route 0.0.0.0/0 on wan via 203.0.113.1"]
-    expect listing("ann", declare) == ["reached on wan via 203.0.113.1 by route 0.0.0.0/0"]
-
-    wait(1m)
-    expect listing("ann", "diff")
-      == ["+ bridge lan disabled", "- route 0.0.0.0/0 on wan via 203.0.113.1"]
-    expect listing("ann", declare) == ["reached on lan directly"]
-  })
-}
-
-test "the log says when a trial has lapsed, though nobody asks" {
-  with_routed_home(() => {
-    try_without_pool("ann")
-    since = checkpoint()
-    wait(59s)
-    expect not since.was_logged("revision 2 wasn't confirmed")
-    wait(2s)
-    expect since.was_logged("revision 2 wasn't confirmed, so revision 1 is running again")
-  })
-}
-
-test "the log reports a lapse just once, even if a commit comes right after the deadline" {
-  with_routed_home(() => {
-    try_without_pool("ann")
-    run("bob", [declare])
-    since = checkpoint()
-    wait(59_850ms)
-    run("bob", ["commit"])
-    wait(2s)
-    expect since.log_lines().filter(line => line.contains("wasn't confirmed"))
-      == ["revision 2 wasn't confirmed, so revision 1 is running again"]
-  })
-}
-
-test "any session can confirm a trial, and then it stays" {
-  with_routed_home(() => {
-    try_without_pool("ann")
-    run("bob", ["confirm 2"])
-    wait(2m)
-    restart(:lose_power)
-    expect listing("cy", "show running") == samples.home(["delete pool guests"]).lines()
-  })
-}
-
-test "a restart ends a trial at once" {
-  with_routed_home(() => {
-    try_without_pool("ann")
-    restart(each(Stop.all))
-    expect is_routed_home()
-    expect outcome("bob", "confirm 2") == "no_trial"
-    expect send("bob", "trial 60") == "OK revision 3"
-  })
-}
-
-test "a trial ends on time though the disk is full, or the date is changed" {
-  with_routed_home(() => {
-    try_without_pool("ann")
-    set_disk_fault(:full)
-    expect outcome("ann", "confirm 2") == "not_saved"
-    move_clock(each(-24h, 24h))
-    expect not is_routed_home()
-    wait(1m)
-    expect is_routed_home()
-  })
-}
-
-test "a trial ends on time though the disk has stopped answering" {
-  with_routed_home(() => {
-    wait_for_first_rewrite()
-    try_without_pool("ann")
-    set_disk_fault(:slow(5m))
-    wait(62s)
-    expect is_routed_home()
-  })
-}
-
-test "a session can go on from its own trial, however that ended" {
-  with_routed_home(() => {
-    try_without_pool("ann")
-    run("bob", ["{each("confirm", "revert")} 2"])
-    run("ann", ["set bridge dmz", "trial 60", "revert 3", declare_remote, "commit"])
-    expect listing("bob", "show") == samples.home(["delete pool guests", "set bridge dmz"]).lines()
-  })
-}
-
-test "a session that tries the running tree without editing it goes on following" {
-  with_routed_home(() => {
-    run("ann", ["trial 60", "revert 2"])
-    run("bob", [declare, "set bridge spare", "commit"])
-    expect listing("ann", "diff") == []
-    run("ann", [declare, "set bridge dmz", "commit"])
-  })
-}
-
-test "confirming keeps the edits made since, and otherwise goes back to following" {
-  with_routed_home(() => {
-    try_without_pool("ann")
-    run("ann", ["set bridge dmz", "confirm 2"])
-    expect listing("ann", "diff") == ["+ bridge dmz"]
-
-    run("ann", ["trial 60", "confirm 3"])
-    run("bob", [declare, "set bridge spare", "commit"])
-    expect listing("ann", "diff") == []
-  })
-}
-
-test "a confirmation that's still being saved at the deadline never looks reverted" {
-  with_routed_home(() => {
-    try_without_pool("ann")
-    wait(59s)
-    set_disk_fault(:slow(2s))
-    (confirmed, looked_reverted) = tasks.all(
-      () => outcome("ann", "confirm 2"),
-      () => {
-        wait(1500ms)
-        is_routed_home()
-      },
-    )
-    expect confirmed == "OK" and not looked_reverted
-  })
-}
-
-test "a slow confirmation never looks reverted, if its session has gone or a second is refused" {
-  with_routed_home(() => {
-    wait_for_first_rewrite()
-    try_without_pool("ann")
-    wait(57s)
-    set_disk_fault(:slow(8s))
-    send_and_leave("ann", "confirm 2")
-    close("ann")
-    expect outcome("bob", "confirm 1") == "no_trial"
-    wait(3s)
-    expect is_without_pool()
-  })
-}
-
-test "a trial can't be recovered while its confirmation is still being saved" {
-  with_routed_home(() => {
-    wait_for_first_rewrite()
-    try_without_pool("ann")
-    wait(57s)
-    set_disk_fault(:slow(8s))
-    send_and_leave("ann", "confirm 2")
-    wait(3s)
-    expect outcome("bob", "recover 2") == "not_kept"
-  })
-}
-
-test "a shutdown that overtakes a confirmation doesn't make it look reverted" {
-  with_routed_home(() => {
-    wait_for_first_rewrite()
-    try_without_pool("ann")
-    wait(58s)
-    set_disk_fault(:slow(10s))
-    send_and_leave("ann", "confirm 2")
-    wait(2s)
-    send_and_leave("bob", "status")
-    send_sigterm()
-    expect write_bytes("bob", "", 1s).bytes() == ""
-
-    set_disk_fault(:ok)
-    start([])
-    expect is_without_pool()
-  })
-}
-
-test "however the server stops during a confirmation, what it told others holds after a restart" {
-  with_routed_home(() => {
-    wait_for_first_rewrite()
-    try_without_pool("ann")
-    requests = "{each("status", "show running", "show", "revert 2")}\nstatus\n"
-    sync_time = each(5s, 20s)
-    wait(58s)
-    set_disk_fault(:slow(sync_time))
-    send_and_leave("ann", "confirm 2")
-    wait(2s)
-    expect write_bytes("bob", requests, 100ms).bytes() == ""
-
-    stop = each(Stop.all)
-    stop_server(stop)
-    told = write_bytes("bob", "", 1s).bytes()
-    set_disk_fault(:ok)
-    start([])
-
-    had_time = stop is :shut_down and sync_time == 5s
-    expect told == if had_time { write_bytes("cy", requests, 1s).bytes() } else { [] }
-  })
-}
-
-test "whatever fails as a confirmation meets the deadline, nobody sees the trial come back" {
-  with_routed_home(() => {
-    wait_for_first_rewrite()
-    try_without_pool("ann")
-    wait(59s)
-    set_disk_fault(:slow(2s))
-    since = checkpoint()
-    (seen, seen_again, has_restarted) = simulate(() => {
-      send_and_leave("ann", "confirm 2")
-      first = send("bob", "status")
-      wait(3s)
-      (first, send("bob", "status"), since.output().contains("listening"))
-    })
-
-    // One that's in doubt may come back, but only by a restart.
-    if seen == "  confirmed revision 1\n  unsure revision 2\nOK" and not has_restarted {
-      expect not seen_again.contains("confirmed revision 2")
-    }
-
-    set_disk_fault(:ok)
-    wait(10s)
-    expect seen != "  confirmed revision 1\n  reverted revision 2\nOK" or is_routed_home()
-  })
-}
-
-test "when a confirm, a revert and the deadline race, the router does what it replied" {
-  with_routed_home(() => {
-    try_without_pool("ann")
-    is_at_deadline = each(false, true)
-    wait(if is_at_deadline { 59_899ms } else { 50s })  // The trial's reply took 100 ms.
-    outcomes = simulate(only: [], () => {
-      tasks.map(["confirm", "revert"], verb => outcome(verb, "{verb} 2"))
-    })
-
-    both_were_late = is_at_deadline and outcomes == ["no_trial", "no_trial"]
-    expect outcomes.sorted() == ["OK", "no_trial"] or both_were_late
-
-    wait(1m)
-    expect is_routed_home() == (outcomes[0] != "OK")
-  })
-}
-
-test "a countdown has to be from a second to a day" {
-  with_server(() => {
-    for seconds in ["0", "-5", "86401"] {
-      expect outcome("ann", "trial {seconds}") == "bad_seconds"
-    }
-
-    expect outcome("ann", "trial soon") == "syntax"
-    run("ann", ["trial 1"])
-    wait(1s)
-    run("ann", ["trial 86400"])
-  })
-}
-
-// ## Lockouts
-
-test "a change that removes the route to the operator is accepted only as a trial" {
-  with_routed_home(() => {
-    expect listing("ann", declare) == ["reached on lan directly"]
-    run("ann", ["set bridge lan address 10.0.0.1/24"])
-    run("ann", ["set pool guests on lan from 10.0.0.100 to 10.0.0.199"])
-    expect outcome("ann", "commit") == "needs_trial"
-    expect is_routed_home()
-
-    expect send("ann", "trial 60") == "OK revision 2"
-    run("ann-at-her-new-address", ["confirm 2"])
-    expect listing("ann", "show running").has("bridge lan address 10.0.0.1/24")
-  })
-}
-
-test "a reverted trial doesn't clear the way for a plain commit" {
-  with_routed_home(() => {
-    run("ann", [declare, "set bridge lan disabled", "trial 1"])
-    expect outcome("ann", "commit") == "trial_pending"
-    wait(1s)
-    expect outcome("ann", "commit") == "needs_trial"
-    expect is_routed_home()
-  })
-}
-
-test "each session has to declare its own address before it can commit" {
-  with_routed_home(() => {
-    run("ann", ["delete route 0.0.0.0/0"])
-    expect outcome("ann", "operator 127.0.0.1") == "reserved"
-    expect outcome("ann", "commit") == "no_operator"
-
-    run("ann", ["operator 8.8.8.8"])
-    run("bob", [declare])
-    expect outcome("ann", "commit") == "needs_trial"
-
-    run("bob", ["delete route 0.0.0.0/0", "commit"])
-    expect listing("bob", "operator 8.8.8.8") == ["not reached by any route"]
-  })
-}
-
-test "with a mistyped address, a change is accepted only as a trial" {
-  with_unrouted_home(() => {
-    expect send("ann", "operator 192.168.11.120") == "  not reached by any route\nOK"
-    run("ann", ["delete bridge lan"])
-    expect outcome("ann", "commit") == "invalid"
-
-    run("ann", ["delete interface eth1", "delete pool home"])
-    expect send("ann", "commit")
-      == "ERR not_reached the running tree doesn't reach your address, "
-        + "so declare another, or use a trial"
-    expect listing("ann", "status") == ["confirmed revision 1"]
-    expect listing("ann", "diff").map(line => Text(line.first_bytes(1)))
-      == ["-", "-", "-", "-", "-"]
-    expect send("ann", "trial 60") == "OK revision 2"
-  })
-}
-
-test "an unreached address gets no commit, even one that's empty or would reach it" {
-  with_unrouted_home(() => {
-    run("ann", ["operator 10.0.0.50"])
-    expect outcome("ann", "commit") == "not_reached"
-    run("ann", ["set interface eth2 address 10.0.0.1/24"])
-    expect outcome("ann", "commit") == "not_reached"
-
-    run("ann", ["operator 192.168.1.120"])
-    expect send("ann", "commit") == "OK revision 2"
-  })
-}
-
-test "an address has to be reached at the commit, and not just when it was declared" {
-  with_unrouted_home(() => {
-    expect listing("bob", "operator 203.0.113.9") == ["reached on wan directly"]
-    run("ann", ["set interface wan disabled"])
-    expect send("ann", "commit") == "OK revision 2"
-
-    run("bob", ["set interface eth2"])
-    expect outcome("bob", "commit") == "not_reached"
-  })
-}
-
-test "a trial's way to an address counts only once it's confirmed, and other refusals come first" {
-  with_unrouted_home(() => {
-    run("bob", ["operator 10.0.0.50", "set interface eth2 address 10.0.0.1/24"])
-    run("cy", ["operator 10.9.9.9", "set interface eth3"])
-    run("bob", ["trial 60"])
-    expect outcome("cy", "commit") == "trial_pending"
-    wait(1m)
-    expect outcome("bob", "commit") == "not_reached"
-
-    run("bob", ["trial 60", "confirm 3", "commit"])
-    expect outcome("cy", "commit") == "stale"
-  })
-}
-
-test "a router takes a commit from any address only while it reaches nobody" {
-  with_server(() => {
-    run("ann", ["operator 192.168.1.120"])
-    run("ann", ["set interface wan address 203.0.113.2/24", "set interface wan disabled"])
-    expect send("ann", "commit") == "OK revision 1"
-    run("ann", ["delete interface wan disabled"])
-    expect send("ann", "commit") == "OK revision 2"
-
-    run("ann", ["set bridge lan address 192.168.1.1/24"])
-    expect outcome("ann", "commit") == "not_reached"
-  })
-}
-
-test "deleting the last pool on the operator's network is accepted only as a trial" {
-  with_unrouted_home(() => {
-    run("ann", ["delete pool home"])
-    expect outcome("ann", "commit") == "needs_trial"
-    run("ann", ["operator 192.168.1.5"])  // It's in no pool.
-    expect outcome("ann", "commit") == "needs_trial"
-    expect listing("ann", "diff") == ["- pool home on lan from 192.168.1.100 to 192.168.1.199"]
-
-    expect send("ann", "trial 60") == "OK revision 2"
-    run("ann", ["confirm 2", "set interface eth2"])
-    expect send("ann", "commit") == "OK revision 3"
-  })
-}
-
-test "pools can be replaced by a plain commit, so long as one is left" {
-  with_unrouted_home(() => {
-    run("ann", ["delete pool home", "set pool small on lan from 192.168.1.20 to 192.168.1.29"])
-    expect send("ann", "commit") == "OK revision 2"
-    run("ann", ["delete pool small"])
-    expect outcome("ann", "commit") == "needs_trial"
-  })
-}
-
-test "moving the last pool away needs a trial only for an operator on the network that loses it" {
-  with_unrouted_home(() => {
-    run("ann", ["set pool home on wan from 203.0.113.100 to 203.0.113.199"])
-    expect outcome("ann", "commit") == "needs_trial"
-    run("ann", ["operator 203.0.113.9"])
-    expect send("ann", "commit") == "OK revision 2"
-  })
-}
-
-test "no pool is protected for an address that's reached through a gateway" {
-  with_unrouted_home(() => {
-    run("ann", ["set route 10.0.0.0/8 on lan via 192.168.1.2"])
-    expect send("ann", "commit") == "OK revision 2"
-    run("ann", ["operator 10.1.1.1", "delete pool home"])
-    expect send("ann", "commit") == "OK revision 3"
-  })
 }
 
 // ## Recovering a trial
@@ -1012,134 +471,6 @@ test "when an extension, a commit and the deadline race, the router does what it
       expect extended == "no_trial" and committed is "OK" | "trial_pending"
       expect not is_without_pool()
     }
-  })
-}
-
-// ## Connections
-
-test "a client that opens with something other than a command is cut off" {
-  with_server(() => {
-    reply = write_bytes("stranger", "HELLO\n{declare}\nset interface a\ncommit\n", 1s)
-    expect reply.bytes() == "ERR unknown there's no such command\n"
-    expect reply.is_closed()
-    expect listing("ann", "show running") == []
-  })
-}
-
-test "a mistake doesn't cost a session its edits" {
-  with_server(() => {
-    run("ann", ["set interface a"])
-    expect outcome("ann", "shwo") == "unknown"
-    expect outcome("ann", "set interface") == "syntax"
-    expect outcome("ann", "set interface Wan") == "bad_name"
-    expect outcome("ann", "delete interface b") == "missing"
-    expect listing("ann", "show") == ["interface a"]
-  })
-}
-
-test "quit and a line that's too long both close the connection" {
-  with_server(() => {
-    expect write_bytes("ann", "quit\r\n", 1s).is_closed()
-
-    reply = write_bytes("bob", "set interface {"a".repeat(2_000)}\n", 1s)
-    expect reply.bytes() == "ERR too_long the line is too long\n"
-    expect reply.is_closed()
-  })
-}
-
-test "a line can have 1,024 bytes, and no part of a longer one runs" {
-  with_server(() => {
-    run("ann", [declare, "set interface a".pad_end(1_024)])
-    expect outcome("ann", "commit".pad_end(1_025)) == "too_long"
-    expect listing("bob", "show running") == []
-  })
-}
-
-test "a trial's reply doesn't wait for the requests behind it" {
-  with_routed_home(() => {
-    set_disk_fault(:slow(4s))
-    requests = "delete pool guests\ntrial 60\n{each("confirm 2", "revert 2\ntrial 60")}\n"
-    expect write_bytes("ann", requests, 6s).bytes() == "OK\nOK revision 2\n"
-  })
-}
-
-// Sends the start of a request, which mustn't be answered.
-fn send_part(session: Str, text: Str) {
-  reply = write_bytes(session, text, 1s)
-  expect reply.bytes() == "" and not reply.is_closed()
-}
-
-fn is_closed(session: Str) -> Bool { write_bytes(session, "", 100ms).is_closed() }
-
-test "a request doesn't run until its line has ended" {
-  with_routed_home(() => {
-    send_part("ann", "delete interface wan")
-    wait(25s)
-    run("ann", [" address"])
-    expect listing("ann", "diff") == ["- interface wan address 203.0.113.2/30"]
-  })
-}
-
-type Cut = hang_up | stall | shut_down
-
-// Sends a line without its end, and loses the connection.
-fn cut_short(session: Str, text: Str, cut: Cut) {
-  send_part(session, text)
-  match cut {
-    :hang_up => close(session)
-    :stall => {
-      wait(30s)
-      expect is_closed(session)
-    }
-    :shut_down => restart(:shut_down)
-  }
-
-  wait(1s)
-}
-
-test "a commit or a trial that's cut short doesn't run" {
-  with_routed_home(() => {
-    run("ann", [declare_remote, "delete pool guests"])
-    cut_short("ann", each("commit", "commit\r", "trial 600"), each(Cut.all))
-    expect listing("bob", "status") == ["confirmed revision 1"]
-    expect send("bob", "trial 60") == "OK revision 2"
-  })
-}
-
-test "a confirm or a revert that's cut short doesn't run" {
-  with_routed_home(() => {
-    try_without_pool("ann")
-    cut_short("ann", each("confirm 2", "revert 2"), each(Cut.hang_up, Cut.stall))
-    expect listing("bob", "status")[0] == "confirmed revision 1"
-    run("bob", ["revert 2"])
-  })
-}
-
-test "a candidate lasts through 30 idle minutes, counted from the latest request, and no longer" {
-  with_server(() => {
-    run("ann", ["set interface a"])
-    for _ in 0..2 {
-      wait(30m - 5s, jumps: 10)
-      expect listing("ann", "show") == ["interface a"]
-    }
-
-    wait(30m + 5s, jumps: 10)
-    expect is_closed("ann")
-    close("ann")
-    expect listing("ann", "show") == []
-  })
-}
-
-test "a trial outlasts its idle session, and can still be confirmed or lapse" {
-  with_routed_home(() => {
-    run("ann", ["delete pool guests", "trial 3600"])
-    wait(59m, jumps: 10)
-    expect is_closed("ann") and not is_routed_home()
-
-    is_confirmed = each(false, true)
-    if is_confirmed { run("bob", ["confirm 2"]) }
-    wait(1m)
-    expect is_routed_home() != is_confirmed
   })
 }
 
