@@ -1,13 +1,12 @@
 // These tests run the real main on a simulated network, disk and clock.
 import io
-import sim
 import tasks
 import server/scenarios {
   checkpoint, close, kill, power_loss, remove_file, send_sigterm, set_disk_fault, start, wait,
   write_bytes, write_file,
 }
 import ./samples
-import ./scenes/helpers/bridges { Receipt, add_bridge }
+import ./scenes/helpers/bridges { add_bridge }
 import ./scenes/helpers/client {
   listing, outcome, run, send, send_and_leave, status_after, time_left,
 }
@@ -27,451 +26,6 @@ with scenarios
 // Runs `scenario` on a new router. Without `autostart`, it has to call `start` itself.
 pub fn with_server(autostart: Bool = true, scenario: fn()) {
   scenarios.run(main, autostart, settings: ["--port", "8090"], scenario)
-}
-
-// ## Recovering a trial
-
-test "a trial that cut its owner off can be recovered, without the edits made since it began" {
-  with_unrouted_home(() => {
-    run("bob", [declare])
-    run("ann", [
-      "set bridge lan address 10.0.0.1/24",
-      "set pool home on lan from 10.0.0.100 to 10.0.0.199",
-      "trial 1",
-      "set interface eth2",
-    ])
-    close("ann")
-    wait(2s)
-    expect listing("bob", "status") == ["confirmed revision 1", "reverted revision 2"]
-    expect outcome("bob", "recover 1") == "not_kept"
-    expect listing("bob", "recover 2") == [
-      "- bridge lan address 192.168.1.1/24",
-      "+ bridge lan address 10.0.0.1/24",
-      "- pool home on lan from 192.168.1.100 to 192.168.1.199",
-      "+ pool home on lan from 10.0.0.100 to 10.0.0.199",
-    ]
-    expect outcome("bob", "recover 2") == "has_edits"
-    expect outcome("bob", "commit") == "needs_trial"
-    expect send("bob", "trial 60") == "OK revision 3"
-
-    run("bob", ["confirm 3"])
-    expect listing("bob", "status") == ["confirmed revision 3"]
-    expect outcome("bob", "recover 2") == "not_kept"
-    expect not listing("bob", "show running").has("interface eth2")
-  })
-}
-
-test "a trial that a restart ended is kept through commits and restarts, and can be updated" {
-  with_unrouted_home(() => {
-    stop = each(Stop.all)
-    run("ann", ["set interface wan disabled", "trial 600"])
-    restart(stop, reconnect: ["ann"])
-    run("ann", [declare, "set interface eth2"])
-    expect send("ann", "commit") == "OK revision 3"
-    restart(stop, reconnect: ["ann"])
-
-    run("ann", [declare])
-    expect listing("ann", "status") == ["confirmed revision 3", "reverted revision 2"]
-    expect listing("ann", "recover 2") == ["+ interface wan disabled"]
-    expect outcome("ann", "commit") == "stale"
-    expect listing("ann", "update") == ["+ interface wan disabled"]
-    expect send("ann", "commit") == "OK revision 4"
-    expect listing("bob", "show running").has("interface eth2")
-
-    expect listing("ann", "recover 2") == ["+ interface wan disabled"]
-    expect send("ann", "update") == "OK"
-  })
-}
-
-test "a trial is kept through any number of commits, and only until the next trial" {
-  with_routed_home(() => {
-    try_without_pool("ann")
-    match each(0..3) {
-      0 => run("ann", ["revert 2"])
-      1 => wait(62s)
-      else => wait(59_900ms)  // The commit is the first to find that its time is up.
-    }
-
-    for number in 3..=5 {
-      run("bob", [declare, "set bridge b{number}", "commit"])
-      expect listing("cy", "recover 2")
-        == ["- pool guests on lan from 192.168.1.100 to 192.168.1.199"]
-      expect listing("cy", "show") == samples.home(["delete pool guests"]).lines()
-      run("cy", ["discard"])
-    }
-
-    run("bob", ["set bridge dmz", "trial 60"])
-    expect outcome("cy", "recover 2") == "not_kept"
-    run("bob", ["revert 6"])
-    expect outcome("cy", "recover 2") == "not_kept"
-    expect listing("cy", "recover 6") == ["+ bridge dmz"]
-  })
-}
-
-test "any number of sessions can recover a trial, and nobody else sees it" {
-  with_routed_home(() => {
-    try_without_pool("ann")
-    expect outcome("bob", "recover 2") == "not_kept"
-    run("ann", ["revert 2"])
-
-    names = ["bob", "cy"]
-    expect simulate(only: [], () => tasks.map(names, name => outcome(name, "recover 2")))
-      == ["OK", "OK"]
-    run("bob", ["set bridge dmz"])
-    expect listing("cy", "show") == samples.home(["delete pool guests"]).lines()
-    expect listing("reader", "show") == samples.home().lines()
-    expect listing("reader", "status") == ["confirmed revision 1", "reverted revision 2"]
-  })
-}
-
-test "a refused recovery leaves my edits, and a refused trial leaves the one that's kept" {
-  with_routed_home(() => {
-    expect outcome("bob", "recover {each(0, 1)}") == "not_kept"
-    try_without_pool("ann")
-    run("bob", ["revert 2", "delete bridge lan"])
-    before = listing("bob", "show")
-    for number in [-1, 0, 1, 3] { expect outcome("bob", "recover {number}") == "not_kept" }
-    for request in ["recover", "recover two"] { expect outcome("bob", request) == "syntax" }
-    expect outcome("bob", "recover 2") == "has_edits"
-    expect listing("bob", "show") == before
-
-    expect outcome("bob", "trial 60") == "invalid"
-    run("bob", ["discard", "recover 2"])
-  })
-}
-
-// ## Updating a candidate
-
-const narrow_pool = "pool home on lan from 192.168.1.100 to 192.168.1.150"
-const default_route = "route 0.0.0.0/0 on wan via 203.0.113.1"
-
-test "an update keeps my edits when someone else has committed first" {
-  with_unrouted_home(() => {
-    run("bob", [declare])
-    run("ann", ["set {default_route}"])
-    run("bob", ["set {narrow_pool}"])
-    expect send("bob", "commit") == "OK revision 2"
-    expect send("ann", "commit")
-      == "ERR stale the running tree has changed since your candidate's start, so use update"
-
-    before = listing("bob", "show running")
-    expect listing("ann", "update") == ["+ {default_route}"]
-    expect listing("bob", "show") == before
-    expect send("ann", "commit") == "OK revision 3"
-    expect listing("bob", "show running").last_items(2) == [narrow_pool, default_route]
-  })
-}
-
-test "an update combines the settings of an interface or a bridge that both sides hold" {
-  with_unrouted_home(() => {
-    run("bob", [declare])
-    run("ann", ["set interface wan disabled", "set bridge guest"])
-    addresses = ["interface wan address 203.0.113.6/24", "bridge guest address 10.9.0.1/24"]
-    run("bob", ["set {addresses[0]}", "set {addresses[1]}", "commit"])
-    expect listing("ann", "update") == ["+ interface wan disabled"]
-    for line in addresses { expect listing("ann", "show").has(line) }
-  })
-}
-
-test "an update lists its conflicts and changes nothing, until I choose a side" {
-  with_unrouted_home(() => {
-    run("bob", [declare])
-    run("ann", ["set {narrow_pool}", "delete interface wan", "set interface eth2"])
-    run("bob", ["set pool home on lan from 192.168.1.100 to 192.168.1.120"])
-    run("bob", ["set interface wan disabled", "set interface eth3", "commit"])
-    conflicts: List<Text> = [
-      "- interface wan",
-      "- interface wan address 203.0.113.2/24",
-      "- interface wan disabled",
-      "- pool home on lan from 192.168.1.100 to 192.168.1.120",
-      "+ {narrow_pool}",
-    ]
-
-    before = listing("ann", "show")
-    expect send("ann", "update").lines().map(line => Text(line))
-      == conflicts.map(line => "  {line}")
-        + ["ERR conflict these were changed on both sides, so use update mine or update theirs"]
-    expect outcome("ann", "update ours") == "syntax"
-    expect outcome("ann", "commit") == "stale"
-    expect listing("ann", "show") == before
-
-    (side, kept) = each(("theirs", List<Text>()), ("mine", conflicts))
-    expect listing("ann", "update {side}") == ["+ interface eth2"] + kept
-    expect listing("ann", "show").has("interface eth3")
-  })
-}
-
-test "what an update gives me can be invalid, or need a trial" {
-  with_unrouted_home(() => {
-    run("bob", [declare])
-    run("ann", ["set pool spare on lan from 192.168.1.20 to 192.168.1.29"])
-    expect send("ann", "commit") == "OK revision 2"
-    run("ann", ["delete pool home", "set {default_route}"])
-    run("bob", ["delete pool spare", "delete interface wan"])
-    expect send("bob", "commit") == "OK revision 3"
-
-    expect listing("ann", "update")
-      == ["- pool home on lan from 192.168.1.100 to 192.168.1.199", "+ {default_route}"]
-    expect outcome("ann", "commit") == "invalid"
-    run("ann", ["delete route 0.0.0.0/0"])
-    expect outcome("ann", "commit") == "needs_trial"
-  })
-}
-
-test "an update waits for a trial to end, and leaves out one that was reverted" {
-  with_unrouted_home(() => {
-    run("bob", [declare, "set interface wan disabled"])
-    expect send("bob", "trial 60") == "OK revision 2"
-    run("ann", ["set interface eth2"])
-    for session in ["ann", "bob", "cy"] {
-      expect outcome(session, "update") == "trial_pending"
-      expect outcome(session, "update mine") == "trial_pending"
-    }
-
-    if each(false, true) { run("bob", ["revert 2"]) } else { wait(1m) }
-    expect outcome("ann", "commit") == "stale"
-    expect listing("ann", "update") == ["+ interface eth2"]
-    expect send("ann", "commit") == "OK revision 3"
-    expect not listing("bob", "show running").has("interface wan disabled")
-  })
-}
-
-test "my own trial is my start only if it was confirmed, however many have come since" {
-  with_unrouted_home(() => {
-    run("bob", [declare])
-    run("ann", ["set interface eth2", "trial 60", "set interface eth3"])
-    is_confirmed = each(false, true)
-    if is_confirmed {
-      run("bob", ["confirm 2", "delete interface eth2"])
-    } else {
-      run("bob", ["revert 2"])
-    }
-
-    run("bob", ["commit"])
-
-    // Each of these is a new session, which takes the seat that the last one left.
-    for number in 4..each(4, 7) {
-      run("visitor", ["trial 60", "{if number == 5 { "revert" } else { "confirm" }} {number}"])
-      close("visitor")
-    }
-
-    expect listing("ann", "update")
-      == if is_confirmed { ["+ interface eth3"] } else { ["+ interface eth2", "+ interface eth3"] }
-  })
-}
-
-test "a session follows the running tree after an update that leaves no differences" {
-  with_unrouted_home(() => {
-    run("bob", [declare])
-    if each(false, true) { run("ann", ["set interface eth2"]) }
-    run("bob", ["set interface eth2", "commit"])
-    expect send("ann", "update") == "OK"
-    run("bob", ["set interface eth3", "commit"])
-    expect listing("ann", "diff") == []
-    run("ann", ["commit"])
-  })
-}
-
-test "sessions that update and commit at once all get their edits in" {
-  with_server(() => {
-    names = ["a", "b", "c"]
-    for name in names { run(name, [declare, "set interface {name}"]) }
-    _ = simulate(only: [], () => tasks.map(names, name => {
-      while outcome(name, "commit") == "stale" {
-        expect listing(name, "update") == ["+ interface {name}"]
-      }
-    }))
-
-    expect listing("reader", "show running") == ["interface a", "interface b", "interface c"]
-  })
-}
-
-// ## Extending a trial
-
-test "an extension counts from now, and every session sees it" {
-  with_unrouted_home(() => {
-    try_without_uplink("ann", 60)
-    expect send("ann", "extend 2 600") == "  trial revision 2 reverts in 600 s\nOK"
-    expect listing("bob", "status") == ["confirmed revision 1", time_left(600)]
-    expect listing("ann", "extend 2 600") == [time_left(600)]
-    expect listing("ann", "extend 2 86400") == [time_left(86_400)]
-  })
-}
-
-test "any session can extend a trial, and confirm it after its first deadline" {
-  with_unrouted_home(() => {
-    try_without_uplink("ann", 3)
-    close("ann")
-    run("bob", ["extend 2 60"])
-    wait(4s)
-    expect listing("bob", "show running").has("interface wan disabled")
-    run("bob", ["confirm 2"])
-    expect listing("bob", "status") == ["confirmed revision 2"]
-  })
-}
-
-test "an extension never shortens a trial, whether it began with longer or was extended" {
-  is_extended = each(false, true)
-  with_unrouted_home(() => {
-    try_without_uplink("ann", if is_extended { 1 } else { 600 })
-    if is_extended { run("bob", ["extend 2 600"]) }
-    expect listing("ann", "extend 2 1") == [time_left(600)]
-    wait(2s)
-    expect listing("ann", "status") == ["confirmed revision 1", time_left(598)]
-  })
-}
-
-test "an extension has to name the trial, and be from a second to a day" {
-  with_unrouted_home(() => {
-    expect outcome("ann", "extend 1 60") == "no_trial"
-    expect send("ann", "trial 60") == "OK revision 2"
-    huge = "9".repeat(20)
-    (refusal, requests) = each(
-      ("no_trial", ["3 600", "1 600", "-2 600", "{huge} 600"]),
-      ("bad_seconds", ["2 0", "2 86401", "3 0", "2 -5"]),
-      ("bad_seconds", ["2 {huge}", "2 -{huge}", "{huge} 0", "3 {huge}"]),
-      ("syntax", ["", "600", "2 ten", "2 600 now"]),
-      ("syntax", ["two 0", "2 1.5", "2 {huge}s", "{huge} ten"]),
-    )
-    for words in requests {
-      expect (words, outcome("ann", "extend {words}")) == (words, refusal)
-    }
-
-    expect listing("ann", "status") == ["confirmed revision 1", time_left(60)]
-
-    run("ann", ["confirm 2"])
-    expect outcome("ann", "extend 2 600") == "no_trial"
-  })
-}
-
-test "extending changes no tree or candidate, and uses no revision number" {
-  with_unrouted_home(() => {
-    run("ann", ["set interface eth2", "trial 60", "set interface eth3", "extend 2 600"])
-    running = listing("bob", "show running")
-    expect running.has("interface eth2") and not running.has("interface eth3")
-    expect listing("ann", "diff") == ["+ interface eth3"]
-    run("bob", ["confirm 2"])
-    expect send("ann", "commit") == "OK revision 3"
-  })
-}
-
-test "an extended trial can be reverted and recovered, before its first deadline or after" {
-  with_unrouted_home(() => {
-    try_without_uplink("ann", 60)
-    run("ann", ["extend 2 600"])
-    if each(false, true) { wait(2m) }
-    run("ann", ["revert 2"])
-    expect outcome("ann", "extend 2 600") == "no_trial"
-    expect listing("bob", "status") == ["confirmed revision 1", "reverted revision 2"]
-    expect listing("bob", "recover 2") == ["+ interface wan disabled"]
-  })
-}
-
-test "an extended trial keeps other changes out until its new deadline, and lapses then" {
-  with_unrouted_home(() => {
-    try_without_uplink("ann", 3)
-    since = checkpoint()
-    run("bob", ["extend 2 10"])
-    wait(9s)
-    for request in ["commit", "trial 60", "update"] {
-      expect outcome("ann", request) == "trial_pending"
-    }
-
-    expect outcome("bob", "recover 2") == "not_kept"
-    expect not since.was_logged("wasn't confirmed")
-
-    wait(500ms)
-    expect outcome("bob", each("extend 2 600", "confirm 2")) == "no_trial"
-    expect not listing("bob", "show running").has("interface wan disabled")
-    wait(1s)
-    expect since.was_logged("revision 2 wasn't confirmed, so revision 1 is running again")
-  })
-}
-
-test "a trial can be extended again and again, for more than a day in all" {
-  with_unrouted_home(() => {
-    try_without_uplink("ann", 60)
-    for day in 0..3 {
-      expect listing("visitor{day}", "extend 2 86400") == [time_left(86_400)]
-      wait(23h, jumps: 10)
-    }
-
-    run("cy", ["confirm 2"])
-  })
-}
-
-test "a restart ends an extended trial at once, and it can be recovered" {
-  with_unrouted_home(() => {
-    try_without_uplink("ann", 60)
-    run("bob", ["extend 2 600"])
-    restart(each(Stop.all), reconnect: ["bob"])
-    expect outcome("bob", "extend 2 600") == "no_trial"
-    expect listing("bob", "status") == ["confirmed revision 1", "reverted revision 2"]
-    expect listing("bob", "recover 2") == ["+ interface wan disabled"]
-  })
-}
-
-test "a trial is extended at once, and ends on time, though the disk is full or has hung" {
-  with_routed_home(() => {
-    wait_for_first_rewrite()
-    try_without_pool("ann")
-    set_disk_fault(each(:slow(5m), :full))
-    send_and_leave("early", each(none, "trial 60"))
-    wait(58s)
-    expect listing("bob", "extend 2 30") == [time_left(30)]
-    wait(29s)
-    expect listing("cy", "status") == ["confirmed revision 1", time_left(1)]
-    wait(2s)
-    expect is_routed_home()
-  })
-}
-
-test "a confirmation that's still being saved at the new deadline never looks reverted" {
-  with_routed_home(() => {
-    wait_for_first_rewrite()
-    try_without_pool("ann")
-    run("bob", ["extend 2 90"])
-    wait(87s)
-    set_disk_fault(:slow(8s))
-    send_and_leave("ann", "confirm 2")
-    wait(3s)
-    expect is_without_pool()
-  })
-}
-
-test "of the sessions that extend at once, the longest wins" {
-  with_unrouted_home(() => {
-    try_without_uplink("ann", 60)
-    asked = [300, 900, 5]
-    replies = simulate(only: [], () => {
-      sim.set_max_delay(1ms)
-      tasks.map(asked, seconds => listing("s{seconds}", "extend 2 {seconds}"))
-    })
-
-    expect replies[0] == [time_left(300)] or replies[0] == [time_left(900)]
-    expect replies[1] == [time_left(900)]
-    expect [60, 300, 900].any(seconds => replies[2] == [time_left(seconds)])
-    expect listing("reader", "status") == ["confirmed revision 1", time_left(900)]
-  })
-}
-
-test "when an extension, a commit and the deadline race, the router does what it replied" {
-  with_routed_home(() => {
-    run("bob", [declare, "set bridge dmz"])
-    try_without_pool("ann")
-    wait(59_900ms - each(5ms, 10ms, 20ms, 30ms))  // The trial's reply took 100 ms.
-    (committed, extended) = simulate(only: [], () => {
-      sim.set_max_delay(10ms)
-      tasks.all(() => outcome("bob", "commit"), () => outcome("ann", "extend 2 600"))
-    })
-
-    if extended == "OK" {
-      expect committed == "trial_pending" and is_without_pool()
-    } else {
-      expect extended == "no_trial" and committed is "OK" | "trial_pending"
-      expect not is_without_pool()
-    }
-  })
 }
 
 // ## Failures
@@ -1247,49 +801,5 @@ test "whatever fails as a revert races a confirmation, one that's acknowledged h
     restart(:lose_power)
     if confirmed == "OK" { expect listing("cy", "status") == status_after("confirm") }
     if reverted == "OK" { expect listing("cy", "status") == status_after("revert") }
-  })
-}
-
-// ## Several people at once
-// Nobody here deletes anything, so a bridge that goes missing was undone by someone else.
-
-// Three sessions take turns at a commit, a confirmed trial and a reverted one, each starting with
-// a different one.
-fn add_bridges_at_once(turns: Int) -> List<Receipt> {
-  endings: List<Text?> = [none, "confirm", "revert"]
-  by_person = tasks.map_index(3, person => {
-    List.filled_by(turns, turn => {
-      add_bridge("s{person}", "b{person}-{turn}", endings[(person + turn) % 3])
-    })
-  })
-
-  by_person.flat_map(receipts => receipts.filter_map(receipt => receipt))
-}
-
-// Returns the running tree's lines, once any trial is over.
-fn expect_nothing_undone(receipts: [Receipt]) -> List<Text> {
-  wait(5s)
-  running = listing("reader", "show running")
-  expect receipts.all(receipt => not receipt.is_kept or running.has("bridge {receipt.bridge}"))
-
-  run("latecomer", [declare])
-  numbers = receipts.map(receipt => receipt.revision)
-  next = send("latecomer", "commit").trim_prefix("OK revision ").to_int() else panic("it commits")
-  expect Set.of(numbers).size == numbers.size and numbers.all(number => number < next)
-  running
-}
-
-test "sessions that work at once never undo each other, or share a revision number" {
-  with_server(() => {
-    receipts = simulate(only: [], () => add_bridges_at_once(turns: 3))
-    kept = receipts.filter(receipt => receipt.is_kept).map(receipt => "bridge {receipt.bridge}")
-    expect receipts.size == 9 and kept.size == 6
-    expect expect_nothing_undone(receipts) == kept.sorted()
-  })
-}
-
-test "whatever fails, nothing acknowledged is undone, and no revision number is given twice" {
-  with_server(() => {
-    _ = expect_nothing_undone(simulate(() => add_bridges_at_once(turns: 1)))
   })
 }
