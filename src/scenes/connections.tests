@@ -4,10 +4,12 @@ import /src/main { with_server }
 import ./helpers/client { listing, outcome, run, send }
 import ./helpers/restarts { restart }
 import ./helpers/routers {
-  declare, declare_remote, is_routed_home, try_without_pool, with_routed_home,
+  declare, declare_remote, is_routed_home, try_without_pool, with_routed_home, with_unrouted_home,
 }
 
 with scenarios
+
+fn is_closed(session: Str) -> Bool { write_bytes(session, "", 100ms).is_closed() }
 
 test "a client that opens with something other than a command is cut off" {
   with_server(() => {
@@ -15,6 +17,42 @@ test "a client that opens with something other than a command is cut off" {
     expect reply.bytes() == "ERR unknown there's no such command\n"
     expect reply.is_closed()
     expect listing("ann", "show running") == []
+  })
+}
+
+const first_words: List<Text> = [
+  "operator", "set", "delete", "show", "validate", "diff", "plan", "discard", "update", "recover",
+  "commit", "trial", "extend", "confirm", "revert", "status", "quit",
+]
+
+test "a client that opens with a command and the wrong words isn't cut off" {
+  with_unrouted_home(() => {
+    expect outcome("bob", "{each(first_words)} x y z") == "syntax"
+    expect not is_closed("bob")
+    expect listing("bob", "status") == ["confirmed revision 1"]
+  })
+}
+
+test "a command with the wrong words doesn't count as a client's first good one" {
+  with_unrouted_home(() => {
+    expect outcome("bob", "show x") == "syntax"
+    reply = write_bytes("bob", "hello\n", 1s)
+    expect reply.bytes().starts_with("ERR unknown") and reply.is_closed()
+  })
+}
+
+test "any blanks can separate a request's words, but capitals and an empty line are unknown" {
+  with_unrouted_home(() => {
+    expect send("ann", "  set\tinterface   eth2 \r") == "OK"
+    for line in ["DIFF", ""] { expect outcome("ann", line) == "unknown" }
+    expect listing("ann", "diff") == ["+ interface eth2"]
+  })
+}
+
+test "a number past 64 bits is an error of syntax to trial, confirm, revert and recover" {
+  with_unrouted_home(() => {
+    verb = each("trial", "confirm", "revert", "recover")
+    expect outcome("ann", "{verb} 99999999999999999999") == "syntax"
   })
 }
 
@@ -60,8 +98,6 @@ fn send_part(session: Str, text: Str) {
   reply = write_bytes(session, text, 1s)
   expect reply.bytes() == "" and not reply.is_closed()
 }
-
-fn is_closed(session: Str) -> Bool { write_bytes(session, "", 100ms).is_closed() }
 
 test "a request doesn't run until its line has ended" {
   with_routed_home(() => {

@@ -45,6 +45,13 @@ test "each session has to declare its own address before it can commit" {
   })
 }
 
+test "an address that's refused leaves the earlier one declared" {
+  with_unrouted_home(() => {
+    expect outcome("ann", "operator 127.0.0.1") == "reserved"
+    expect send("ann", "commit") == "OK revision 2"
+  })
+}
+
 test "with a mistyped address, a change is accepted only as a trial" {
   with_unrouted_home(() => {
     expect send("ann", "operator 192.168.11.120") == "  not reached by any route\nOK"
@@ -150,5 +157,38 @@ test "no pool is protected for an address that's reached through a gateway" {
     expect send("ann", "commit") == "OK revision 2"
     run("ann", ["operator 10.1.1.1", "delete pool home"])
     expect send("ann", "commit") == "OK revision 3"
+  })
+}
+
+test "two subnets change places only by a trial, and each plan removes before it adds" {
+  with_unrouted_home(() => {
+    run("ann", [
+      "set bridge lan address 203.0.113.2/24",
+      "set interface wan address 192.168.1.1/24",
+      "set pool home on wan from 192.168.1.100 to 192.168.1.199",
+    ])
+    expect outcome("ann", "commit") == "needs_trial"
+    expect listing("ann", "plan") == [
+      "remove pool home on lan from 192.168.1.100 to 192.168.1.199",
+      "remove address 192.168.1.1/24 on lan",
+      "remove address 203.0.113.2/24 on wan",
+      "add address 203.0.113.2/24 on lan",
+      "add address 192.168.1.1/24 on wan",
+      "add pool home on wan from 192.168.1.100 to 192.168.1.199",
+    ]
+
+    expect send("ann", "trial 600") == "OK revision 2"
+    expect send("ann", "plan") == "OK"
+    expect listing("ann", "plan revert") == [
+      "remove pool home on wan from 192.168.1.100 to 192.168.1.199",
+      "remove address 203.0.113.2/24 on lan",
+      "remove address 192.168.1.1/24 on wan",
+      "add address 192.168.1.1/24 on lan",
+      "add address 203.0.113.2/24 on wan",
+      "add pool home on lan from 192.168.1.100 to 192.168.1.199",
+    ]
+
+    run("ann", ["revert 2"])
+    expect send("ann", "plan revert") == "OK"
   })
 }

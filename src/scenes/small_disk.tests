@@ -12,7 +12,7 @@ import ./helpers/disk {
 import ./helpers/restarts { restart }
 import ./helpers/routers {
   commit_tree_of, commit_unrouted_home, declare, is_routed_home, is_without_pool, largest,
-  try_without_pool, with_routed_home,
+  try_without_pool, with_routed_home, with_unrouted_home,
 }
 
 with scenarios
@@ -29,6 +29,22 @@ test "on a disk with no room left, a trial can be confirmed or reverted, but no 
 
     restart(:lose_power)
     expect if verb == "confirm" { is_without_pool() } else { is_routed_home() }
+  })
+}
+
+test "on a disk with no room left, any other refusal comes before not_saved" {
+  with_unrouted_home(() => {
+    run("bob", [declare, "set interface eth2"])
+    run("ann", ["commit"])
+    use_up_disk()
+    for request in ["commit", "trial 60"] { expect outcome("bob", request) == "stale" }
+    expect outcome("cy", "commit") == "no_operator"
+
+    run("ann", ["set bridge lan disabled"])
+    expect outcome("ann", "commit") == "needs_trial"
+    expect outcome("ann", "trial 60") == "not_saved"
+    run("ann", ["delete bridge lan"])
+    for request in ["commit", "trial 60"] { expect outcome("ann", request) == "invalid" }
   })
 }
 

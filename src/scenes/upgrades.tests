@@ -42,6 +42,26 @@ test "the server starts on a disk that release 7755d53 filled, and takes changes
   })
 }
 
+test "a trial that's recovered after an upgrade can be tried, and reverted on a full disk" {
+  with_data_of("7755d53", () => {
+    use_up_disk()
+    start([])
+    for request in ["recover 3", "update"] {
+      expect listing("ann", request) == ["+ interface eth2"]
+    }
+
+    expect outcome("ann", "trial 600") == "not_saved"
+    set_free(1_300_000)
+    expect send("ann", "trial 600") == "OK revision 4"
+
+    use_up_disk()
+    run("ann", ["revert 4"])
+    restart(:kill)
+    expect listing("bob", "status") == ["confirmed revision 2", "reverted revision 4"]
+    expect listing("bob", "recover 4") == ["+ interface eth2"]
+  })
+}
+
 const releases: List<Text> = ["7755d53", "e35bae2"]
 
 // A journal ends with a seal, unless a crash or a full disk kept that out. This returns one
