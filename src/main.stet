@@ -9,8 +9,8 @@ import tasks
 import server/listener
 import server/saved_state
 import ./confirmations { Confirmations }
+import ./deadlines { Deadlines }
 import ./doubts { Doubts }
-import ./extensions { Extensions }
 import ./overlay { Overlay, OverlaidDisk }
 import ./room { Reserve }
 import ./seats { Seats }
@@ -41,8 +41,8 @@ fn serve(port: net.Port) {
 fn serve_from(take store: saved_state.OpenStore<State>, folder: Path, port: net.Port) {
   with saved_state.Store = take store,
       Confirmations = confirmations.Saving(),
+      Deadlines = deadlines.LatestMove(),
       Doubts = doubts.Doubt(),
-      Extensions = extensions.Granted(),
       Reserve = room.ReserveFile(folder),
       Seats = seats.Seating(),
       Turns = semaphore.Semaphore(1) {

@@ -278,25 +278,15 @@ fn Router.new_revision(edit self, tree: Tree) -> Revision {
   Revision { number: @last_number, tree: Frozen.of(tree) }
 }
 
-// ## Extending a trial
+// ## Moving a trial's deadline
+// `extend` moves it later, and `revert` moves it into the past. Neither changes what's saved. The
+// server remembers the latest Deadline, and lays it over the saved router.
 
-// The countdown that a trial has been given in place of its own. Only this module can grant one.
-pub type Extension { number: Int, pub readonly countdown: Countdown }
+// The countdown that a trial has been given in place of its own. Only this module can make one.
+pub type Deadline { number: Int, pub readonly countdown: Countdown }
 
-// Returns what leaves the trial with `seconds` from now, or with what it has if that's longer.
-pub fn Router.extension(self, number: Int, seconds: Seconds, now: Instant) -> Extension {
-  claim succeeds == @is_on_trial(number, now)
-
-  own = @on_trial(number, now).countdown
-  asked = Countdown { start: now, seconds }
-  Extension {
-    number,
-    countdown: if own.micros_left(now) < asked.micros_left(now) { asked } else { own },
-  }
-}
-
-// An extension means nothing once its trial has gone.
-pub fn Router.extend(edit self, latest: Extension?) {
+// A deadline means nothing once its trial has gone.
+pub fn Router.move_deadline(edit self, latest: Deadline?) {
   // It's still the same trial, and no tree, revision number or candidate's start changes.
   claim identical(self, Router { ..old self, trial: @trial })
   claim identical(@attempt(), old @attempt()) and @trial?.seat == old @trial?.seat
@@ -304,34 +294,46 @@ pub fn Router.extend(edit self, latest: Extension?) {
   // No other trial gets any more time, or less.
   claim if latest?.number != old @trial?.revision.number { identical(self, old self) }
 
-  extension = latest else return
-  if edit @trial is some(trial) and trial.revision.number == extension.number {
-    trial.countdown = extension.countdown
+  deadline = latest else return
+  if edit @trial is some(trial) and trial.revision.number == deadline.number {
+    trial.countdown = deadline.countdown
   }
 }
 
-pub fn Router.extended(self, latest: Extension?) -> Router {
+pub fn Router.with_deadline(self, latest: Deadline?) -> Router {
   var router = copy self
-  router.extend(latest)
+  router.move_deadline(latest)
   router
 }
 
-// Each extension takes the place of the one before, over the router as it was saved.
+// Returns what leaves the trial with `seconds` from now, or with what it has if that's longer.
+pub fn Router.deadline_for_extend(self, number: Int, seconds: Seconds, now: Instant) -> Deadline {
+  claim succeeds == @is_on_trial(number, now)
+
+  own = @on_trial(number, now).countdown
+  asked = Countdown { start: now, seconds }
+  Deadline {
+    number,
+    countdown: if own.micros_left(now) < asked.micros_left(now) { asked } else { own },
+  }
+}
+
+// Each deadline takes the place of the one before, over the router as it was saved.
 pub proof fn extension_adds_just_the_time_asked(
   saved: Router,
-  earlier: Extension?,
+  earlier: Deadline?,
   number: Int,
   seconds: Seconds,
   now: Instant,
   later: Instant,
 ) {
-  spec before = saved.extended(earlier)
+  spec before = saved.with_deadline(earlier)
 
   // The trial runs for that long from now, or for as long as it would have. After that, or after a
   // restart, the previous tree is back.
-  claim if before.extension(number, seconds, now) returns granted {
+  claim if before.deadline_for_extend(number, seconds, now) returns moved {
     identical(
-      saved.extended(granted).running(later),
+      saved.with_deadline(moved).running(later),
       if later.run == now.run and later.micros < now.micros + seconds * 1_000_000 {
         before.running(now)
       } else {
@@ -341,9 +343,32 @@ pub proof fn extension_adds_just_the_time_asked(
   }
 
   // So there's no moment at which it would have been running, and now isn't.
-  claim if before.extension(number, seconds, now) returns granted
+  claim if before.deadline_for_extend(number, seconds, now) returns moved
       and before.is_on_trial(number, later) {
-    saved.extended(granted).is_on_trial(number, later)
+    saved.with_deadline(moved).is_on_trial(number, later)
+  }
+}
+
+// Returns what leaves the trial with no time at all, so that it ends like one that has lapsed. This
+// is how `revert` usually works, since it needs no disk. `drop_running_trial` is the other way.
+pub fn Router.deadline_for_revert(self, number: Int, now: Instant) -> Deadline {
+  claim succeeds == @is_on_trial(number, now)
+
+  _ = @on_trial(number, now)
+  Deadline { number, countdown: Countdown.spent(now.run) }
+}
+
+// The previous tree is back at once and for good, however long the trial had been given.
+pub proof fn revert_ends_the_trial(
+  saved: Router,
+  earlier: Deadline?,
+  number: Int,
+  now: Instant,
+  later: Instant,
+) {
+  claim if saved.with_deadline(earlier).deadline_for_revert(number, now) returns moved {
+    saved.with_deadline(moved).pending(later) is none
+      and identical(saved.with_deadline(moved).running(later), saved.confirmed)
   }
 }
 
@@ -380,29 +405,9 @@ pub fn Router.confirm(edit self, number: Int, now: Instant) {
   @trial = none
 }
 
-// Returns what leaves the trial with no time at all, which ends it with no change to what's saved.
-pub fn Router.cancellation(self, number: Int, now: Instant) -> Extension {
-  claim succeeds == @is_on_trial(number, now)
-
-  _ = @on_trial(number, now)
-  Extension { number, countdown: Countdown.spent(now.run) }
-}
-
-// The previous tree is back at once and for good, however long the trial had been given.
-pub proof fn cancellation_ends_the_trial(
-  saved: Router,
-  earlier: Extension?,
-  number: Int,
-  now: Instant,
-  later: Instant,
-) {
-  claim if saved.extended(earlier).cancellation(number, now) returns granted {
-    saved.extended(granted).pending(later) is none
-      and identical(saved.extended(granted).running(later), saved.confirmed)
-  }
-}
-
-pub fn Router.revert(edit self, number: Int, now: Instant) {
+// Ends a trial by a change that has to be saved. `revert` only does this if the trial's
+// confirmation is in doubt, since a restart would load that in spite of `deadline_for_revert`.
+pub fn Router.drop_running_trial(edit self, number: Int, now: Instant) {
   claim succeeds == old @is_on_trial(number, now)
   claim if succeeds {
     every later: Instant { identical(@running(later), old @confirmed) }

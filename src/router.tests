@@ -39,9 +39,9 @@ test "a trial can't be ended or extended late, or under another number" {
   var router = on_trial()
   (number, now) = each((2, at(minute)), (2, at(0, run: 2)), (1, at(0)), (3, at(0)))
   expect router.confirm(number, now) fails :no_trial
-  expect router.revert(number, now) fails :no_trial
-  expect router.cancellation(number, now) fails :no_trial
-  expect router.extension(number, 600, now) fails :no_trial
+  expect router.drop_running_trial(number, now) fails :no_trial
+  expect router.deadline_for_revert(number, now) fails :no_trial
+  expect router.deadline_for_extend(number, 600, now) fails :no_trial
 }
 
 test "an extended trial runs until the later of its two deadlines, or until a restart" {
@@ -53,17 +53,17 @@ test "an extended trial runs until the later of its two deadlines, or until a re
     (30, minute / 2, minute),
     (30, minute / 2 + 1, minute + 1),
   )
-  router.extend(router.extension(2, seconds, at(asked_at)))
+  router.move_deadline(router.deadline_for_extend(2, seconds, at(asked_at)))
   expect router.running(at(deadline - 1)) == on_trial().running(at(0))
   expect router.running(each(at(deadline), at(asked_at, run: 2))) == on_trial().confirmed
 }
 
 test "one trial's extension gives the next no more time" {
   var router = on_trial()
-  extension = router.extension(2, 600, at(0))
-  router.revert(2, at(0))
+  deadline = router.deadline_for_extend(2, 600, at(0))
+  router.drop_running_trial(2, at(0))
   expect router.start_trial(without_pool(1), 60, seat, at(0)) == 3
-  router.extend(extension)
+  router.move_deadline(deadline)
   expect router.running(at(minute)).number == 1
 }
 
@@ -73,7 +73,7 @@ test "nothing else is accepted during a trial, and its number isn't used again" 
   expect router.commit(candidate, operator, at(1)) fails :trial_pending
   expect router.start_trial(candidate, 60, seat, at(1)) fails :trial_pending
 
-  router.revert(2, at(1))
+  router.drop_running_trial(2, at(1))
   expect router.commit(without_pool(1), operator, at(2)) == 3
 }
 
@@ -96,10 +96,15 @@ test "a candidate's start is its trial only if that was confirmed, whatever has 
   expect router.start_of(tried).number == 1
 
   is_confirmed = each(false, true)
-  if is_confirmed { router.confirm(2, at(1)) } else { router.revert(2, at(1)) }
+  if is_confirmed { router.confirm(2, at(1)) } else { router.drop_running_trial(2, at(1)) }
   for _ in 0..20 {
     number = router.start_trial(router.confirmed.to_candidate(), 60, seat + 1, at(2))
-    if number % 3 == 0 { router.revert(number, at(2)) } else { router.confirm(number, at(2)) }
+    if number % 3 == 0 {
+      router.drop_running_trial(number, at(2))
+    } else {
+      router.confirm(number, at(2))
+    }
+
     expect router.start_of(tried).number == if is_confirmed { 2 } else { 1 }
   }
 

@@ -3,10 +3,10 @@ import tasks
 import server/saved_state
 import ./changes
 import ./confirmations { Confirmations }
+import ./deadlines { Deadlines }
 import ./differences
 import ./doubts { Doubts }
 import ./edits
-import ./extensions { Extensions }
 import ./ipv4 { Ip }
 import ./merge { Side }
 import ./plan
@@ -31,7 +31,7 @@ pub fn Session.new(run: Run, seat: Int) -> Session { Session { run, seat } }
 
 // Returns the reply.
 pub fn Session.respond(edit self, request: Request) -> Text
-    uses saved_state.Store, Confirmations, Doubts, Extensions, Reserve, Turns, Clock, Log, Random,
+    uses saved_state.Store, Confirmations, Deadlines, Doubts, Reserve, Turns, Clock, Log, Random,
       tasks {
   // **Privacy.** Edits don't reach the store until they're handed in.
   claim before state.change(_, _, _) { is_saved(request) or request is :revert(_) }
@@ -46,10 +46,13 @@ pub fn Session.respond(edit self, request: Request) -> Text
     request == :trial(seconds) and seat == old @seat and old @may_hand_in(candidate)
   }
 
-  claim before Router.extension(_, number, seconds, _) { request == :extend(number, seconds) }
+  claim before Router.deadline_for_extend(_, number, seconds, _) {
+    request == :extend(number, seconds)
+  }
+
   claim before Router.confirm(_, number, _) { request == :confirm(number) }
-  claim before Router.cancellation(_, number, _) { request == :revert(number) }
-  claim before Router.revert(_, number, _) { request == :revert(number) }
+  claim before Router.deadline_for_revert(_, number, _) { request == :revert(number) }
+  claim before Router.drop_running_trial(_, number, _) { request == :revert(number) }
   claim before Router.updated(_, candidate, winner, _) {
     request == :update(winner) and old @may_hand_in(candidate)
   }
@@ -65,7 +68,7 @@ pub fn Session.respond(edit self, request: Request) -> Text
   }
 
   // Only `extend` and `revert` move a deadline, and they leave the session as it was.
-  claim before Extensions.grant(_) { request is :extend(_, _) | :revert(_) }
+  claim before Deadlines.set(_) { request is :extend(_, _) | :revert(_) }
   claim if request is :extend(_, _) | :revert(_) { identical(self, old self) }
 
   // Nothing freshens a stale candidate, short of dropping it, an update or an accepted trial.
@@ -94,7 +97,7 @@ spec fn Session.may_hand_in(self, candidate: Candidate) -> Bool {
 
 fn Session.carry_out(edit self, request: Request, snapshot: Snapshot) -> Text {
   claim if succeeds and is_saved(request) { state.change returned _ }
-  claim if succeeds and request is :revert(_) { state.change returned _ or Extensions.grant called }
+  claim if succeeds and request is :revert(_) { state.change returned _ or Deadlines.set called }
 
   running = snapshot.running()
   match request {

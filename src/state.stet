@@ -6,8 +6,8 @@ import server/rules
 import server/saved_state
 import server/store
 import ./confirmations { Confirmations }
+import ./deadlines { Deadlines }
 import ./doubts { Doubts }
-import ./extensions { Extensions }
 import ./refusal { Refusal }
 import ./room { Needs, Reserve }
 import ./router { Attempt, Revision, Router }
@@ -83,7 +83,7 @@ pub fn open(folder: Path) -> saved_state.OpenStore<State> {
   opened
 }
 
-// The router as it is on disk at one moment, with any more time that its trial has been given.
+// The router as it is on disk at one moment, with its trial's latest deadline.
 pub data Snapshot { router: Router, attempt: Attempt?, in_doubt: Int?, now: Instant }
 
 pub fn Snapshot.running(self) -> Revision { @router.running(@now) }
@@ -97,7 +97,7 @@ fn Snapshot.has_lapsed_trial(self) -> Bool { @router.has_lapsed_trial(@now) }
 
 fn snapshot(run: Run) -> Snapshot {
   state = database.state()
-  router = state.router.extended(Extensions.latest())
+  router = state.router.with_deadline(Deadlines.latest())
 
   // The store may yet finish a save whose task was stopped, and that leaves no doubt.
   in_doubt = if Doubts.revision() == router.confirmed.number { none } else { Doubts.revision() }
@@ -206,13 +206,13 @@ type Overtaken {}
 
 fn save<T: Copy + Owned>(run: Run, aim: Aim, apply: Change<T>) -> T {
   loop {
-    (extension, before) = (Extensions.latest(), snapshot(run))
+    (deadline, before) = (Deadlines.latest(), snapshot(run))
     has_room = make_room(aim, before)
 
     // If memory runs out, that stops just the isolated work, and not the session with its edits.
     answer = tasks.isolated(() => database.change(rules.no_caller(), (state, tx) => {
       now = run.now()
-      state.router.extend(extension)
+      state.router.move_deadline(deadline)
 
       // The trial may have been extended since, which a change can't see. So it has to ask again.
       if state.router.has_lapsed_trial(now) and not state.router.has_lapsed_trial(before.now) {
@@ -260,12 +260,12 @@ fn fail_to_save(aim: Aim, before: Snapshot, had_no_effect: Bool) -> never {
 }
 
 // Gives a trial more time, and returns how many microseconds it has left. This never waits, so
-// nobody can find the trial lapsed between the check and the grant.
+// nobody can find the trial lapsed between the check and the move.
 pub fn extend(run: Run, number: Int, seconds: Seconds) -> Int {
   Snapshot { router, now, .. } = snapshot(run)
-  extension = router.extension(number, seconds, now)
-  Extensions.grant(extension)
-  extension.countdown.micros_left(now)
+  deadline = router.deadline_for_extend(number, seconds, now)
+  Deadlines.set(deadline)
+  deadline.countdown.micros_left(now)
 }
 
 // Keeps a trial. If its deadline passes meanwhile, `current` waits for this.
@@ -285,8 +285,8 @@ pub fn revert(run: Run, number: Int) {
   if not confirmations.wait_for_all() { fail Refusal.not_saved }
   Snapshot { router, in_doubt, now, .. } = snapshot(run)
   if in_doubt == number {
-    return change(run, :drop_trial, (saved, turn) => saved.revert(number, turn))
+    return change(run, :drop_trial, (saved, turn) => saved.drop_running_trial(number, turn))
   }
 
-  Extensions.grant(router.cancellation(number, now))
+  Deadlines.set(router.deadline_for_revert(number, now))
 }
