@@ -12,7 +12,7 @@ import ./confirmations { Confirmations }
 import ./deadlines { Deadlines }
 import ./doubts { Doubts }
 import ./overlay { Overlay, OverlaidDisk }
-import ./room { Reserve }
+import ./reserve { Reserve }
 import ./seats { Seats }
 import ./stand_in { StandIn }
 import ./state { State, Turns, database }
@@ -43,7 +43,7 @@ fn serve_from(take store: saved_state.OpenStore<State>, folder: Path, port: net.
       Confirmations = confirmations.Saving(),
       Deadlines = deadlines.LatestMove(),
       Doubts = doubts.Doubt(),
-      Reserve = room.ReserveFile(folder),
+      Reserve = reserve.ReserveFile(folder),
       Seats = seats.Seating(),
       Turns = semaphore.Semaphore(1) {
     database.upkeep().run(() => serve(port))
@@ -54,7 +54,7 @@ fn main() {
   system.private_file_modes()  // so that this machine's other users can't read what it saves
   options = cli.read<Options>("routerd")
   folder: Path = options.data?.path() else "data"
-  room.release_leftover(folder)
+  reserve.release_leftover(folder)
   store = state.open(folder) catch e {
     if system.fs_error_of(e) is none | some(:busy) { fail e }
 

@@ -9,10 +9,11 @@ import ./doubts { Doubts }
 import ./edits
 import ./ipv4 { Ip }
 import ./merge { Side }
+import ./needs
 import ./plan
 import ./protocol { Request, ok, ok_revision, refused }
 import ./refusal { Refusal }
-import ./room { Reserve }
+import ./reserve { Reserve }
 import ./router { Candidate, Revision, Router }
 import ./routing
 import ./state { Aim, Snapshot, Turns }
@@ -179,7 +180,7 @@ fn Session.recover(edit self, number: Int, snapshot: Snapshot) -> List<Text> {
 
 // This and `start_trial` copy a tree only inside the change, where running out of memory is safe.
 fn Session.commit(edit self, running: Revision) -> Int {
-  aim = Aim.commit(room.bytes_for(@tree_or(running)))
+  aim = Aim.commit(needs.bytes_for(@tree_or(running)))
   number = state.change(@run, aim, (router, now) => {
     router.commit(@candidate else running.to_candidate(), @operator, now)
   })
@@ -190,7 +191,7 @@ fn Session.commit(edit self, running: Revision) -> Int {
 
 // The session keeps any candidate, so that if the trial is reverted, it can mend it and try again.
 fn Session.start_trial(edit self, seconds: Seconds, running: Revision) -> Int {
-  aim = Aim.trial(room.bytes_for(@tree_or(running)))
+  aim = Aim.trial(needs.bytes_for(@tree_or(running)))
   (number, saved) = state.change(@run, aim, (router, now) => {
     (router.start_trial(@candidate else running.to_candidate(), seconds, @seat, now), router)
   })

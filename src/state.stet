@@ -8,8 +8,10 @@ import server/store
 import ./confirmations { Confirmations }
 import ./deadlines { Deadlines }
 import ./doubts { Doubts }
+import ./needs { Needs }
 import ./refusal { Refusal }
-import ./room { Needs, Reserve }
+import ./reserve { Reserve }
+import ./room
 import ./router { Attempt, Revision, Router }
 import ./uptime { Instant, Run, Seconds }
 
@@ -57,14 +59,14 @@ fn State.keep_attempt(edit self, earlier: Attempt?) {
 
 // Returns how much of the disk this state needs.
 fn State.needs(self) -> Needs {
-  confirmed = room.bytes_for(@router.confirmed.tree)
+  confirmed = needs.bytes_for(@router.confirmed.tree)
   attempt = @router.attempt() else return Needs.settled(confirmed, @kept_bytes())
-  Needs.on_trial(confirmed, room.bytes_for(attempt.revision.tree))
+  Needs.on_trial(confirmed, needs.bytes_for(attempt.revision.tree))
 }
 
 fn State.kept_bytes(self) -> Int {
   attempt = @attempt() else return 0
-  room.bytes_for(attempt.revision.tree) + room.bytes_for(attempt.start.tree)
+  needs.bytes_for(attempt.revision.tree) + needs.bytes_for(attempt.start.tree)
 }
 
 pub const database = saved_state.Database<State>.new()
@@ -179,9 +181,9 @@ unique type Refill {} cleanup room.keep(database.state().needs())
 // Returns false if the disk has too little room for a change, even without its old revisions.
 fn make_room(aim: Aim, before: Snapshot) -> Bool {
   saved = database.state().needs()
-  needs = match aim {
+  next = match aim {
     :commit(tree_bytes) => Needs.settled(tree_bytes, database.state().kept_bytes())
-    :trial(tree_bytes) => Needs.on_trial(room.bytes_for(before.router.confirmed.tree), tree_bytes)
+    :trial(tree_bytes) => Needs.on_trial(needs.bytes_for(before.router.confirmed.tree), tree_bytes)
     :confirm(_) | :drop_trial => {
       room.prepare_to_end(saved)
       return true
@@ -191,14 +193,14 @@ fn make_room(aim: Aim, before: Snapshot) -> Bool {
   // This change will be refused anyway. The reserve is the trial's, and a rewrite of the journal
   // would hold up `extend`.
   if before.router.pending(before.now) is not none { return false }
-  if room.prepare_to_save(needs, saved) { return true }
+  if room.prepare_to_save(next, saved) { return true }
 
   _ = Reserve.hold(0)
   tasks.isolated(() => database.erase_removed_data()) catch e {
     Log.line("can't drop old revisions to make room: {e}")
   }
 
-  room.prepare_to_save(needs, saved)
+  room.prepare_to_save(next, saved)
 }
 
 // A trial's deadline passed while a change was on its way to the store.
@@ -221,7 +223,8 @@ fn save<T: Copy + Owned>(run: Run, aim: Aim, apply: Change<T>) -> T {
 
       drop_lapsed_trial(edit state, edit tx, now)
 
-      // During a trial, the only change is its end, which may use the room that the store reserves.
+      // During a trial, the only change is its end, which may use the space that the store sets
+      // aside.
       if state.router.pending(now) is not none { tx.allow_when_full() }
       earlier = state.router.attempt()
       answer = apply(edit state.router, now)
