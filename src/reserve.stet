@@ -18,8 +18,7 @@ pub fn ReserveFile.new(path: Path) -> ReserveFile {
   ReserveFile { folder, _lock: lock }
 }
 
-// Call this before the store opens. After a crash it needs room for a rewrite just then, or else
-// it saves nothing until it has room to copy its whole journal.
+// Frees what the last run held, unless that server is still running.
 pub fn release_leftover(path: Path) {
   {
     folder = io.Folder.open_to_edit(path)

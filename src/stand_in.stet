@@ -1,19 +1,16 @@
-// Lets the store open on a disk that has no room for what it has to write first.
+// The two overlays that src/startup.stet uses if the disk refuses the store's first writes.
 //
-// If the data was saved with other types, the store has to add a line about that to its journal.
-// After a crash, it has to copy the whole journal before it adds anything. So we rehearse opening
-// it, with those writes kept in memory. The journal that results then stands in for the one on the
-// disk, and takes no more lines. That lasts until there's room to rewrite it.
+// A Rehearsal keeps those writes in memory. The journal that results then stands in for the one on
+// the disk, and takes no more lines. That lasts until there's room to rewrite it.
 //
 // This relies on how the store rewrites its journal, which is in one of two files. It empties the
 // spare one, fills and syncs it, and only then blanks the header of the old one and empties that.
 // Those are the only changes to the journal that reach the disk, so at every moment it has either
 // the old journal or a whole new one.
 import io
-import system { Disk, FsError, Stat }
+import system { FsError, Stat }
 import ./image { Image }
-import ./overlay { Overlay, OverlaidDisk }
-import ./state { database }
+import ./overlay { Overlay }
 
 const journal_names = ["state.0", "state.1"]
 
@@ -28,17 +25,8 @@ pub type StandIn {
   spare_stat: Stat,
 }
 
-// Call this while the store is closed.
-pub fn StandIn.new(folder: Path) -> StandIn {
-  files = journal_names.map(name => io.open("{folder}/{name}").stat())
-  var rehearsal = Rehearsal { files, images: files.map(file => Image(file.size)) }
-
-  // allow(bypassed-provider): the store never removes the journal's files
-  with Overlay = edit rehearsal, Disk = OverlaidDisk {} {
-    // A new line is sometimes left as after a crash, and opening again clears that up.
-    for _ in 0..2 { _ = database.open_in(folder) }
-  }
-
+pub fn StandIn.new(folder: Path, take rehearsal: Rehearsal) -> StandIn {
+  files = rehearsal.files
   spare = rehearsal.first_emptied else (1 - rehearsal.last_extended)
   if files[1 - spare].size <= header_size { fail FsError.missing }  // The disk has no journal yet.
   old_file = io.open("{folder}/{journal_names[1 - spare]}")
@@ -80,16 +68,22 @@ pub StandIn is Overlay {
 // ## The rehearsal
 
 // It keeps all changes to the journal's two files, and refuses a write to any other.
-type Rehearsal {
+pub type Rehearsal {
   files: List<Stat>,
   images: List<Image>,
   first_emptied: Int? = none,  // That can't be the one that has the journal on the disk.
   last_extended: Int = 0,      // That one has the journal in memory.
 }
 
+// Call this while the store is closed.
+pub fn Rehearsal.new(folder: Path) -> Rehearsal {
+  files = journal_names.map(name => io.open("{folder}/{name}").stat())
+  Rehearsal { files, images: files.map(file => Image(file.size)) }
+}
+
 fn Rehearsal.find(self, file: Stat) -> Int? { @files.find_where(own => own.is_same_file(file)) }
 
-Rehearsal is Overlay {
+pub Rehearsal is Overlay {
   fn size(self, file: Stat) -> Int? { @images[try @find(file)].size }
 
   fn read_over(self, file: Stat, at: Int, edit into: [u8]) -> Int? {

@@ -71,20 +71,6 @@ fn State.kept_bytes(self) -> Int {
 
 pub const database = saved_state.Database<State>.new()
 
-// After a crash, the store opens even with no room to rewrite its journal. But it then refuses
-// every change until there's room to copy the whole of it, old revisions and all. This fails
-// instead.
-pub fn open(folder: Path) -> saved_state.OpenStore<State> {
-  var opened = database.open_in(folder)
-  with saved_state.Store = edit opened {
-    database.change(rules.no_caller(), (_, tx) => tx.rollback()) catch e {
-      if e.cause is :full { fail e }
-    }
-  }
-
-  opened
-}
-
 // The router as it is on disk at one moment, with its trial's latest deadline.
 pub data Snapshot { router: Router, attempt: Attempt?, in_doubt: Int?, now: Instant }
 
