@@ -1,13 +1,16 @@
 // A disk on which some files aren't what they seem, for src/stand_in.stet to show to the store.
 import system { Disk, FsError, OpenFile, Stat }
 
-// Each of the first four returns none or false to leave the call to the disk. Otherwise it acts as
-// an Image's method does.
+// Who carries out a change to a file. An overlay that refuses it fails instead.
+pub type Handling = absorbed | left_to_disk
+
+// The first four act as an Image's methods do. `size` and `read_over` return none to leave the call
+// to the disk.
 pub port Overlay {
   size(file: Stat) readonly -> Int? fails FsError
   read_over(file: Stat, at: Int, edit into: [u8]) readonly -> Int? fails FsError
-  write(file: Stat, at: Int, bytes: [u8]) -> Bool fails FsError
-  resize(file: Stat, size: Int) -> Bool fails FsError
+  write(file: Stat, at: Int, bytes: [u8]) -> Handling fails FsError
+  resize(file: Stat, size: Int) -> Handling fails FsError
   is_full() readonly -> Bool fails FsError  // Whether to say that the disk has no room.
 }
 
@@ -45,17 +48,18 @@ pub OverlaidDisk is Disk {
   }
 
   fn write_at(self, f: OpenFile, at: Int, data: [u8]) -> Disk.write_at {
-    is_done = Overlay.write(stat(f), at, data) catch e { return :failed(e) }
-    if is_done { :done } else { Disk.write_at(f, at, data) }
+    handling = Overlay.write(stat(f), at, data) catch e { return :failed(e) }
+    if handling is :absorbed { :done } else { Disk.write_at(f, at, data) }
   }
 
   fn resize(self, f: OpenFile, size: Int) -> Disk.resize {
-    is_done = Overlay.resize(stat(f), size) catch e { return :failed(e) }
-    if is_done { :done } else { Disk.resize(f, size) }
+    handling = Overlay.resize(stat(f), size) catch e { return :failed(e) }
+    if handling is :absorbed { :done } else { Disk.resize(f, size) }
   }
 
   fn truncate_and_reopen(self, f: OpenFile, size: Int) -> Disk.truncate_and_reopen {
-    size_on_disk = (if Overlay.resize(stat(f), size) { f.size() } else { size }) catch e {
+    handling = Overlay.resize(stat(f), size) catch e { return :failed(e) }
+    size_on_disk = (if handling is :absorbed { f.size() } else { size }) catch e {
       return :failed(e)
     }
 

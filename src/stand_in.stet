@@ -10,12 +10,71 @@
 import io
 import system { FsError, Stat }
 import ./image { Image }
-import ./overlay { Overlay }
+import ./overlay { Handling, Overlay }
 
-const journal_names = ["state.0", "state.1"]
+table JournalFile | file_name: Str {
+  first           | "state.0"
+  second          | "state.1"
+}
+
+fn JournalFile.other(self) -> JournalFile {
+  if self is :first { :second } else { :first }
+}
+
+fn JournalFile.open_in(self, folder: Path) -> io.File { io.open("{folder}/{@file_name}") }
 
 // A header has the journal's generation, so it's never the same again once it has changed.
 const header_size = 64
+
+// ## The rehearsal
+
+// It keeps all changes to the journal's two files, and refuses a write to any other.
+pub type Rehearsal {
+  stats: Map<JournalFile, Stat>,
+  images: Map<JournalFile, Image>,
+  first_emptied: JournalFile? = none,
+  last_extended: JournalFile = :first,  // This one's image has the journal.
+}
+
+// Call this while the store is closed.
+pub fn Rehearsal.new(folder: Path) -> Rehearsal {
+  stats = Map.of(JournalFile.all, file => (file, file.open_in(folder).stat()))
+  Rehearsal { stats, images: Map.of(JournalFile.all, file => (file, Image(stats[file].size))) }
+}
+
+fn Rehearsal.find(self, file: Stat) -> JournalFile? {
+  JournalFile.all.first_where(own => @stats[own].is_same_file(file))
+}
+
+// Returns the file that has the journal on the disk. A rewrite begins by emptying the other one,
+// and without a rewrite, the store can only have added to this one.
+fn Rehearsal.old_journal(self) -> JournalFile { @first_emptied?.other() else @last_extended }
+
+pub Rehearsal is Overlay {
+  fn size(self, file: Stat) -> Int? { @images[try @find(file)].size }
+
+  fn read_over(self, file: Stat, at: Int, edit into: [u8]) -> Int? {
+    @images[try @find(file)].read_over(at, edit into)
+  }
+
+  fn write(edit self, file: Stat, at: Int, bytes: [u8]) -> Handling {
+    own = @find(file) else fail FsError.full
+    @images[own].write(at, bytes)
+    if at >= header_size { @last_extended = own }
+    :absorbed
+  }
+
+  fn resize(edit self, file: Stat, size: Int) -> Handling {
+    own = @find(file) else return :left_to_disk
+    @images[own].resize(size)
+    if size == 0 and @first_emptied is none { @first_emptied = own }
+    :absorbed
+  }
+
+  fn is_full(self) -> Bool { true }
+}
+
+// ## The stand-in
 
 pub type StandIn {
   journal: Image,
@@ -26,13 +85,13 @@ pub type StandIn {
 }
 
 pub fn StandIn.new(folder: Path, take rehearsal: Rehearsal) -> StandIn {
-  files = rehearsal.files
-  spare = rehearsal.first_emptied else (1 - rehearsal.last_extended)
-  if files[1 - spare].size <= header_size { fail FsError.missing }  // The disk has no journal yet.
-  old_file = io.open("{folder}/{journal_names[1 - spare]}")
+  old_journal = rehearsal.old_journal()
+  (old_stat, spare_stat) = (rehearsal.stats[old_journal], rehearsal.stats[old_journal.other()])
+  if old_stat.size <= header_size { fail FsError.missing }  // The disk has no journal yet.
+  old_file = old_journal.open_in(folder)
   old_header = header_of(old_file)
-  journal = rehearsal.images.swap_remove(rehearsal.last_extended)
-  StandIn { journal, old_file, old_header, old_stat: files[1 - spare], spare_stat: files[spare] }
+  journal = rehearsal.images.swap_remove(rehearsal.last_extended) else panic("each file has one")
+  StandIn { journal, old_file, old_header, old_stat, spare_stat }
 }
 
 fn header_of(file: io.File) -> List<u8> { file.handle.read_exact(0, header_size) else [] }
@@ -52,57 +111,17 @@ pub StandIn is Overlay {
   }
 
   // The store's other files are refused too. They'd describe a journal that the disk doesn't have.
-  fn write(self, file: Stat, at: Int, _bytes: [u8]) -> Bool {
+  fn write(self, file: Stat, at: Int, _bytes: [u8]) -> Handling {
     is_rewrite = file.is_same_file(@spare_stat) or (file.is_same_file(@old_stat) and at == 0)
     if not is_rewrite and @is_needed() { fail FsError.full }
-    false
+    :left_to_disk
   }
 
   // Short of emptying it, the store only pads the journal or cuts off a line that was refused.
-  fn resize(self, file: Stat, size: Int) -> Bool { size > 0 and @covers(file) }
+  fn resize(self, file: Stat, size: Int) -> Handling {
+    if size > 0 and @covers(file) { :absorbed } else { :left_to_disk }
+  }
 
   // So a commit or a trial asks for a rewrite first.
   fn is_full(self) -> Bool { @is_needed() }
-}
-
-// ## The rehearsal
-
-// It keeps all changes to the journal's two files, and refuses a write to any other.
-pub type Rehearsal {
-  files: List<Stat>,
-  images: List<Image>,
-  first_emptied: Int? = none,  // That can't be the one that has the journal on the disk.
-  last_extended: Int = 0,      // That one has the journal in memory.
-}
-
-// Call this while the store is closed.
-pub fn Rehearsal.new(folder: Path) -> Rehearsal {
-  files = journal_names.map(name => io.open("{folder}/{name}").stat())
-  Rehearsal { files, images: files.map(file => Image(file.size)) }
-}
-
-fn Rehearsal.find(self, file: Stat) -> Int? { @files.find_where(own => own.is_same_file(file)) }
-
-pub Rehearsal is Overlay {
-  fn size(self, file: Stat) -> Int? { @images[try @find(file)].size }
-
-  fn read_over(self, file: Stat, at: Int, edit into: [u8]) -> Int? {
-    @images[try @find(file)].read_over(at, edit into)
-  }
-
-  fn write(edit self, file: Stat, at: Int, bytes: [u8]) -> Bool {
-    index = @find(file) else fail FsError.full
-    @images[index].write(at, bytes)
-    if at >= header_size { @last_extended = index }
-    true
-  }
-
-  fn resize(edit self, file: Stat, size: Int) -> Bool {
-    index = @find(file) else return false
-    @images[index].resize(size)
-    if size == 0 and @first_emptied is none { @first_emptied = index }
-    true
-  }
-
-  fn is_full(self) -> Bool { true }
 }
