@@ -8,8 +8,7 @@ const name = 16             // 15 bytes and their length
 const address = 9           // a tag and four bytes, each of which the journal may have to escape
 const subnet = address + 7  // with its prefix length and the record's header
 
-// The last number in each is for headers and flags. An interface's and a pool's have a byte to
-// spare.
+// The last number in each pays for headers and flags, and in the first two, for a byte to spare.
 const per_interface = name + max(name, subnet) + 15  // It has a bridge or an address, but not both.
 const per_pool = 2 * name + 2 * address + 8
 const per_route = subnet + name + address + 5

@@ -51,10 +51,15 @@ spec fn State.keeps_attempt_of(self, earlier: State) -> Bool {
   }
 }
 
-// Call this after each change to the router, with the attempt that it had before.
-fn State.keep_attempt(edit self, earlier: Attempt?) {
-  latest = @router.attempt() else earlier else return
-  @kept = if latest.revision.number == @router.confirmed.number { none } else { latest }
+// This is the only way to change the router, so `kept` can't fall out of step with it.
+pub fn State.edit_router<T: Owned, E>(edit self, f: fn(edit Router) -> T fails E) -> T {
+  earlier = @router.attempt()
+  answer = f(edit @router)
+  if (@router.attempt() else earlier) is some(latest) {
+    @kept = if latest.revision.number == @router.confirmed.number { none } else { latest }
+  }
+
+  answer
 }
 
 // Returns how much of the disk this state needs.
@@ -120,11 +125,9 @@ fn settle(run: Run) -> Bool {
   true
 }
 
-fn drop_lapsed_trial(edit state: State, edit tx: saved_state.Tx, now: Instant) {
-  earlier = state.router.attempt()
-  number = state.router.drop_lapsed_trial(now) else return
-  state.keep_attempt(earlier)
-  restored = state.router.confirmed.number
+fn drop_lapsed_trial(edit router: Router, edit tx: saved_state.Tx, now: Instant) {
+  number = router.drop_lapsed_trial(now) else return
+  restored = router.confirmed.number
   tx.log_after_commit("revision {number} wasn't confirmed, so revision {restored} is running again")
 }
 
@@ -199,24 +202,24 @@ fn save<T: Copy + Owned>(run: Run, aim: Aim, apply: Change<T>) -> T {
 
     // If memory runs out, that stops just the isolated work, and not the session with its edits.
     answer = tasks.isolated(() => database.change(rules.no_caller(), (state, tx) => {
-      now = run.now()
-      state.router.move_deadline(deadline)
+      state.edit_router(router => {
+        now = run.now()
+        router.move_deadline(deadline)
 
-      // The trial may have been extended since, which a change can't see. So it has to ask again.
-      if state.router.has_lapsed_trial(now) and not state.router.has_lapsed_trial(before.now) {
-        fail Overtaken {}
-      }
+        // The trial may have been extended since, which a change can't see. So it has to ask again.
+        if router.has_lapsed_trial(now) and not router.has_lapsed_trial(before.now) {
+          fail Overtaken {}
+        }
 
-      drop_lapsed_trial(edit state, edit tx, now)
+        drop_lapsed_trial(edit router, edit tx, now)
 
-      // During a trial, the only change is its end, which may use the space that the store sets
-      // aside.
-      if state.router.pending(now) is not none { tx.allow_when_full() }
-      earlier = state.router.attempt()
-      answer = apply(edit state.router, now)
-      if not has_room { fail Refusal.not_saved }  // Any other refusal comes first.
-      state.keep_attempt(earlier)
-      answer
+        // During a trial, the only change is its end, which may use the space that the store sets
+        // aside.
+        if router.pending(now) is not none { tx.allow_when_full() }
+        answer = apply(edit router, now)
+        if not has_room { fail Refusal.not_saved }  // Any other refusal comes first.
+        answer
+      })
     })) catch e {
       match e {
         Overtaken(_) => continue

@@ -12,9 +12,8 @@ test "a router that was saved before trials were kept still loads, and its trial
   saved = codec.from_hex(saved_before_recover) else panic("it's hex")
   var state = State { router: bytes.try_decode<Router>(saved) else panic("it loads") }
   if each(false, true) {
-    earlier = state.router.attempt()
-    expect state.router.drop_lapsed_trial(Instant { run: Run { id: 2 }, micros: 0 }) == 2
-    state.keep_attempt(earlier)
+    after_restart = Instant { run: Run { id: 2 }, micros: 0 }
+    expect state.edit_router(router => router.drop_lapsed_trial(after_restart)) == 2
   }
 
   expect state.router.confirmed.tree.value == edited(Tree {}, ["set bridge lan"])
