@@ -7,9 +7,11 @@ import server/saved_state
 import ./confirmations { Confirmations }
 import ./deadlines { Deadlines }
 import ./doubts { Doubts }
+import ./lapses
 import ./reserve { Reserve }
+import ./saving { Turns }
 import ./seats { Seats }
-import ./state { State, Turns, database }
+import ./state { State, database }
 import ./talk
 import ./uptime { Run }
 
@@ -34,7 +36,7 @@ fn serve(port: net.Port) {
     number => Console.line("listening on 127.0.0.1:{number}"),
     connection => talk.handle_connection(edit connection, run),
     talk.send_goodbye,
-    background: () => state.keep_settled(run),
+    background: () => lapses.keep_settled(run),
   )
   if not has_listened { tasks.quit(1) }
 }

@@ -16,8 +16,10 @@ import ./refusal { Refusal }
 import ./reserve { Reserve }
 import ./router { Candidate, Revision, Router }
 import ./routing
-import ./state { Aim, Snapshot, Turns }
+import ./saving { Aim, Turns }
+import ./snapshots { Snapshot }
 import ./tree { Tree }
+import ./trials
 import ./uptime { Run, Seconds }
 import ./validation
 
@@ -35,10 +37,10 @@ pub fn Session.respond(edit self, request: Request) -> Text
     uses saved_state.Store, Confirmations, Deadlines, Doubts, Reserve, Turns, Clock, Log, Random,
       tasks {
   // **Privacy.** Edits don't reach the store until they're handed in.
-  claim before state.change(_, _, _) { is_saved(request) or request is :revert(_) }
+  claim before saving.change(_, _, _) { is_saved(request) or request is :revert(_) }
 
   // Any other request only reads what's been saved, so it needs nothing of the disk.
-  claim never uses saved_state.Store except [saved_state.Database.state, state.change]
+  claim never uses saved_state.Store except [saved_state.Database.state, saving.change]
 
   // The router is asked just what the client asked for, with the address that it declared.
   claim before Router.commit(_, _, operator, _) { request is :commit and operator == old @operator }
@@ -65,7 +67,7 @@ pub fn Session.respond(edit self, request: Request) -> Text
 
   // A commit or a trial that's refused costs the session none of its edits.
   claim if request is :commit | :trial(_) {
-    state.change returned _ or identical(@candidate, old @candidate)
+    saving.change returned _ or identical(@candidate, old @candidate)
   }
 
   // Only `extend` and `revert` move a deadline, and they leave the session as it was.
@@ -76,10 +78,10 @@ pub fn Session.respond(edit self, request: Request) -> Text
   claim if old @candidate is some(own) and @candidate is some(kept) {
     kept.is_edit_of(own)
       or request is :update(_)
-      or (request is :trial(_) and state.change returned _)
+      or (request is :trial(_) and saving.change returned _)
   }
 
-  snapshot = state.current(@run)
+  snapshot = snapshots.current(@run)
   @carry_out(request, snapshot) catch e {
     match e {
       :invalid => invalid_reply(@tree_or(snapshot.running()))
@@ -97,8 +99,8 @@ spec fn Session.may_hand_in(self, candidate: Candidate) -> Bool {
 }
 
 fn Session.carry_out(edit self, request: Request, snapshot: Snapshot) -> Text {
-  claim if succeeds and is_saved(request) { state.change returned _ }
-  claim if succeeds and request is :revert(_) { state.change returned _ or Deadlines.set called }
+  claim if succeeds and is_saved(request) { saving.change returned _ }
+  claim if succeeds and request is :revert(_) { saving.change returned _ or Deadlines.set called }
 
   running = snapshot.running()
   match request {
@@ -119,9 +121,10 @@ fn Session.carry_out(edit self, request: Request, snapshot: Snapshot) -> Text {
     :recover(number) => return ok(@recover(number, snapshot))
     :commit => return ok_revision(@commit(running))
     :trial(seconds) => return ok_revision(@start_trial(seconds, running))
-    :extend(number, seconds) => return ok([trial_line(number, state.extend(@run, number, seconds))])
+    :extend(number, seconds) =>
+      return ok([trial_line(number, trials.extend(@run, number, seconds))])
     :confirm(number) => @confirm(number, running)
-    :revert(number) => state.revert(@run, number)
+    :revert(number) => trials.revert(@run, number)
   }
 
   ok()
@@ -181,7 +184,7 @@ fn Session.recover(edit self, number: Int, snapshot: Snapshot) -> List<Text> {
 // This and `start_trial` copy a tree only inside the change, where running out of memory is safe.
 fn Session.commit(edit self, running: Revision) -> Int {
   aim = Aim.commit(needs.bytes_for(@tree_or(running)))
-  number = state.change(@run, aim, (router, now) => {
+  number = saving.change(@run, aim, (router, now) => {
     router.commit(@candidate else running.to_candidate(), @operator, now)
   })
 
@@ -192,7 +195,7 @@ fn Session.commit(edit self, running: Revision) -> Int {
 // The session keeps any candidate, so that if the trial is reverted, it can mend it and try again.
 fn Session.start_trial(edit self, seconds: Seconds, running: Revision) -> Int {
   aim = Aim.trial(needs.bytes_for(@tree_or(running)))
-  (number, saved) = state.change(@run, aim, (router, now) => {
+  (number, saved) = saving.change(@run, aim, (router, now) => {
     (router.start_trial(@candidate else running.to_candidate(), seconds, @seat, now), router)
   })
 
@@ -201,7 +204,7 @@ fn Session.start_trial(edit self, seconds: Seconds, running: Revision) -> Int {
 }
 
 fn Session.confirm(edit self, number: Int, running: Revision) {
-  state.confirm(@run, number)
+  trials.confirm(@run, number)
   if @candidate is some(candidate) and candidate.tree == running.tree.value { @candidate = none }
 }
 

@@ -2,6 +2,7 @@ import bytes
 import codec
 import ./samples { edited }
 import ./tree { Tree }
+import ./uptime { Instant, Run }
 
 // Revision 1 has a bridge, and revision 2 is on trial with an interface in its place.
 const saved_before_recover = "837f10a444ae5702825f0d8eb982f4615cab820764959d81d85d0100183c825e5976"
