@@ -8,12 +8,7 @@ import ./uptime { Run }
 // saved, and the trial is over all the same.
 fn settle(run: Run) -> Bool {
   if not snapshots.current(run).has_lapsed_trial() { return true }
-  saving.in_turn(() => {
-    // An earlier change may have recorded it, and a save of nothing mustn't end a doubt.
-    if snapshots.at_once(run).has_lapsed_trial() {
-      saving.save(run, :drop_trial, (_, _) => {})
-    }
-  }) catch _ {
+  saving.save_lapse(run) catch _ {
     Log.line("a trial's time is up, but that can't be saved")
     return false
   }

@@ -9,14 +9,14 @@ import ./doubts { Doubts }
 import ./edits
 import ./ipv4 { Ip }
 import ./merge { Side }
-import ./needs
 import ./plan
 import ./protocol { Request, ok, ok_revision, refused }
 import ./refusal { Refusal }
 import ./reserve { Reserve }
 import ./router { Candidate, Revision, Router }
+import ./router_change { Offer }
 import ./routing
-import ./saving { Aim, Turns }
+import ./saving { Turns }
 import ./snapshots { Snapshot }
 import ./tree { Tree }
 import ./trials
@@ -37,10 +37,10 @@ pub fn Session.respond(edit self, request: Request) -> Text
     uses saved_state.Store, Confirmations, Deadlines, Doubts, Reserve, Turns, Clock, Log, Random,
       tasks {
   // **Privacy.** Edits don't reach the store until they're handed in.
-  claim before saving.change(_, _, _) { is_saved(request) or request is :revert(_) }
+  claim before saving.save(_, _) { is_saved(request) or request is :revert(_) }
 
   // Any other request only reads what's been saved, so it needs nothing of the disk.
-  claim never uses saved_state.Store except [saved_state.Database.state, saving.change]
+  claim never uses saved_state.Store except [saved_state.Database.state, saving.save]
 
   // The router is asked just what the client asked for, with the address that it declared.
   claim before Router.commit(_, _, operator, _) { request is :commit and operator == old @operator }
@@ -67,7 +67,7 @@ pub fn Session.respond(edit self, request: Request) -> Text
 
   // A commit or a trial that's refused costs the session none of its edits.
   claim if request is :commit | :trial(_) {
-    saving.change returned _ or identical(@candidate, old @candidate)
+    saving.save returned _ or identical(@candidate, old @candidate)
   }
 
   // Only `extend` and `revert` move a deadline, and they leave the session as it was.
@@ -78,7 +78,7 @@ pub fn Session.respond(edit self, request: Request) -> Text
   claim if old @candidate is some(own) and @candidate is some(kept) {
     kept.is_edit_of(own)
       or request is :update(_)
-      or (request is :trial(_) and saving.change returned _)
+      or (request is :trial(_) and saving.save returned _)
   }
 
   snapshot = snapshots.current(@run)
@@ -99,8 +99,8 @@ spec fn Session.may_hand_in(self, candidate: Candidate) -> Bool {
 }
 
 fn Session.carry_out(edit self, request: Request, snapshot: Snapshot) -> Text {
-  claim if succeeds and is_saved(request) { saving.change returned _ }
-  claim if succeeds and request is :revert(_) { saving.change returned _ or Deadlines.set called }
+  claim if succeeds and is_saved(request) { saving.save returned _ }
+  claim if succeeds and request is :revert(_) { saving.save returned _ or Deadlines.set called }
 
   running = snapshot.running()
   match request {
@@ -181,26 +181,17 @@ fn Session.recover(edit self, number: Int, snapshot: Snapshot) -> List<Text> {
   differences.between(kept.start.tree, kept.revision.tree)
 }
 
-// This and `start_trial` copy a tree only inside the change, where running out of memory is safe.
 fn Session.commit(edit self, running: Revision) -> Int {
-  aim = Aim.commit(needs.bytes_for(@tree_or(running)))
-  number = saving.change(@run, aim, (router, now) => {
-    router.commit(@candidate else running.to_candidate(), @operator, now)
-  })
-
+  saved = saving.save(@run, :commit(Offer { own: @candidate, running }, @operator))
   @candidate = none
-  number
+  saved.number
 }
 
 // The session keeps any candidate, so that if the trial is reverted, it can mend it and try again.
 fn Session.start_trial(edit self, seconds: Seconds, running: Revision) -> Int {
-  aim = Aim.trial(needs.bytes_for(@tree_or(running)))
-  (number, saved) = saving.change(@run, aim, (router, now) => {
-    (router.start_trial(@candidate else running.to_candidate(), seconds, @seat, now), router)
-  })
-
-  if edit @candidate is some(candidate) { saved.mark_tried(edit candidate) }
-  number
+  saved = saving.save(@run, :trial(Offer { own: @candidate, running }, seconds, @seat))
+  if edit @candidate is some(candidate) { saved.router.mark_tried(edit candidate) }
+  saved.number
 }
 
 fn Session.confirm(edit self, number: Int, running: Revision) {

@@ -22,7 +22,7 @@ pub fn confirm(run: Run, number: Int) {
   // One that has no chance mustn't wait for the disk, and make everyone else wait too.
   Snapshot { router: latest, now: asked_at, .. } = snapshots.at_once(run)
   if latest.pending(asked_at)?.revision.number != number { fail Refusal.no_trial }
-  saving.change(run, :confirm(number), (router, now) => router.confirm(number, now))
+  _ = saving.save(run, :confirm(number))
 }
 
 // Ends a trial early, as if its time were up. That needs no save, since a restart ends it too.
@@ -32,8 +32,8 @@ pub fn revert(run: Run, number: Int) {
   if not confirmations.wait_for_all() { fail Refusal.not_saved }
   Snapshot { router, in_doubt, now, .. } = snapshots.at_once(run)
   if in_doubt == number {
-    return saving.change(run, :drop_trial, (saved, turn) => saved.drop_running_trial(number, turn))
+    _ = saving.save(run, :revert(number))
+  } else {
+    Deadlines.set(router.deadline_for_revert(number, now))
   }
-
-  Deadlines.set(router.deadline_for_revert(number, now))
 }
