@@ -4,7 +4,6 @@ import semaphore
 import tasks
 import server/rules
 import server/saved_state
-import ./deadlines { Deadlines }
 import ./doubts { Doubts }
 import ./refusal { Refusal }
 import ./room
@@ -50,62 +49,78 @@ fn in_turn<T: Owned>(f: fn() -> T fails Refusal) -> T {
 // However a turn ends, the reserve is left to suit what's saved.
 unique type Refill {} cleanup room.refill()
 
-// A trial's deadline passed while a change was on its way to the store.
+// ## One save
+
+// A trial's deadline passed while a change was on its way to the store. The trial may have been
+// extended meanwhile, which a change can't see, so it has to start again from a new snapshot.
 type Overtaken {}
 
 fn save_in_turn(run: Run, change: Change) -> Saved {
   loop {
-    (deadline, before) = (Deadlines.latest(), snapshots.at_once(run))
-    has_room = room.make_for(change, before)
-
-    // If memory runs out, that stops just the isolated work, and not the session with its edits.
-    answer = tasks.isolated(() => database.change(rules.no_caller(), (state, tx) => {
-      state.edit_router(router => {
-        now = run.now()
-        router.move_deadline(deadline)
-
-        // The trial may have been extended since, which a change can't see. So it has to ask again.
-        if router.has_lapsed_trial(now) and not router.has_lapsed_trial(before.now) {
-          fail Overtaken {}
-        }
-
-        drop_lapsed_trial(edit router, edit tx, now)
-
-        // During a trial, the only change is its end, which may use the space that the store sets
-        // aside.
-        if router.pending(now) is not none { tx.allow_when_full() }
-        number = change.apply(edit router, now)
-        if not has_room { fail Refusal.not_saved }  // Any other refusal comes first.
-        Saved { router, number }
-      })
-    })) catch e {
-      match e {
-        Overtaken(_) => continue
-        Refusal(reason) => fail reason
-        error.Error(failure) => {
-          Log.line("can't save a change: {failure}")
-          fail_to_save(change, before, failure.had_no_effect())
-        }
-        tasks.StopReport(report) => {
-          Log.line("can't save a change: {report}")
-          fail_to_save(change, before, not report.had_side_effect)
-        }
-      }
-    }
-
-    Doubts.set(none)
-    return answer
+    return try_to_save(change, snapshots.at_once(run)) catch Overtaken(_) { continue }
   }
 }
 
-fn fail_to_save(change: Change, before: Snapshot, had_no_effect: Bool) -> never {
-  if had_no_effect { fail Refusal.not_saved }
-  if change.revision_confirmed(before.router) is some(number) { Doubts.set(number) }
-  fail Refusal.unsure
+fn try_to_save(change: Change, before: Snapshot) -> Saved {
+  saved = write_or_refuse(change, before) catch Refusal.unsure {
+    if change.revision_confirmed(before.router) is some(number) { Doubts.set(number) }
+    fail Refusal.unsure
+  }
+
+  Doubts.set(none)
+  saved
 }
 
-fn drop_lapsed_trial(edit router: Router, edit tx: saved_state.Tx, now: Instant) {
-  number = router.drop_lapsed_trial(now) else return
-  restored = router.confirmed.number
-  tx.log_after_commit("revision {number} wasn't confirmed, so revision {restored} is running again")
+fn write_or_refuse(change: Change, before: Snapshot) -> Saved {
+  if room.make_for(change, before) {
+    return transact(before, (router, now) => {
+      number = change.apply(edit router, now)
+      Saved { router, number }
+    })
+  }
+
+  // Any other refusal comes before a lack of room, so the change is tried just to find one.
+  transact(before, (router, now) => {
+    _ = change.apply(edit router, now)
+    fail Refusal.not_saved
+  })
+}
+
+// ## The store
+
+type Edit = pure fn(edit Router, Instant) -> Saved fails Refusal uses nothing
+
+// Runs `f` on the router as one change to the store, which saves nothing if `f` fails.
+fn transact(before: Snapshot, f: Edit) -> Saved {
+  transact_isolated(before, f) catch error.Error(failure) {
+    Log.line("can't save a change: {failure}")
+    fail if failure.had_no_effect() { Refusal.not_saved } else { Refusal.unsure }
+  }
+}
+
+// If memory runs out, that stops just the isolated work, and not the session with its edits.
+fn transact_isolated(before: Snapshot, f: Edit) -> Saved {
+  tasks.isolated(() => database.change(rules.no_caller(), (state, tx) => {
+    now = before.now.run.now()
+    state.edit_router(router => {
+      catch_up(edit router, edit tx, before, now)
+      f(edit router, now)
+    })
+  })) catch tasks.StopReport(report) {
+    Log.line("can't save a change: {report}")
+    fail if report.had_side_effect { Refusal.unsure } else { Refusal.not_saved }
+  }
+}
+
+// Gives the saved router's trial its latest deadline, and drops the trial if that has passed.
+fn catch_up(edit router: Router, edit tx: saved_state.Tx, before: Snapshot, now: Instant) {
+  router.move_deadline(before.deadline)
+  if router.has_lapsed_trial(now) and not router.has_lapsed_trial(before.now) { fail Overtaken {} }
+  if router.drop_lapsed_trial(now) is some(number) {
+    back = router.confirmed.number
+    tx.log_after_commit("revision {number} wasn't confirmed, so revision {back} is running again")
+  }
+
+  // During a trial, the only change is its end, which may use the space that the store sets aside.
+  if router.pending(now) is not none { tx.allow_when_full() }
 }

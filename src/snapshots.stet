@@ -2,12 +2,18 @@
 import ./confirmations { Confirmations }
 import ./deadlines { Deadlines }
 import ./doubts { Doubts }
-import ./router { Attempt, Revision, Router }
+import ./router { Attempt, Deadline, Revision, Router }
 import ./state { database }
 import ./uptime { Instant, Run }
 
 // The router as it is on disk at one moment, with its trial's latest deadline.
-pub data Snapshot { router: Router, attempt: Attempt?, in_doubt: Int?, now: Instant }
+pub data Snapshot {
+  router: Router,
+  deadline: Deadline?,  // which a save has to give to the store's router too
+  attempt: Attempt?,
+  in_doubt: Int?,
+  now: Instant,
+}
 
 pub fn Snapshot.running(self) -> Revision { @router.running(@now) }
 
@@ -20,12 +26,12 @@ pub fn Snapshot.has_lapsed_trial(self) -> Bool { @router.has_lapsed_trial(@now) 
 
 // This never waits, so a trial that it shows as lapsed may yet be confirmed.
 pub fn at_once(run: Run) -> Snapshot {
-  state = database.state()
-  router = state.router.with_deadline(Deadlines.latest())
+  (state, deadline) = (database.state(), Deadlines.latest())
+  router = state.router.with_deadline(deadline)
 
   // The store may yet finish a save whose task was stopped, and that leaves no doubt.
   in_doubt = if Doubts.revision() == router.confirmed.number { none } else { Doubts.revision() }
-  Snapshot { router, attempt: state.attempt(), in_doubt, now: run.now() }
+  Snapshot { router, deadline, attempt: state.attempt(), in_doubt, now: run.now() }
 }
 
 pub fn current(run: Run) -> Snapshot {

@@ -20,8 +20,8 @@ pub fn confirm(run: Run, number: Int) {
   _ticket = Confirmations.begin()
 
   // One that has no chance mustn't wait for the disk, and make everyone else wait too.
-  Snapshot { router: latest, now: asked_at, .. } = snapshots.at_once(run)
-  if latest.pending(asked_at)?.revision.number != number { fail Refusal.no_trial }
+  Snapshot { router, now, .. } = snapshots.at_once(run)
+  if router.pending(now)?.revision.number != number { fail Refusal.no_trial }
   _ = saving.save(run, :confirm(number))
 }
 
