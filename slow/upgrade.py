@@ -3,17 +3,20 @@
 
 It builds those releases from git, and needs a C compiler for small_disk.c.
 """
+import contextlib
 import os
 import shutil
 import signal
-import socket
 import subprocess
+import sys
 import tempfile
 import time
 from pathlib import Path
 
 TOP = Path(__file__).resolve().parent.parent
-PORT = int(os.environ.get("PORT", 7000))
+sys.path.insert(0, str(TOP / "test"))
+from routerd import Session, largest_tree, serving
+
 NEW = TOP / "tmp/main"
 KB = 1024
 
@@ -25,13 +28,7 @@ HOME = [
     "set pool home on lan from 192.168.1.100 to 192.168.1.199",
 ]
 
-LARGEST = ["operator 10.0.0.5"]
-for i in range(1024):
-    name, network = f"interface-{i:05}", f"10.{i // 256}.{i % 256}"
-    LARGEST.append(f"set interface {name} address {network}.1/24")
-    LARGEST.append(f"set pool {name} on {name} from {network}.100 to {network}.199")
-    for j in range(4):
-        LARGEST.append(f"set route 100.{4 * j + i // 256}.{i % 256}.0/24 on {name} via {network}.254")
+LARGEST = ["operator 10.0.0.5", *("set " + line for line in largest_tree())]
 
 
 def build(release):
@@ -51,47 +48,35 @@ def used():
     return sum(-(-file.stat().st_size // 4096) * 4096 for file in Path("data").iterdir())
 
 
-class Server:
-    """Runs a build with one session, for the length of a `with`."""
+@contextlib.contextmanager
+def session_with(program, stop=signal.SIGTERM):
+    """Runs a build on the small disk, with one session, for the length of a `with`."""
+    tracer = ["./small_disk", os.path.realpath("data"), "size"]
+    stop = signal.SIGUSR1 if stop == signal.SIGKILL else stop  # The tracer then kills the server.
+    try:
+        with open("log", "w") as log, serving(*tracer, program, stop=stop, stderr=log):
+            yield Session()
+    except AssertionError:
+        print(Path("log").read_text(), file=sys.stderr)
+        raise
 
-    def __init__(self, program, stop=signal.SIGTERM):
-        self.stop = signal.SIGUSR1 if stop == signal.SIGKILL else stop
-        command = ["./small_disk", os.path.realpath("data"), "size", program, "--port", str(PORT)]
-        with open("log", "w") as log:
-            self.process = subprocess.Popen(command, stdout=subprocess.PIPE, stderr=log)
-        assert self.process.stdout.readline().startswith(b"listening"), Path("log").read_text()
-        self.stream = socket.create_connection(("127.0.0.1", PORT), timeout=60).makefile("rw")
 
-    def __enter__(self):
-        return self
+def commit(session, tree):
+    for request in tree:
+        session.expect(request)
+    assert session.expect("commit", "OK revision 1") == []
+    return session.expect("show running")
 
-    def __exit__(self, *_):
-        self.process.send_signal(self.stop)
-        self.process.wait()
 
-    def ask(self, request):
-        self.stream.write(request + "\n")
-        self.stream.flush()
-        lines = []
-        while (line := self.stream.readline()).startswith("  "):
-            lines.append(line.strip())
-        return lines + [line.strip()]
-
-    def commit(self, tree):
-        for request in tree:
-            assert self.ask(request)[-1] == "OK", request
-        assert self.ask("commit") == ["OK revision 1"]
-        return self.ask("show running")
-
-    def fill(self):
-        """Returns what `status` should list after a restart, and the next revision's number."""
-        for number in range(2, 10_000):
-            status = [f"confirmed revision {number - 1}"]
-            if self.ask("trial 600") != [f"OK revision {number}"]:
-                return status, number
-            if self.ask(f"confirm {number}") != ["OK"]:
-                return status + [f"reverted revision {number}"], number + 1
-        raise AssertionError("the disk never filled")
+def fill(session):
+    """Returns what `status` should list after a restart, and the next revision's number."""
+    for number in range(2, 10_000):
+        status = [f"confirmed revision {number - 1}"]
+        if session.ask("trial 600") != ([], f"OK revision {number}"):
+            return status, number
+        if session.ask(f"confirm {number}") != ([], "OK"):
+            return status + [f"reverted revision {number}"], number + 1
+    raise AssertionError("the disk never filled")
 
 
 def new_disk(size):
@@ -101,21 +86,21 @@ def new_disk(size):
 
 def upgrade_when_full(release, tree, size, stop, wait=0):
     new_disk(size)
-    with Server(release, stop) as server:
-        running = server.commit(tree)
+    with session_with(release, stop) as session:
+        running = commit(session, tree)
         time.sleep(wait)
-        status, number = server.fill()
+        status, number = fill(session)
 
-    with Server(NEW, signal.SIGKILL) as server:
-        assert server.ask("status") == status + ["OK"]
-        assert server.ask("show running") == running
+    with session_with(NEW, signal.SIGKILL) as session:
+        assert session.expect("status") == status
+        assert session.expect("show running") == running
         set_disk_size(size + 1_300_000)
-        assert server.ask("trial 600") == [f"OK revision {number}"]
-        assert server.ask(f"confirm {number}") == ["OK"]
+        assert session.expect("trial 600", f"OK revision {number}") == []
+        assert session.expect(f"confirm {number}") == []
 
     how = "with a stand-in" if "all the same" in Path("log").read_text() else "as usual"
-    with Server(NEW) as server:
-        assert server.ask("status") == [f"confirmed revision {number}", "OK"]
+    with session_with(NEW) as session:
+        assert session.expect("status") == [f"confirmed revision {number}"]
 
     print(f"{size // KB} KB, {stop.name}: {', '.join(status)}, {how}")
     return status
@@ -123,16 +108,16 @@ def upgrade_when_full(release, tree, size, stop, wait=0):
 
 def upgrade_during_trial(release, is_filled):
     new_disk(1024 * KB)
-    with Server(release, signal.SIGKILL) as server:
-        server.commit(HOME)
-        assert server.ask("set interface eth2") == ["OK"]
-        assert server.ask("trial 600") == ["OK revision 2"]
+    with session_with(release, signal.SIGKILL) as session:
+        commit(session, HOME)
+        assert session.expect("set interface eth2") == []
+        assert session.expect("trial 600", "OK revision 2") == []
         if is_filled:
             set_disk_size(used())
 
-    with Server(NEW) as server:
-        assert server.ask("status") == ["confirmed revision 1", "reverted revision 2", "OK"]
-        assert server.ask("recover 2") == ["+ interface eth2", "OK"]
+    with session_with(NEW) as session:
+        assert session.expect("status") == ["confirmed revision 1", "reverted revision 2"]
+        assert session.expect("recover 2") == ["+ interface eth2"]
 
 
 with tempfile.TemporaryDirectory() as folder:

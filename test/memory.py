@@ -3,82 +3,29 @@
 
 Any arguments are the limits to try, in megabytes.
 """
-import contextlib
 import os
 import shutil
-import socket
-import subprocess
 import sys
 
-PORT = int(os.environ["PORT"])
+from routerd import Session, largest_tree, name, serving
 
 
-@contextlib.contextmanager
 def server_with(megabytes, is_new=True):
     if is_new:
         shutil.rmtree("data", ignore_errors=True)
-    server = subprocess.Popen(
-        [os.environ["PROGRAM"], "--port", str(PORT)],
-        stdout=subprocess.PIPE,
-        env={**os.environ, "STET_MEMORY": f"{megabytes}M"},
-    )
-    try:
-        assert server.stdout.readline().startswith(b"listening")
-        yield
-    finally:
-        server.kill()
-        server.wait()
+    return serving(env={**os.environ, "STET_MEMORY": f"{megabytes}M"})
 
 
-class Session:
-    def __init__(self):
-        self.stream = socket.create_connection(("127.0.0.1", PORT), timeout=60).makefile("rw")
-        self.run("operator 10.0.0.5")
-
-    def send(self, request):
-        self.stream.write(request + "\n")
-        self.stream.flush()
-
-    def ask(self, request):
-        """Returns the reply's indented lines, and its last line, which has to be there."""
-        self.send(request)
-        return self.receive(request)
-
-    def receive(self, request):
-        lines = []
-        while (line := self.stream.readline()).startswith("  "):
-            lines.append(line.strip())
-        assert line, f"no reply to {request}"
-        return lines, line.strip()
-
-    def run(self, *requests):
-        self.send("\n".join(requests))
-        for request in requests:
-            _, last = self.receive(request)
-            assert last.startswith("OK"), (request, last)
-
-
-def name(i):
-    return f"interface-{i:05}"
-
-
-def set_tree(session, interfaces=1024, shift=0):
-    """Gives each interface a pool, four routes and the subnet `shift` places along."""
-    lines = []
-    for i in range(interfaces):
-        network = "10.%d.%d" % divmod((i + shift) % 1024, 256)
-        lines.append(f"set interface {name(i)} address {network}.1/24")
-        lines.append(f"set pool {name(i)} on {name(i)} from {network}.100 to {network}.199")
-        for j in range(4):
-            destination = "100.%d.%d.0/24" % divmod(1024 * j + i, 256)
-            lines.append(f"set route {destination} on {name(i)} via {network}.254")
-    session.run(*lines)
+def declared_session():
+    session = Session()
+    session.run("operator 10.0.0.5")
+    return session
 
 
 def second_trial_gets_a_reply():
     with server_with(16):
-        ann = Session()
-        set_tree(ann)
+        ann = declared_session()
+        ann.set_all(largest_tree())
         ann.run("commit", f"set interface {name(9)} disabled", "trial 600", "revert 2")
         ann.run(f"set interface {name(10)} disabled")
         _, last = ann.ask("trial 600")
@@ -89,8 +36,8 @@ def second_trial_gets_a_reply():
 
 def small_tree_is_saved():
     with server_with(16):
-        ann = Session()
-        set_tree(ann, interfaces=3)
+        ann = declared_session()
+        ann.set_all(largest_tree(interfaces=3))
         ann.run("commit", "trial 600", "confirm 2")
 
 
@@ -110,15 +57,15 @@ def hand_in(session, request, interface):
 
 def every_save_gets_a_reply(megabytes, others):
     with server_with(megabytes):
-        ann = Session()
-        set_tree(ann)
+        ann = declared_session()
+        ann.set_all(largest_tree())
         ann.run("commit")
 
         # The other sessions each hold a candidate, and leave long replies unread.
-        crowd = [Session() for _ in range(others)]
+        crowd = [declared_session() for _ in range(others)]
         for session in crowd:
             session.run(f"set interface {name(1)} disabled")
-            session.send("show\n" * 40)
+            session.send(*["show"] * 40)
 
         for i, ending in enumerate(["revert", "revert", None, "confirm", "confirm", None, "revert"]):
             number = hand_in(ann, "trial 600" if ending else "commit", 10 + i)
@@ -137,20 +84,20 @@ def readme_gives_enough(others):
     """Has the router and each session hold as many different trees as they can."""
     megabytes = 24 + 8 * others
     with server_with(megabytes):
-        ann = Session()
-        set_tree(ann)
+        ann = declared_session()
+        ann.set_all(largest_tree())
         ann.run("commit")
-        crowd = [Session() for _ in range(others)]
+        crowd = [declared_session() for _ in range(others)]
         for shift, session in enumerate(crowd + [ann], start=1):
             session.run("update theirs")
-            set_tree(session, shift=2 * shift)
+            session.set_all(largest_tree(shift=2 * shift))
             session.run("trial 600", f"confirm {2 * shift}")
-            set_tree(session, shift=2 * shift + 1)
+            session.set_all(largest_tree(shift=2 * shift + 1))
             session.run("plan", "trial 600", "plan revert", f"revert {2 * shift + 1}", "diff")
         ann.run("trial 600")
 
     with server_with(megabytes, is_new=False):
-        ann, last = Session(), 2 * others + 4
+        ann, last = declared_session(), 2 * others + 4
         ann.run(f"recover {last}", "discard", "operator 10.0.0.5", "commit", f"recover {last}")
         ann.run("update", "show", "plan", "trial 600", f"confirm {last + 2}")
 
