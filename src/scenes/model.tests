@@ -4,7 +4,6 @@
 // later. It tells a stale draft by what has happened since the draft began, and not by any number.
 import server/scenarios { close, wait }
 import /src/samples
-import ./helpers/bridges { add_bridge }
 import ./helpers/client { listing, outcome, run }
 import ./helpers/restarts { restart }
 import ./helpers/routers { declare, with_routed_home }

@@ -6,8 +6,7 @@ import server/scenarios {
 import /src/main { with_server }
 import ./helpers/client { listing, outcome, run, send, status_after }
 import ./helpers/disk {
-  break_disk, leave_in_doubt, mb, mend_disk, set_free, use_up_disk, wait_for_first_rewrite,
-  with_free,
+  leave_in_doubt, mb, mend_disk, set_free, use_up_disk, wait_for_first_rewrite, with_free,
 }
 import ./helpers/restarts { restart }
 import ./helpers/routers {
